@@ -1,0 +1,10 @@
+// The numbers that a user gives, with their ranges. The ranges are far wider than any earthquake
+// needs. They keep every step of the arithmetic finite.
+
+// Standard gravity in m/s². Accelerations and strengths are kept in multiples of it.
+pub const gravity = 9.80665
+
+pub type Seconds = F64 where 1e-9 <= it <= 1e9, "has to be from 1e-9 to 1e9 seconds"
+
+// A fraction of critical damping.
+pub type Damping = F64 where 0.0 <= it < 1.0, "has to be at least 0 and under 1, such as 0.05"
