@@ -1,0 +1,90 @@
+// Shakes many buildings at once, one in each SIMD lane.
+import arrays
+import ./building { Building, Response }
+import ./plain
+
+// Each step waits for the one before, so three vectors of eight are needed to keep AVX-512 busy.
+// With more, the rows no longer fit in its registers.
+pub const lanes = 24
+
+// The buildings' coefficients, with a row for each and a building in each lane.
+data Rows {
+  strength: [F64; lanes],
+  stretch_from_velocity: [F64; lanes],
+  stretch_from_net: [F64; lanes],
+  stretch_from_rise: [F64; lanes],
+  velocity_from_velocity: [F64; lanes],
+  velocity_from_net: [F64; lanes],
+  velocity_from_rise: [F64; lanes],
+  velocity_from_excess: [F64; lanes],
+  drift_from_excess: [F64; lanes],
+}
+
+fn Rows.of(batch: [Building; lanes]) -> Rows {
+  Rows {
+    strength: arrays.map(batch, b => b.strength),
+    stretch_from_velocity: arrays.map(batch, b => b.stretch_from_velocity),
+    stretch_from_net: arrays.map(batch, b => b.stretch_from_net),
+    stretch_from_rise: arrays.map(batch, b => b.stretch_from_rise),
+    velocity_from_velocity: arrays.map(batch, b => b.velocity_from_velocity),
+    velocity_from_net: arrays.map(batch, b => b.velocity_from_net),
+    velocity_from_rise: arrays.map(batch, b => b.velocity_from_rise),
+    velocity_from_excess: arrays.map(batch, b => b.velocity_from_excess),
+    drift_from_excess: arrays.map(batch, b => b.drift_from_excess),
+  }
+}
+
+// Each lane does the plain version's operations in its order, so that they agree to the last bit.
+simd fn shake_lanes(ground: [F64], rows: Rows) -> [Response; lanes] {
+  var stretch = [0.0; lanes], velocity = [0.0; lanes], drift = [0.0; lanes]
+  var peak = [0.0; lanes], sample = [0; lanes]
+  for i in 1..ground.size {
+    load = -ground[i - 1]
+    rise = ground[i - 1] - ground[i]
+    for k in 0..lanes {
+      net = load - stretch[k]
+
+      var free_stretch = rows.stretch_from_rise[k].mul_add(rise, stretch[k])
+      free_stretch = rows.stretch_from_net[k].mul_add(net, free_stretch)
+      free_stretch = rows.stretch_from_velocity[k].mul_add(velocity[k], free_stretch)
+
+      var free_velocity = rows.velocity_from_rise[k] * rise
+      free_velocity = rows.velocity_from_net[k].mul_add(net, free_velocity)
+      free_velocity = rows.velocity_from_velocity[k].mul_add(velocity[k], free_velocity)
+
+      // These comparisons are one instruction each, while `clamp` has to take care over NaN.
+      strength = rows.strength[k]
+      capped = if free_stretch < strength { free_stretch } else { strength }
+      stretch[k] = if capped > -strength { capped } else { -strength }
+      excess = free_stretch - stretch[k]
+      velocity[k] = rows.velocity_from_excess[k].mul_add(excess, free_velocity)
+      drift[k] = rows.drift_from_excess[k].mul_add(excess, drift[k])
+
+      sway = (stretch[k] + drift[k]).abs()
+      sample[k] = if sway > peak[k] { i } else { sample[k] }
+      peak[k] = if sway > peak[k] { sway } else { peak[k] }
+    }
+  }
+
+  var responses = [Response { peak: 0.0, sample: 0, drift: 0.0 }; lanes]
+  for k in 0..lanes {
+    responses[k] = Response { peak: peak[k], sample: sample[k], drift: drift[k] }
+  }
+
+  responses
+}
+
+// Returns each building's response to the ground's acceleration, which is in g.
+pub fn shake(ground: [F64], buildings: [Building]) -> List<Response> {
+  tested claim identical(result, buildings.map(building => plain.shake(ground, building)))
+
+  var responses = List<Response>()
+  for group in buildings.chunks(lanes) {
+    // Spare lanes repeat the first building, and their answers are dropped.
+    var batch = [group[0]; lanes]
+    for k, building in group { batch[k] = building }
+    responses.extend(shake_lanes(ground, Rows.of(batch))[..group.size])
+  }
+
+  responses
+}

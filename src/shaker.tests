@@ -1,0 +1,40 @@
+import ./helpers { quake }
+
+// Returns buildings of many periods and dampings, of which two in three may yield.
+fn town(count: Size) -> List<Building> {
+  List.filled_by(count, i => {
+    strong = building.elastic(0.1 + 0.07 * F64(i), 0.02 * F64(i % 5), 0.01)
+    if i % 3 == 0 { strong } else { strong.with_strength(0.3 / F64(i)) }
+  })
+}
+
+test "any number of buildings get the plain version's peaks, samples and drifts" {
+  buildings = town(each(0, 1, lanes - 1, lanes, lanes + 1, 2 * lanes + 5))
+  ground = quake(7, each(0, 1, 2, 300))
+  expect shake(ground, buildings) == buildings.map(b => plain.shake(ground, b))
+}
+
+test "any shaking gets the plain version's answers" (counts: List<i8>, size: u8) {
+  buildings = town(size % 60)
+  ground = counts.map(count => F64(count) / 64.0)
+  expect shake(ground, buildings) == buildings.map(b => plain.shake(ground, b))
+}
+
+test "of equal peaks, the first is reported" {
+  // This building's stretch is exactly the load.
+  rigid = Building {
+    ..building.elastic(1.0, 0.0, 0.01),
+    stretch_from_velocity: 0.0,
+    stretch_from_net: 1.0,
+    stretch_from_rise: 1.0,
+  }
+
+  expect shake([0.0, 1.0, 2.0, 1.0, -2.0, 2.0, 0.0], [rigid])
+    == [Response { peak: 2.0, sample: 2, drift: 0.0 }]
+}
+
+test "still ground moves nothing" {
+  for response in shake(List.filled(100, 0.0), town(30)) {
+    expect response == Response { peak: 0.0, sample: 0, drift: 0.0 }
+  }
+}
