@@ -8,3 +8,11 @@ pub type Seconds = F64 where 1e-9 <= it <= 1e9, "has to be from 1e-9 to 1e9 seco
 
 // A fraction of critical damping.
 pub type Damping = F64 where 0.0 <= it < 1.0, "has to be at least 0 and under 1, such as 0.05"
+
+pub type Acceleration = F64 where -1e9 <= it <= 1e9
+
+pub table Units | per_g: F64 {
+  g             | 1.0
+  mps2          | gravity
+  gal           | 100.0 * gravity
+}

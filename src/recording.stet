@@ -1,0 +1,44 @@
+import ./quantities { Acceleration, Seconds }
+
+// The ground's acceleration in g, with `step` between samples and with its offset removed.
+pub type Recording {
+  pub readonly step: Seconds,
+  pub readonly ground: List<F64>,
+  pub readonly offset: F64,
+}
+
+// The offset is the mean of the samples.
+pub fn Recording.new(step: Seconds, samples: [Acceleration]) -> Recording {
+  require samples.size > 0
+
+  // The rounded mean of equal numbers may differ from them, which would make a silent recording
+  // shake. So this averages their distances from the first, which are then exactly zero.
+  first = samples[0]
+  var total = 0.0
+  for sample in samples { total += sample - first }
+  mean = total / F64(samples.size)
+
+  Recording { step, ground: samples.map(sample => sample - first - mean), offset: first + mean }
+}
+
+const min_samples_per_cycle = 10.0
+
+// Returns whether a cycle has too few samples to trust: a peak may fall well between two of them.
+pub fn Recording.is_too_short(self, period: Seconds) -> Bool {
+  // The slack keeps rounding from flagging a period of exactly ten steps, such as 0.7 s at 0.07 s.
+  period < min_samples_per_cycle * (1.0 - 1e-9) * @step
+}
+
+expect Recording(0.01, [1.0, 2.0, 6.0]).ground == [-2.0, -1.0, 3.0]
+expect Recording(0.01, [1.0, 2.0, 6.0]).offset == 3.0
+
+test "a constant recording becomes exactly zero" (level: Acceleration, size: u8) {
+  expect Recording(0.01, List.filled(Int(size) + 1, level)).ground.all(a => a == 0.0)
+}
+
+test "ten samples a cycle are enough, and fewer aren't" {
+  ms = each(1..100)
+  recording = Recording(F64(ms) / 1000.0, [0.0])
+  expect not recording.is_too_short(F64(ms) / 100.0)
+  expect recording.is_too_short(F64(ms) / 100.0 - 1e-6)
+}
