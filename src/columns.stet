@@ -8,6 +8,10 @@ pub table Problem   | message: LogLine {
   no_step           | "there's no column of times, so give the time step with --step"
   bad_step          | "the time step has to be from 1e-9 to 1e9 seconds"
   uneven_times      | "the times aren't evenly spaced"
+  bad_header        | "expected the number of samples (NPTS) and the time step (DT)"
+  not_in_g          | "this PEER file doesn't hold accelerations in g"
+  wrong_count       | "the number of samples isn't what the header says"
+  cut_short         | "the last number has no line break after it, so it may be cut short"
 }
 
 // `line` counts from 1, and is none if the problem is with the file as a whole.

@@ -36,7 +36,7 @@ fn even_step(rows: [Row]) -> Seconds {
 }
 
 // Reads a column of accelerations, which may have a column of times before it.
-pub fn read_recording(text: [u8], defaults: Defaults) -> Recording {
+fn read_columns(text: [u8], defaults: Defaults) -> Recording {
   rows = columns.read_rows(text)
   if rows.size < 2 { fail BadFile { problem: :too_few_samples } }
 
@@ -50,4 +50,55 @@ pub fn read_recording(text: [u8], defaults: Defaults) -> Recording {
     step,
     rows.map(row => acceleration(row.second else row.first, defaults.units, row.line)),
   )
+}
+
+const header_separators = ascii_set(" \t\r,=")
+
+// Reads a PEER file's fourth line, which is "NPTS= 5590, DT= .0050 SEC", or in older files
+// "5590 0.0050 NPTS, DT".
+fn read_count_and_step(line: [u8]) -> (Int, Seconds)? {
+  words = (try line.utf8()).split_in(header_separators).filter(word => not word.is_empty())
+  (count, step) = match words {
+    ["NPTS", count, "DT", step, ..] | [count, step, "NPTS", "DT", ..] => (count, step)
+    else => return none
+  }
+
+  (try count.to_int(), try Seconds.of(try step.trim_suffix("SEC").to_float()))
+}
+
+// Reads the AT2 format of the PEER ground motion database: four lines of header, and then
+// accelerations in g, several to a line.
+fn read_peer(lines: [[u8]]) -> Recording {
+  require lines.size >= 4
+
+  // The database's velocity and displacement files look just the same, apart from this line.
+  if not lines[2].upper_ascii().words().any(word => word == "G" or word == "G." or word == "G,") {
+    fail BadFile { problem: :not_in_g, line: 3 }
+  }
+
+  (count, step) = read_count_and_step(lines[3]) else fail BadFile { problem: :bad_header, line: 4 }
+
+  var samples = List<Acceleration>()
+  for i in 4..lines.size {
+    for word in lines[i].words() {
+      samples.push(acceleration(columns.number(word, i + 1), :g, i + 1))
+    }
+  }
+
+  if samples.size != count { fail BadFile { problem: :wrong_count } }
+  if count < 2 { fail BadFile { problem: :too_few_samples } }
+
+  // Without its exponent, a last sample such as .1234E-04 would be a violent jolt.
+  if lines[lines.size - 1].last() is some(end) and not end.is_space() {
+    fail BadFile { problem: :cut_short, line: lines.size }
+  }
+
+  Recording(step, samples)
+}
+
+// Reads a file in either format.
+pub fn read_recording(text: [u8], defaults: Defaults) -> Recording {
+  lines = text.split('\n').list()
+  is_peer = lines.get(3) is some(line) and line.cut('#').0.contains("NPTS")
+  if is_peer { read_peer(lines) } else { read_columns(text, defaults) }
 }

@@ -47,3 +47,49 @@ test "columns that aren't a recording are refused" {
 
   expect read_recording(text, Defaults {}) fails BadFile { problem, .. }
 }
+
+const peer_top = "PEER NGA STRONG MOTION DATABASE RECORD\r\nNowhere, 1/1/2000, Array #9, 90\r\n"
+const peer_units = "ACCELERATION TIME SERIES IN UNITS OF G\r\n"
+
+const peer_file =
+  "{peer_top}{peer_units}NPTS=  3, DT=   .0050 SEC\r\n  .1E+00  -.25E-01\r\n  .5E-02\n"
+
+test "a PEER file has its own step and units, in either style of header" {
+  header = each("NPTS=  3, DT=   .0050 SEC", "NPTS=3,DT=.005SEC,", "   3    0.00500    NPTS, DT")
+  text = "{peer_top}{peer_units}{header}\r\n  .1E+00  -.25E-01\r\n  .5E-02   "
+  expect read_recording(text, Defaults { step: 1.0, units: :gal })
+    == Recording(0.005, [0.1, -0.025, 0.005])
+}
+
+test "a PEER header in a comment is only a comment" {
+  expect read_recording("#\n#\n#\n# NPTS= 2, DT= 1\n0 1\n2 3", Defaults {}).step == 2.0
+}
+
+test "a damaged PEER file is refused" {
+  (from, to, expected) = each(
+    ("OF G", "OF CM/S", BadFile { problem: :not_in_g, line: 3 }),
+    (".0050", "0", BadFile { problem: :bad_header, line: 4 }),
+    ("DT=", "", BadFile { problem: :bad_header, line: 4 }),
+    ("  3,", "2,", BadFile { problem: :wrong_count }),
+    ("  3,", "9000000000000000000,", BadFile { problem: :wrong_count }),
+    ("-.25E-01", "*****", BadFile { problem: :not_a_number, line: 5 }),
+    (".5E-02", ".5E+20", BadFile { problem: :huge_acceleration, line: 6 }),
+  )
+
+  expect read_recording(peer_file.replace(from, to), Defaults {}) fails BadFile {
+    problem: expected.problem,
+    line: expected.line,
+  }
+}
+
+test "a PEER file that's cut off anywhere is refused" {
+  size = each(0..peer_file.size)
+  expect read_recording(peer_file.bytes[..size], Defaults { step: 0.01 }) fails BadFile { .. }
+}
+
+test "a changed byte gives a refusal or finite samples" (position: u16, byte: u8, is_peer: Bool) {
+  var text = copy (if is_peer { peer_file[..] } else { "# t, a\n0, 1e1\n0.5, -2\n1, 3\n" }).bytes
+  text[Int(position) % text.size] = byte
+  read = read_recording(text, Defaults {}) catch _ { return }
+  expect read.ground.size >= 2 and read.ground.all(a => a.is_finite())
+}
