@@ -1,0 +1,50 @@
+// The tables that the command prints. Each has a line of titles, and any notes begin with #.
+import math { tau }
+import printf
+import unicode
+import ./quantities { Damping, Seconds, gravity }
+import ./recording { Recording }
+import ./spectrum { Point }
+
+fn number(x: F64) -> Text { printf.format_double(x, 'g', 5) }
+
+// Turns a length as a Response gives it into meters.
+fn meters(scaled: F64, period: Seconds) -> F64 { scaled * gravity * (period / tau).powi(2) }
+
+// Lines up the columns to the right, apart from the last, which holds words.
+fn aligned(rows: [List<Text>]) -> Text {
+  unicode.format_table(rows, List.filled(rows[0].size - 1, unicode.Align.right))
+}
+
+fn flag(is_too_short: Bool) -> Text {
+  if is_too_short { "short" } else { "ok" }
+}
+
+fn summary(recording: Recording, damping: Damping) -> Text {
+  peak = recording.ground.map(a => a.abs()).max() else panic("a recording has samples")
+  "# {recording.ground.size} samples, {number(recording.step)} s apart, damping {damping}\n"
+    + "# offset removed {number(recording.offset)} g, peak ground acceleration {number(peak)} g\n"
+}
+
+fn elastic_cells(point: Point, step: Seconds) -> List<Text> {
+  sway = meters(point.elastic.peak, point.period)
+  [
+    number(point.period),
+    number(point.elastic.peak),
+    number(sway * tau / point.period),
+    number(sway),
+    "{point.elastic.sample}",
+    printf.format_double(F64(point.elastic.sample) * step, 'g', 9),
+  ]
+}
+
+const elastic_titles: List<Text> = ["period_s", "psa_g", "psv_m/s", "sway_m", "sample", "time_s"]
+
+pub fn curves(recording: Recording, damping: Damping, points: [Point]) -> Text {
+  var rows: List<List<Text>> = [elastic_titles + ["flag"]]
+  for point in points {
+    rows.push(elastic_cells(point, recording.step) + [flag(point.is_too_short)])
+  }
+
+  summary(recording, damping) + aligned(rows)
+}
