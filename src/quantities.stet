@@ -16,3 +16,6 @@ pub table Units | per_g: F64 {
   mps2          | gravity
   gal           | 100.0 * gravity
 }
+
+// A building's peak sway, over the sway at which its spring starts to yield.
+pub type Ductility = F64 where 1.0 <= it <= 1e9, "has to be from 1 to 1e9"
