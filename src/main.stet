@@ -3,7 +3,7 @@ import io
 import system
 import ./columns { BadFile }
 import ./formats
-import ./quantities { Damping, Seconds, Units }
+import ./quantities { Damping, Ductility, Seconds, Units }
 import ./recording { Recording }
 import ./report
 import ./spectrum
@@ -22,17 +22,20 @@ type Command =
 type PeriodCount = Int where it >= 2, "has to be at least 2"
 
 data Curves {
-  from: Seconds = 0.05,      // the shortest period, in seconds
-  to: Seconds = 10.0,        // the longest period, in seconds
+  from: Seconds = 0.05,  // the shortest period, in seconds
+  to: Seconds = 10.0,  // the longest period, in seconds
   count: PeriodCount = 200,  // how many periods
-  periods: List<Seconds>,    // use this period instead of the range (may be repeated)
+  periods: List<Seconds>,  // use this period instead of the range (may be repeated)
+  ductility: Ductility?,  // also find the strength that holds the sway to N times the yield point
 } where from <= to, "--from is above --to"
 
 Options is cli.Cli {
   step as "--step SECONDS", units as "--units", command as "COMMAND"
 }
 
-Curves is cli.Cli { periods as "-T --period SECONDS" }
+Curves is cli.Cli {
+  periods as "-T --period SECONDS", ductility as "--ductility N"
+}
 
 // An input that can't be used, with the message for the user.
 type BadInput { message: Text }
@@ -57,11 +60,10 @@ fn run_curves(options: Options, file: cli.File, curves: Curves) -> Text {
     curves.periods
   }
 
-  report.curves(
-    shaking,
-    options.damping,
-    spectrum.elastic_points(shaking, periods, options.damping),
-  )
+  points = spectrum.elastic_points(shaking, periods, options.damping)
+  designs =
+    curves.ductility.map(ductility => spectrum.designs(shaking, points, options.damping, ductility))
+  report.curves(shaking, options.damping, points, designs)
 }
 
 fn run(options: Options) -> Text {

@@ -43,6 +43,24 @@ test "a silent recording prints zeros" with scenarios {
   })
 }
 
+test "a ductility adds the strength, and what the building does with it" with scenarios {
+  with_tool(() => {
+    expect run_command("curves push --step 0.01 -T 0.5 -T 0.05 --ductility 3") == printed("""
+      # 102 samples, 0.01 s apart, damping 0.05
+      # offset removed 0 g, peak ground acceleration 0.5 g
+      period_s   psa_g  psv_m/s     sway_m  sample  time_s  strength_g  reduction  yielded_sway_m  yielded_sample   drift_m  flag
+           0.5  1.0425  0.81357   0.064741      76    0.76     0.65167     1.5998          0.1214             100  0.080935  ok
+          0.05  1.2835  0.10017  0.0007971      53    0.53           -          -               -               -         -  short
+      """)
+    expect run_command("curves silent -T 1 --ductility 3") == printed("""
+      # 3 samples, 0.01 s apart, damping 0.05
+      # offset removed 0.1 g, peak ground acceleration 0 g
+      period_s  psa_g  psv_m/s  sway_m  sample  time_s  strength_g  reduction  yielded_sway_m  yielded_sample  drift_m  flag
+             1      0        0       0       0       0           0          -               0               0        0  ok
+      """)
+  })
+}
+
 test "there are 200 periods unless asked otherwise" with scenarios {
   with_tool(() => {
     expect run_command("curves silent").stdout.lines().size == 3 + 200
@@ -59,7 +77,16 @@ test "a file that can't be used is named, and gives no curve" with scenarios {
 }
 
 test "an option out of range is refused" with scenarios {
-  option = each("--damping 1", "--step 0", "-T -1", "-T nan", "--count 1", "--from 11", "--units x")
+  option = each(
+    "--damping 1",
+    "--step 0",
+    "-T -1",
+    "-T nan",
+    "--count 1",
+    "--ductility 0.5",
+    "--from 11",
+    "--units x",
+  )
   with_tool(() => {
     result = run_command("curves silent {option}")
     expect result.exit_code == 2 and result.stdout == ""

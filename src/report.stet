@@ -5,6 +5,7 @@ import unicode
 import ./quantities { Damping, Seconds, gravity }
 import ./recording { Recording }
 import ./spectrum { Point }
+import ./strength { Design }
 
 fn number(x: F64) -> Text { printf.format_double(x, 'g', 5) }
 
@@ -40,10 +41,36 @@ fn elastic_cells(point: Point, step: Seconds) -> List<Text> {
 
 const elastic_titles: List<Text> = ["period_s", "psa_g", "psv_m/s", "sway_m", "sample", "time_s"]
 
-pub fn curves(recording: Recording, damping: Damping, points: [Point]) -> Text {
-  var rows: List<List<Text>> = [elastic_titles + ["flag"]]
-  for point in points {
-    rows.push(elastic_cells(point, recording.step) + [flag(point.is_too_short)])
+const design_titles: List<Text> = [
+  "strength_g", "reduction", "yielded_sway_m", "yielded_sample", "drift_m",
+]
+
+fn design_cells(point: Point, found: Design?) -> List<Text> {
+  design = found else return design_titles.map(_ => Text("-"))
+  [
+    number(design.strength),
+    if design.strength > 0.0 { number(point.elastic.peak / design.strength) } else { "-" },
+    number(meters(design.response.peak, point.period)),
+    "{design.response.sample}",
+    number(meters(design.response.drift, point.period)),
+  ]
+}
+
+// `designs` has an item for each point, if a ductility was chosen.
+pub fn curves(
+  recording: Recording,
+  damping: Damping,
+  points: [Point],
+  designs: List<Design?>?,
+) -> Text {
+  var titles = elastic_titles
+  if designs is not none { titles += design_titles }
+
+  var rows: List<List<Text>> = [titles + ["flag"]]
+  for i, point in points {
+    var cells = elastic_cells(point, recording.step)
+    if designs is some(found) { cells += design_cells(point, found[i]) }
+    rows.push(cells + [flag(point.is_too_short)])
   }
 
   summary(recording, damping) + aligned(rows)

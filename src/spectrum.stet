@@ -1,9 +1,10 @@
 // A response spectrum: what one recording does to buildings of many periods.
 import parallel
 import ./building { Response }
-import ./quantities { Damping, Seconds }
+import ./quantities { Damping, Ductility, Seconds }
 import ./recording { Recording }
 import ./shaker
+import ./strength { Design }
 
 pub data Point { period: Seconds, is_too_short: Bool, elastic: Response }
 
@@ -25,5 +26,20 @@ pub fn elastic_points(recording: Recording, periods: [Seconds], damping: Damping
       is_too_short: recording.is_too_short(periods[i]),
       elastic: responses[i],
     }
+  })
+}
+
+// Returns the design for each of the elastic points. One whose period is too short has none, since
+// a spring's yielding can't be followed in so few steps.
+pub fn designs(
+  recording: Recording,
+  points: [Point],
+  damping: Damping,
+  ductility: Ductility,
+) -> List<Design?> {
+  parallel.map(points, point => {
+    if point.is_too_short { return none }
+    strong = building.elastic(point.period, damping, recording.step)
+    some(strength.search(recording.ground, strong, point.elastic, ductility))
   })
 }

@@ -46,3 +46,14 @@ test "every input in range gives a finite response" {
   response = elastic_points(shaking, [period], each(0.0, 1.0 - F64.epsilon()))[0].elastic
   expect 0.0 < response.peak < 1e11 and response.drift == 0.0
 }
+
+test "each period has a design for its own building, unless it's too short" {
+  shaking = recorded(quake(3, 100))
+  found = designs(shaking, elastic_points(shaking, [0.1, 0.099, 1.0], 0.02), 0.02, 2.0)
+  expect found.map(design => design is none) == [false, true, false]
+  for (at, period) in [(0, 0.1), (2, 1.0)] {
+    design = found[at] else panic("it's there")
+    weak = building.elastic(period, 0.02, 0.01).with_strength(design.strength)
+    expect is_within(plain.shake(shaking.ground, weak).peak, 2.0 * design.strength, 1e-3)
+  }
+}
