@@ -12,6 +12,8 @@ pub table Problem   | message: LogLine {
   not_in_g          | "this PEER file doesn't hold accelerations in g"
   wrong_count       | "the number of samples isn't what the header says"
   cut_short         | "the last number has no line break after it, so it may be cut short"
+  bad_target        | "expected a period from 1e-9 to 1e9 seconds, and a positive acceleration in g"
+  empty_target      | "the target has no periods"
 }
 
 // `line` counts from 1, and is none if the problem is with the file as a whole.
