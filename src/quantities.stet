@@ -19,3 +19,6 @@ pub table Units | per_g: F64 {
 
 // A building's peak sway, over the sway at which its spring starts to yield.
 pub type Ductility = F64 where 1.0 <= it <= 1e9, "has to be from 1 to 1e9"
+
+// The most that a recording may be scaled by, up or down.
+pub type MaxScale = F64 where 1.0 <= it <= 1e9, "has to be from 1 to 1e9"

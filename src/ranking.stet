@@ -1,0 +1,52 @@
+// Chooses the recordings that match a target best.
+import ./quantities { Damping, MaxScale }
+import ./recording { Recording }
+import ./spectrum
+import ./target { Fit, Target }
+
+// `short_periods` counts the target's periods that are too short for the recording.
+pub data Candidate { name: Text, fit: Fit, short_periods: Int }
+
+// `selected` has the best match first, and `refused` has those that need too much scaling.
+pub data Ranking { selected: List<Candidate>, refused: List<Candidate> }
+
+pub fn assess(name: Str, recording: Recording, goals: Target, damping: Damping) -> Candidate {
+  points = spectrum.elastic_points(recording, goals.map(goal => goal.period), damping)
+  Candidate {
+    name,
+    fit: target.fit(goals, points.map(point => point.elastic.peak)),
+    short_periods: points.count(point => point.is_too_short),
+  }
+}
+
+fn Candidate.is_allowed(self, max_scale: MaxScale) -> Bool {
+  1.0 / max_scale <= @fit.scale <= max_scale
+}
+
+// Selects up to `count` candidates. Those that match equally well keep their order.
+pub fn rank(candidates: [Candidate], max_scale: MaxScale, count: Size) -> Ranking {
+  // None is selected that needs more than the allowed scaling.
+  claim every chosen in result.selected {
+    candidates.has(chosen) and 1.0 / max_scale <= chosen.fit.scale <= max_scale
+  }
+
+  // As many are selected as were asked for, if there are that many.
+  claim result.selected.size
+    == min(count, candidates.count(c => 1.0 / max_scale <= c.fit.scale <= max_scale))
+
+  // The best come first, and none that's left out is better than one that's selected.
+  claim every i in 1..result.selected.size {
+    result.selected[i - 1].fit.misfit <= result.selected[i].fit.misfit
+  }
+
+  claim every other in candidates {
+    if 1.0 / max_scale <= other.fit.scale <= max_scale and not result.selected.has(other) {
+      every chosen in result.selected { chosen.fit.misfit <= other.fit.misfit }
+    }
+  }
+
+  var selected = candidates.filter(candidate => candidate.is_allowed(max_scale))
+  selected.sort_by(candidate => candidate.fit.misfit)
+  selected.truncate(count)
+  Ranking { selected, refused: candidates.filter(candidate => not candidate.is_allowed(max_scale)) }
+}

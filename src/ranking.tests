@@ -1,0 +1,46 @@
+import ./helpers { is_within, quake }
+import ./quantities { Acceleration }
+import ./target { Goal, Misfit }
+
+fn candidate(name: Str, scale: F64, misfit: Misfit) -> Candidate {
+  Candidate { name, fit: Fit { scale, misfit }, short_periods: 0 }
+}
+
+fn names(candidates: [Candidate]) -> Text { candidates.map(c => c.name).join(" ") }
+
+test "a perfect match is refused if it needs too much scaling, either way" {
+  scale = each(4.0.nextafter(5.0), 0.25.nextafter(0.0), 0.0, F64.infinity(), F64.nan())
+  ranking = rank([candidate("perfect", scale, 0.0), candidate("poor", 1.0, 9.0)], 4.0, 2)
+  expect (names(ranking.selected), names(ranking.refused)) == ("poor", "perfect")
+}
+
+test "the limit itself is allowed, the best come first, and ties keep their order" {
+  candidates = [
+    candidate("a", 4.0, 0.3),
+    candidate("b", 9.0, 0.0),
+    candidate("c", 0.25, 0.1),
+    candidate("d", 1.0, 0.3),
+  ]
+
+  (count, expected) = each((0, ""), (2, "c a"), (9, "c a d"))
+  ranking = rank(candidates, 4.0, count)
+  expect (names(ranking.selected), names(ranking.refused)) == (expected, "b")
+}
+
+expect rank([], 4.0, 1) == Ranking { selected: [], refused: [] }
+
+fn scaled_quake(seed: Int, factor: F64) -> Recording {
+  Recording(0.01, quake(seed, 300).map(a => Acceleration(a * factor)))
+}
+
+test "a recording matches its own spectrum, at the scale that undoes its weakening" {
+  periods = spectrum.periods_between(0.03, 3.0, 12)
+  points = spectrum.elastic_points(scaled_quake(1, 1.0), periods, 0.02)
+  goals = points.map(point => Goal { period: point.period, level: point.elastic.peak })
+
+  own = assess("own", scaled_quake(1, 1.0 / 3.0), goals, 0.02)
+  expect is_within(own.fit.scale, 3.0, 1e-12) and own.fit.misfit < 1e-12
+  expect own.short_periods == 3
+  expect assess("other", scaled_quake(2, 1.0), goals, 0.02).fit.misfit > 0.1
+  expect assess("silent", scaled_quake(1, 0.0), goals, 0.02).fit == target.silent
+}
