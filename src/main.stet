@@ -1,12 +1,15 @@
 import cli
+import cores
 import io
 import system
 import ./columns { BadFile }
 import ./formats
-import ./quantities { Damping, Ductility, Seconds, Units }
+import ./quantities { Damping, Ductility, MaxScale, Seconds, Units }
+import ./ranking
 import ./recording { Recording }
 import ./report
 import ./spectrum
+import ./target
 
 // Shakes idealized buildings with recorded earthquakes.
 data Options {
@@ -18,16 +21,25 @@ data Options {
 
 type Command =
   | curves(recording: cli.File, Curves)  // print the peak response at each period
+  | rank(recordings: Files, Rank)        // list the recordings that best match a target curve
 
+type Files = List<cli.File> where it.size > 0
+type Top = Int where it >= 1, "has to be at least 1"
 type PeriodCount = Int where it >= 2, "has to be at least 2"
 
 data Curves {
   from: Seconds = 0.05,  // the shortest period, in seconds
   to: Seconds = 10.0,  // the longest period, in seconds
   count: PeriodCount = 200,  // how many periods
-  periods: List<Seconds>,  // use this period instead of the range (may be repeated)
+  periods: List<Seconds>,  // use this period instead of the range
   ductility: Ductility?,  // also find the strength that holds the sway to N times the yield point
 } where from <= to, "--from is above --to"
+
+data Rank {
+  target: cli.File,           // lines of a period in seconds and a pseudo-acceleration in g
+  max_scale: MaxScale = 4.0,  // refuse a recording that needs scaling up or down by more
+  top: Top?,                  // select only this many
+}
 
 Options is cli.Cli {
   step as "--step SECONDS", units as "--units", command as "COMMAND"
@@ -36,6 +48,8 @@ Options is cli.Cli {
 Curves is cli.Cli {
   periods as "-T --period SECONDS", ductility as "--ductility N"
 }
+
+Rank is cli.Cli
 
 // An input that can't be used, with the message for the user.
 type BadInput { message: Text }
@@ -66,9 +80,21 @@ fn run_curves(options: Options, file: cli.File, curves: Curves) -> Text {
   report.curves(shaking, options.damping, points, designs)
 }
 
+// A file that can't be used stops the run, since a ranking without it could pass over the best.
+fn run_rank(options: Options, files: [cli.File], rank: Rank) -> Text {
+  goals = read_file(rank.target, text => target.read_target(text))
+  candidates = cores.map(files, file => {
+    ranking.assess(file.text(), options.read_recording(file), goals, options.damping)
+  })
+
+  count = if rank.top is some(top) { min(top, files.size) } else { files.size }
+  report.ranked(ranking.rank(candidates, rank.max_scale, count), rank.max_scale)
+}
+
 fn run(options: Options) -> Text {
   match options.command {
     :curves(file, curves) => run_curves(options, file, curves)
+    :rank(files, rank) => run_rank(options, files, rank)
   }
 }
 

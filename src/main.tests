@@ -8,6 +8,11 @@ fn with_tool(scene: fn()) {
     write_file("push", "0.5\n".repeat(51) + "-0.5\n".repeat(51))
     write_file("silent", "0 0.1\n0.01 0.1\n0.02 0.1\n")
     write_file("damaged", "0 0.1\n0.01 oops\n")
+    write_file("gentle", "0.05\n".repeat(51) + "-0.05\n".repeat(51))
+    write_file("coarse", "0 0\n0.1 1\n0.2 -1\n0.3 0\n")
+
+    // This is twice the spectrum of `push`.
+    write_file("target", "0.05 2.567\n0.5 2.085\n")
     scene()
   })
 }
@@ -91,6 +96,52 @@ test "an option out of range is refused" with scenarios {
     result = run_command("curves silent {option}")
     expect result.exit_code == 2 and result.stdout == ""
     expect result.stderr.contains(option.cut(' ').0.replace("-T", "--period"))
+  })
+}
+
+const rank_all = "rank coarse gentle silent push --target target --step 0.01"
+
+test "rank lists the best first, and says why it refused the others" with scenarios {
+  with_tool(() => {
+    expect run_command(rank_all) == printed("""
+      # allowed scale 0.25 to 4
+      rank   scale  misfit  short_periods  recording
+         1       2  0.0000              1  push
+         2  2.6875  0.0428              2  coarse
+      # refused: gentle needs a scale of 20
+      # refused: silent is silent
+      """)
+  })
+}
+
+test "rank takes a limit on scaling, and on how many it selects" with scenarios {
+  with_tool(() => {
+    expect run_command("{rank_all} --max-scale 1.5") == printed("""
+      # allowed scale 0.66667 to 1.5
+      rank  scale  misfit  short_periods  recording
+      # refused: coarse needs a scale of 2.6875
+      # refused: gentle needs a scale of 20
+      # refused: silent is silent
+      # refused: push needs a scale of 2
+      """)
+    expect run_command("{rank_all} --top 1") == printed("""
+      # allowed scale 0.25 to 4
+      rank  scale  misfit  short_periods  recording
+         1      2  0.0000              1  push
+      # refused: gentle needs a scale of 20
+      # refused: silent is silent
+      """)
+  })
+}
+
+test "rank gives no ranking if any file can't be used" with scenarios {
+  with_tool(() => {
+    expect run_command("{rank_all} damaged") == refused("damaged: line 2: expected a number")
+    expect run_command("rank silent --target x") == refused("x: no such file or folder")
+    expect run_command("rank silent --target damaged")
+      == refused("damaged: line 2: expected a number")
+    expect run_command("rank --target target").exit_code == 2
+    expect run_command("{rank_all} --max-scale 0.5").exit_code == 2
   })
 }
 

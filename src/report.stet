@@ -2,10 +2,12 @@
 import math { tau }
 import printf
 import unicode
-import ./quantities { Damping, Seconds, gravity }
+import ./quantities { Damping, MaxScale, Seconds, gravity }
+import ./ranking { Ranking }
 import ./recording { Recording }
 import ./spectrum { Point }
 import ./strength { Design }
+import ./target
 
 fn number(x: F64) -> Text { printf.format_double(x, 'g', 5) }
 
@@ -74,4 +76,30 @@ pub fn curves(
   }
 
   summary(recording, damping) + aligned(rows)
+}
+
+pub fn ranked(ranking: Ranking, max_scale: MaxScale) -> Text {
+  var rows: List<List<Text>> = [["rank", "scale", "misfit", "short_periods", "recording"]]
+  for i, chosen in ranking.selected {
+    rows.push([
+      "{i + 1}",
+      number(chosen.fit.scale),
+      chosen.fit.misfit.to_fixed(4),
+      "{chosen.short_periods}",
+      chosen.name,
+    ])
+  }
+
+  var text = "# allowed scale {number(1.0 / max_scale)} to {number(max_scale)}\n" + aligned(rows)
+  for refused in ranking.refused {
+    reason = if refused.fit == target.silent {
+      "is silent"
+    } else {
+      "needs a scale of {number(refused.fit.scale)}"
+    }
+
+    text.add("# refused: {printf.replace_control_chars(refused.name)} {reason}\n")
+  }
+
+  text
 }
