@@ -1,0 +1,25 @@
+#!/bin/sh
+# Runs the built program at the size of real work, and checks the optimized code's answers.
+set -e
+demo=$(dirname "$0")/../demo
+
+# A recording of five minutes, through 500 buildings.
+python3 "$demo/make_quakes.py" long 1 60000
+"$PROGRAM" curves long/quake1.AT2 --count 500 --ductility 4 > curves
+
+# Each building's yielded sway is 4 times the sway at which its strength is reached.
+awk 'NR > 3 {
+  ductility = $9 / ($7 * 9.80665 * ($1 / 6.283185307179586) ^ 2)
+  if (ductility < 3.99 || ductility > 4.001 || $12 != "ok") { print "wrong: " $0; bad = 1 }
+} END { exit bad || NR != 503 }' curves
+
+# A building's answers don't depend on its lane, or on the buildings beside it.
+"$PROGRAM" curves long/quake1.AT2 -T 10 --ductility 4 > alone
+test "$(awk 'END { $1 = $1; print }' alone)" = "$(awk 'END { $1 = $1; print }' curves)"
+
+# Of 200 recordings, the one whose doubled spectrum is the target comes first.
+python3 "$demo/make_quakes.py" many 200 4000
+"$PROGRAM" curves many/quake77.AT2 | awk 'NR > 3 { print $1, 2 * $2 }' > target
+"$PROGRAM" rank many/* --target target --max-scale 3 > ranking
+awk 'NR == 3 { exit !($2 == 2 && $3 == 0 && $5 == "many/quake77.AT2") }' ranking
+awk 'NR > 2 && $1 != "#" && ($2 > 3 || $2 < 1 / 3) { bad = 1 } END { exit bad || NR != 202 }' ranking
