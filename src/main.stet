@@ -4,6 +4,7 @@ import io
 import system
 import ./columns { BadFile }
 import ./formats
+import ./plot
 import ./quantities { Damping, Ductility, MaxScale, Seconds, Units }
 import ./ranking
 import ./recording { Recording }
@@ -33,6 +34,7 @@ data Curves {
   count: PeriodCount = 200,  // how many periods
   periods: List<Seconds>,  // use this period instead of the range
   ductility: Ductility?,  // also find the strength that holds the sway to N times the yield point
+  plot: Bool,  // draw the curves instead of printing a table
 } where from <= to, "--from is above --to"
 
 data Rank {
@@ -77,6 +79,7 @@ fn run_curves(options: Options, file: cli.File, curves: Curves) -> Text {
   points = spectrum.elastic_points(shaking, periods, options.damping)
   designs =
     curves.ductility.map(ductility => spectrum.designs(shaking, points, options.damping, ductility))
+  if curves.plot { return plot.draw(points, designs) }
   report.curves(shaking, options.damping, points, designs)
 }
 

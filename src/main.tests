@@ -66,6 +66,14 @@ test "a ductility adds the strength, and what the building does with it" with sc
   })
 }
 
+test "--plot draws the curves" with scenarios {
+  with_tool(() => {
+    drawn = run_command("curves push --step 0.01 --from 0.05 --count 5 --ductility 2 --plot").stdout
+    expect drawn.lines()[0] == "* pseudo-acceleration in g   o strength in g   ? period too short"
+    expect drawn.lines().size == 24
+  })
+}
+
 test "there are 200 periods unless asked otherwise" with scenarios {
   with_tool(() => {
     expect run_command("curves silent").stdout.lines().size == 3 + 200

@@ -1,0 +1,32 @@
+import ./building { Response }
+import ./quantities { Seconds }
+
+fn response(peak: F64) -> Response { Response { peak, sample: 0, drift: 0.0 } }
+
+fn point(period: Seconds, peak: F64, is_too_short: Bool = false) -> Point {
+  Point { period, is_too_short, elastic: response(peak) }
+}
+
+test "marks and labels are where their values say, whatever the periods' order" {
+  points = [point(10.0, 0.0), point(0.01, 2.0, true), point(1.0, 1.0)]
+  lines = draw(points, [none, none, some(Design { strength: 0.5, response: response(1.0) })])
+    .lines()
+    .map(line => Text(line))
+
+  expect lines[1] == "       2 |?"
+  expect lines[11] == "       1 |{" ".repeat(46)}*"
+  expect lines[16] == "     0.5 |{" ".repeat(46)}o"
+  expect lines[21] == "       0 |{" ".repeat(69)}*"
+  expect lines[23] == "          {"0.01".pad_end(23)}{"0.1".pad_end(23)}{"1".pad_end(22)}10 s"
+}
+
+test "a flag isn't hidden by a mark in the same place" {
+  points = [point(0.1, 1.0, true), point(0.1001, 1.0), point(10.0, 0.0)]
+  design = some(Design { strength: 1.0, response: response(1.0) })
+  expect draw(points, [none, design, none]).lines()[1] == "       1 |?"
+}
+
+test "any spectrum can be drawn" (first: Seconds, others: List<(Seconds, u16)>) {
+  points = [point(first, 0.0)] + others.map(((period, peak)) => point(period, F64(peak)))
+  expect draw(points, none).lines()[21].contains("*")
+}
