@@ -11,6 +11,11 @@ pub type Recording {
 pub fn Recording.new(step: Seconds, samples: [Acceleration]) -> Recording {
   require samples.size > 0
 
+  // A silent recording becomes exactly zero, whatever its offset.
+  claim if samples.all(sample => sample == samples[0]) {
+    every a in result.ground { a == 0.0 }
+  }
+
   // The rounded mean of equal numbers may differ from them, which would make a silent recording
   // shake. So this averages their distances from the first, which are then exactly zero.
   first = samples[0]
@@ -25,6 +30,9 @@ const min_samples_per_cycle = 10.0
 
 // Returns whether a cycle has too few samples to trust: a peak may fall well between two of them.
 pub fn Recording.is_too_short(self, period: Seconds) -> Bool {
+  claim if period <= 9.999 * @step { result }
+  claim if period >= 10.0 * @step { not result }
+
   // The slack keeps rounding from flagging a period of exactly ten steps, such as 0.7 s at 0.07 s.
   period < min_samples_per_cycle * (1.0 - 1e-9) * @step
 }

@@ -17,6 +17,11 @@ pub fn periods_between(from: Seconds, to: Seconds, count: Int) -> List<Seconds> 
 }
 
 pub fn elastic_points(recording: Recording, periods: [Seconds], damping: Damping) -> List<Point> {
+  claim result.size == periods.size
+  claim every i, point in result {
+    point.period == periods[i] and point.is_too_short == recording.is_too_short(periods[i])
+  }
+
   buildings = periods.map(period => building.elastic(period, damping, recording.step))
   batches = buildings.chunks(shaker.lanes).list()
   responses = parallel.map(batches, batch => shaker.shake(recording.ground, batch)).join([])

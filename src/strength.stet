@@ -24,6 +24,8 @@ fn descend(
   start: Design,
   ratio: F64,
 ) -> Design {
+  claim identical(result, start) or result.holds(ductility)
+
   var held = start
   loop {
     var trials = List<Building>(), strength = held.strength
@@ -44,6 +46,10 @@ fn descend(
 
 // `strong` is a building that never yields, and `elastic` is its response.
 pub fn search(ground: [F64], strong: Building, elastic: Response, ductility: Ductility) -> Design {
+  // The building either doesn't yield at all, or yields no more than was chosen.
+  claim identical(result, Design { strength: elastic.peak, response: elastic })
+    or result.response.peak <= ductility * result.strength
+
   var design = Design { strength: elastic.peak, response: elastic }
   for ratio in ratios { design = descend(ground, strong, ductility, design, ratio) }
   design
