@@ -1,5 +1,4 @@
 // Shakes many buildings at once, one in each SIMD lane.
-import arrays
 import ./building { Building, Response }
 import ./plain
 
@@ -9,29 +8,35 @@ pub const lanes = 24
 
 // The buildings' coefficients, with a row for each and a building in each lane.
 data Rows {
-  strength: [F64; lanes],
-  stretch_from_velocity: [F64; lanes],
-  stretch_from_net: [F64; lanes],
-  stretch_from_rise: [F64; lanes],
-  velocity_from_velocity: [F64; lanes],
-  velocity_from_net: [F64; lanes],
-  velocity_from_rise: [F64; lanes],
-  velocity_from_excess: [F64; lanes],
-  drift_from_excess: [F64; lanes],
+  strength: [F64; lanes] = [0.0; lanes],
+  stretch_from_velocity: [F64; lanes] = [0.0; lanes],
+  stretch_from_net: [F64; lanes] = [0.0; lanes],
+  stretch_from_rise: [F64; lanes] = [0.0; lanes],
+  velocity_from_velocity: [F64; lanes] = [0.0; lanes],
+  velocity_from_net: [F64; lanes] = [0.0; lanes],
+  velocity_from_rise: [F64; lanes] = [0.0; lanes],
+  velocity_from_excess: [F64; lanes] = [0.0; lanes],
+  drift_from_excess: [F64; lanes] = [0.0; lanes],
 }
 
-fn Rows.of(batch: [Building; lanes]) -> Rows {
-  Rows {
-    strength: arrays.map(batch, b => b.strength),
-    stretch_from_velocity: arrays.map(batch, b => b.stretch_from_velocity),
-    stretch_from_net: arrays.map(batch, b => b.stretch_from_net),
-    stretch_from_rise: arrays.map(batch, b => b.stretch_from_rise),
-    velocity_from_velocity: arrays.map(batch, b => b.velocity_from_velocity),
-    velocity_from_net: arrays.map(batch, b => b.velocity_from_net),
-    velocity_from_rise: arrays.map(batch, b => b.velocity_from_rise),
-    velocity_from_excess: arrays.map(batch, b => b.velocity_from_excess),
-    drift_from_excess: arrays.map(batch, b => b.drift_from_excess),
+// Spare lanes are left as zeros, which never move.
+fn Rows.of(batch: [Building]) -> Rows {
+  require batch.size <= lanes
+
+  var rows = Rows {}
+  for k, building in batch {
+    rows.strength[k] = building.strength
+    rows.stretch_from_velocity[k] = building.stretch_from_velocity
+    rows.stretch_from_net[k] = building.stretch_from_net
+    rows.stretch_from_rise[k] = building.stretch_from_rise
+    rows.velocity_from_velocity[k] = building.velocity_from_velocity
+    rows.velocity_from_net[k] = building.velocity_from_net
+    rows.velocity_from_rise[k] = building.velocity_from_rise
+    rows.velocity_from_excess[k] = building.velocity_from_excess
+    rows.drift_from_excess[k] = building.drift_from_excess
   }
+
+  rows
 }
 
 // Each lane does the plain version's operations in its order, so that they agree to the last bit.
@@ -79,11 +84,8 @@ pub fn shake(ground: [F64], buildings: [Building]) -> List<Response> {
   tested claim identical(result, buildings.map(building => plain.shake(ground, building)))
 
   var responses = List<Response>()
-  for group in buildings.chunks(lanes) {
-    // Spare lanes repeat the first building, and their answers are dropped.
-    var batch = [group[0]; lanes]
-    for k, building in group { batch[k] = building }
-    responses.extend(shake_lanes(ground, Rows.of(batch))[..group.size])
+  for batch in buildings.chunks(lanes) {
+    responses.extend(shake_lanes(ground, Rows.of(batch))[..batch.size])
   }
 
   responses
