@@ -19,4 +19,19 @@
 5. Every period that's too short for the sampling rate is flagged, and no other.
 6. A recording that needs more than the allowed scaling is never selected, and no better match is
    passed over for a worse one.
-7. A damaged file is refused, and never gives a curve.
+7. A file with a bad number, uneven times or fewer samples than it declares never gives a curve.
+
+## Other rules
+- Buildings are at rest at the first sample, and stop at the last. Peaks are taken only at samples.
+- Where several strengths give the ductility, the search takes the greatest. It comes down from the
+  elastic strength in steps of 1%, so it can miss a failing range that's narrower than that.
+- Results are printed to five digits, rounded to the nearest. Decisions use the unrounded numbers.
+- A silent recording needs a strength of 0, has no reduction, and is refused by `rank`.
+- Recordings that match equally well keep their order on the command line.
+- `rank` prints nothing if any file can't be used. If it selects none, it still exits with 0.
+- A file's own time step and units win over `--step` and `--units`. `-T` wins over the range.
+- A time may be off the even grid by up to 0.3 of a step, to allow for rounding in the file.
+- A PEER file has to name G as its unit on line 3, hold as many samples as it declares, and end with
+  a space or a line break. Plain columns that are cut short can't be told from a shorter recording.
+- To keep the arithmetic finite, periods and steps are from 1e-9 to 1e9 s, and accelerations,
+  ductilities and `--max-scale` are at most 1e9. So a target can't have a period of 0.
