@@ -40,12 +40,13 @@ def write(path, ground):
             out.write("".join(f"{a:15.7E}" for a in ground[at : at + 5]) + "\n")
 
 
-if len(sys.argv) < 2:
-    sys.exit(__doc__)
+if __name__ == "__main__":
+    if len(sys.argv) < 2:
+        sys.exit(__doc__)
 
-folder = sys.argv[1]
-count = int(sys.argv[2]) if len(sys.argv) > 2 else 8
-samples = int(sys.argv[3]) if len(sys.argv) > 3 else 8000
-os.makedirs(folder, exist_ok=True)
-for number in range(1, count + 1):
-    write(os.path.join(folder, f"quake{number}.AT2"), quake(number, samples))
+    folder = sys.argv[1]
+    count = int(sys.argv[2]) if len(sys.argv) > 2 else 8
+    samples = int(sys.argv[3]) if len(sys.argv) > 3 else 8000
+    os.makedirs(folder, exist_ok=True)
+    for number in range(1, count + 1):
+        write(os.path.join(folder, f"quake{number}.AT2"), quake(number, samples))
