@@ -103,3 +103,21 @@ pub fn Building.with_strength(self, strength: F64) -> Building {
   velocity_from_excess = @velocity_from_rise * drift_from_excess
   Building { ..self, strength, drift_from_excess, velocity_from_excess }
 }
+
+// Returns the stretch and velocity after a step in which the spring doesn't yield, and the ground's
+// acceleration goes from `before` to `after`.
+pub inline fn Building.step(
+  self,
+  stretch: F64,
+  velocity: F64,
+  before: F64,
+  after: F64,
+) -> (F64, F64) {
+  (net, rise) = (-before - stretch, before - after)
+  driven_stretch = @stretch_from_net.mul_add(net, @stretch_from_rise.mul_add(rise, stretch))
+  driven_velocity = @velocity_from_net.mul_add(net, @velocity_from_rise * rise)
+  (
+    @stretch_from_velocity.mul_add(velocity, driven_stretch),
+    @velocity_from_velocity.mul_add(velocity, driven_velocity),
+  )
+}

@@ -20,7 +20,7 @@ data Rows {
 }
 
 // Spare lanes are left as zeros, which never move.
-fn Rows.of(batch: [Building]) -> Rows {
+inline fn Rows.of(batch: [Building]) -> Rows {
   require batch.size <= lanes
 
   var rows = Rows {}
@@ -89,4 +89,76 @@ pub fn shake(ground: [F64], buildings: [Building]) -> List<Response> {
   }
 
   responses
+}
+
+// How many steps there are from one Mark to the next.
+pub const leg_size = 128
+
+// The state of buildings that never yield as a leg of the recording starts, and their largest sway
+// at the samples that its steps lead to.
+pub data Mark { stretch: [F64; lanes], velocity: [F64; lanes], peak: [F64; lanes] }
+
+// The plain version's operations again, without those that do nothing unless a spring yields.
+simd fn mark_legs(ground: [F64], batch: [Building]) -> List<Mark> {
+  require batch.size <= lanes
+
+  rows = Rows.of(batch)
+  var marks = List<Mark>(), stretch = [0.0; lanes], velocity = [0.0; lanes]
+  marks.reserve(ground.size.ceil_div(leg_size))
+  for start in 0..ground.size - 1 by leg_size {
+    var mark = Mark { stretch, velocity, peak: [0.0; lanes] }, peak = [0.0; lanes]
+    for i in start + 1..min(start + leg_size + 1, ground.size) {
+      load = -ground[i - 1]
+      rise = ground[i - 1] - ground[i]
+      for k in 0..lanes {
+        net = load - stretch[k]
+
+        var next_stretch = rows.stretch_from_rise[k].mul_add(rise, stretch[k])
+        next_stretch = rows.stretch_from_net[k].mul_add(net, next_stretch)
+        stretch[k] = rows.stretch_from_velocity[k].mul_add(velocity[k], next_stretch)
+
+        var next_velocity = rows.velocity_from_rise[k] * rise
+        next_velocity = rows.velocity_from_net[k].mul_add(net, next_velocity)
+        velocity[k] = rows.velocity_from_velocity[k].mul_add(velocity[k], next_velocity)
+
+        sway = stretch[k].abs()
+        peak[k] = if peak[k] > sway { peak[k] } else { sway }
+      }
+    }
+
+    mark.peak = peak
+    marks.push(mark)
+  }
+
+  marks
+}
+
+// Finds the first leg that has the building's peak, and goes over it again for the sample.
+fn response_in_lane(ground: [F64], building: Building, marks: [Mark], lane: Size) -> Response {
+  var peak = 0.0, leg = 0
+  for i, mark in marks {
+    if mark.peak[lane] > peak { (peak, leg) = (mark.peak[lane], i) }
+  }
+
+  if peak == 0.0 { return Response { peak, sample: 0, drift: 0.0 } }
+
+  var stretch = marks[leg].stretch[lane], velocity = marks[leg].velocity[lane]
+  var sample = leg * leg_size
+  loop {
+    (stretch, velocity) = building.step(stretch, velocity, ground[sample], ground[sample + 1])
+    sample += 1
+    if stretch.abs() == peak { return Response { peak, sample, drift: 0.0 } }
+  }
+}
+
+// What a recording does to a batch of buildings that never yield.
+pub data Survey { responses: List<Response>, marks: List<Mark> }
+
+// Shakes buildings as if they had no limit to their strength. The ground has to be finite.
+pub fn survey(ground: [F64], batch: [Building]) -> Survey {
+  require batch.size <= lanes
+
+  marks = mark_legs(ground, batch)
+  responses = List.filled_by(batch.size, k => response_in_lane(ground, batch[k], marks, k))
+  Survey { responses, marks }
 }

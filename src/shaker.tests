@@ -38,3 +38,34 @@ test "still ground moves nothing" {
     expect response == Response { peak: 0.0, sample: 0, drift: 0.0 }
   }
 }
+
+fn strong_town(count: Size) -> List<Building> {
+  List.filled_by(count, i => building.elastic(0.02 + 0.07 * F64(i), 0.02 * F64(i % 5), 0.01))
+}
+
+test "a survey gets the plain version's peaks and samples, wherever a leg ends" {
+  buildings = strong_town(each(0, 1, lanes))
+  size = each(0, 1, 2, leg_size, leg_size + 1, leg_size + 2, 3 * leg_size)
+
+  // In the second of these, the peaks are at the very end.
+  ground = if each(true, false) { quake(7, size) } else { List.filled_by(size, i => F64(i * i)) }
+  expect survey(ground, buildings).responses == buildings.map(b => plain.shake(ground, b))
+}
+
+test "a survey of any shaking gets the plain version's answers" (counts: List<i8>, wait: u8) {
+  buildings = strong_town(lanes)
+  ground = List.filled(wait, 0.0) + counts.map(count => F64(count) / 64.0)
+  expect survey(ground, buildings).responses == buildings.map(b => plain.shake(ground, b))
+}
+
+test "of equal peaks in a survey, the first is reported" {
+  rigid = Building {
+    ..building.elastic(1.0, 0.0, 0.01),
+    stretch_from_velocity: 0.0,
+    stretch_from_net: 1.0,
+    stretch_from_rise: 1.0,
+  }
+
+  ground = List.filled_by(3 * leg_size, i => if i % 50 == 49 { 2.0 } else { 0.0 })
+  expect survey(ground, [rigid]).responses == [Response { peak: 2.0, sample: 49, drift: 0.0 }]
+}

@@ -24,7 +24,8 @@ pub fn elastic_points(recording: Recording, periods: [Seconds], damping: Damping
 
   buildings = periods.map(period => building.elastic(period, damping, recording.step))
   batches = buildings.chunks(shaker.lanes).list()
-  responses = parallel.map(batches, batch => shaker.shake(recording.ground, batch)).join([])
+  responses =
+    parallel.map(batches, batch => shaker.survey(recording.ground, batch).responses).join([])
   List.filled_by(periods.size, i => {
     Point {
       period: periods[i],
