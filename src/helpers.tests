@@ -1,5 +1,7 @@
 import math { pi }
 import random
+import sim
+import ./quantities { Seconds }
 
 // Returns a made-up earthquake in g: smoothed noise that swells and fades.
 pub fn quake(seed: Int, samples: Size) -> List<F64> {
@@ -16,3 +18,25 @@ pub fn quake(seed: Int, samples: Size) -> List<F64> {
 pub fn is_within(actual: F64, expected: F64, fraction: F64) -> Bool {
   (actual - expected).abs() <= fraction * expected.abs()
 }
+
+// Returns shaking of any kind, from an earthquake to a single jolt, with 2 to `most` samples.
+pub fn any_ground(seed: Int, most: Size) -> List<F64> {
+  var rng = random.new(seed)
+  size = 2 + Sim.below(most - 1)
+  (jolt, pace) = (Sim.below(size), sim.one_of([0.01, 0.1, 0.6, pi]))
+  ground = match Sim.below(7) {
+    0 => List.filled_by(size, _ => rng.normal())
+    1 => List.filled_by(size, i => (pace * F64(i)).cos())
+    2 => List.filled_by(size, i => if i == jolt { 1.0 } else { 0.0 })
+    3 => List.filled_by(size, i => if i >= jolt { 1.0 } else { -0.1 })
+    4 => quake(seed, jolt) + List.filled(size - jolt, 0.0)
+    5 => quake(seed, jolt) + quake(seed + 1, size - jolt)
+    else => quake(seed, size)
+  }
+
+  scale = sim.one_of([1.0, 1.0, 1e-80, 1e6])
+  ground.map(a => a * scale)
+}
+
+// Returns a period that isn't too short for a step of 0.01 s.
+pub fn any_period() -> Seconds { Seconds(0.1 * 1.01.powi(Sim.below(sim.one_of([200, 600])))) }

@@ -76,9 +76,12 @@ fn run_curves(options: Options, file: cli.File, curves: Curves) -> Text {
     curves.periods
   }
 
-  points = spectrum.elastic_points(shaking, periods, options.damping)
-  designs =
-    curves.ductility.map(ductility => spectrum.designs(shaking, points, options.damping, ductility))
+  spectrum.Spectrum { points, designs } = if curves.ductility is some(ductility) {
+    spectrum.with_designs(shaking, periods, options.damping, ductility)
+  } else {
+    spectrum.Spectrum { points: spectrum.elastic_points(shaking, periods, options.damping) }
+  }
+
   if curves.plot { return plot.draw(points, designs) }
   report.curves(shaking, options.damping, points, designs)
 }

@@ -35,17 +35,43 @@ pub fn elastic_points(recording: Recording, periods: [Seconds], damping: Damping
   })
 }
 
-// Returns the design for each of the elastic points. One whose period is too short has none, since
+// `designs` has an item for each point, if a ductility was chosen.
+pub data Spectrum { points: List<Point>, designs: List<Design?>? = none }
+
+// Returns the elastic points and their designs. One whose period is too short has no design, since
 // a spring's yielding can't be followed in so few steps.
-pub fn designs(
+pub fn with_designs(
   recording: Recording,
-  points: [Point],
+  periods: [Seconds],
   damping: Damping,
   ductility: Ductility,
-) -> List<Design?> {
-  parallel.map(points, point => {
-    if point.is_too_short { return none }
-    strong = building.elastic(point.period, damping, recording.step)
-    some(strength.search(recording.ground, strong, point.elastic, ductility))
+) -> Spectrum {
+  // The longest periods take the most time, and usually come last. So the cores start from there.
+  batches = periods.filter(period => not recording.is_too_short(period)).reversed()
+  found = parallel.map(batches.chunks(shaker.lanes).list(), batch => {
+    buildings = batch.map(period => building.elastic(period, damping, recording.step))
+    survey = shaker.survey(recording.ground, buildings)
+    designs = strength.search_all(recording.ground, buildings, damping, survey, ductility)
+    List.filled_by(batch.size, k => (survey.responses[k], designs[k]))
   })
+
+  var long = found.join([])
+  var short = elastic_points(
+    recording,
+    periods.filter(period => recording.is_too_short(period)),
+    damping,
+  ).reversed()
+  var points = List<Point>(), designs = List<Design?>()
+  for period in periods {
+    if recording.is_too_short(period) {
+      points.push(short.pop() else panic("each short period has a point"))
+      designs.push(none)
+    } else {
+      (elastic, design) = long.pop() else panic("each other period has a design")
+      points.push(Point { period, is_too_short: false, elastic })
+      designs.push(design)
+    }
+  }
+
+  Spectrum { points, designs }
 }

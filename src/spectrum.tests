@@ -49,11 +49,18 @@ test "every input in range gives a finite response" {
 
 test "each period has a design for its own building, unless it's too short" {
   shaking = recorded(quake(3, 100))
-  found = designs(shaking, elastic_points(shaking, [0.1, 0.099, 1.0], 0.02), 0.02, 2.0)
+  found = with_designs(shaking, [0.1, 0.099, 1.0], 0.02, 2.0).designs else panic("it has them")
   expect found.map(design => design is none) == [false, true, false]
   for (at, period) in [(0, 0.1), (2, 1.0)] {
     design = found[at] else panic("it's there")
     weak = building.elastic(period, 0.02, 0.01).with_strength(design.strength)
     expect is_within(plain.shake(shaking.ground, weak).peak, 2.0 * design.strength, 1e-3)
   }
+}
+
+test "the points beside the designs are the elastic ones, in order" {
+  shaking = recorded(quake(3, 20))
+  periods = List.filled_by(40, i => Seconds(0.02 * F64(1 + i * 7 % 13)))
+  found = with_designs(shaking, periods, 0.05, 1.1)
+  expect found.points == elastic_points(shaking, periods, 0.05)
 }
