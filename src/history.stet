@@ -2,47 +2,35 @@
 // matter to a search, so each leg is only worked out when it's first asked for.
 import hint
 import ./building { Building }
-import ./recurrence { Recurrence }
+import ./recurrence { Recurrence, Stride }
+import ./rows { larger, width }
 import ./shaker { Mark, leg_size }
 
-// How many samples are worked on at once.
-pub const width = 8
+pub const posts = leg_size / width + 1
 
-// The stretch at the sample that a leg starts from, and at those that its steps lead to. Whole rows
-// can be read from any of those, as there's some padding after them.
-pub type Leg = [F64; leg_size + width]
+// `stretches` starts at the sample that a leg starts from, and goes on to those that its steps lead
+// to. `posts` has the first of those and each that's a whole number of rows on, and the ones
+// between are within `sag` of a straight line. Both have padding, so that whole rows can be read.
+pub data Leg {
+  stretches: [F64; leg_size + width] = [0.0; leg_size + width],
+  posts: [F64; 2 * posts] = [0.0; 2 * posts],
+  sag: F64 = 0.0,
+}
 
 // A leg's starting state, its largest sway, and the largest from there to the end of the recording.
 data Summary { stretch: F64, velocity: F64, peak: F64, later_peak: F64, place: Size? = none }
 
-// How the next `width` stretches depend on the last two, and on the ground from the first of those.
-data Stride {
-  from_before: [F64; width] = [0.0; width],
-  from_now: [F64; width] = [0.0; width],
-  from_ground: [[F64; width]; width + 2] = [[0.0; width]; width + 2],
+// The first `used` of `legs` have been worked out, and the rest are spare room.
+pub type History {
+  building: Building,
+  stride: Stride,
+  summaries: List<Summary>,
+  legs: List<Leg>,
+  used: Size = 0,
 }
-
-fn Stride.of(motion: Recurrence) -> Stride {
-  var stride = Stride {}, before = 0.0, now = 1.0
-  for k in 0..width {
-    for step in 0..width - k {
-      for tap in 0..3 {
-        stride.from_ground[step + tap][step + k] += now * motion.from_ground[tap]
-      }
-    }
-
-    (before, now) = (now, motion.from_now() * now + motion.from_before * before)
-    stride.from_now[k] = now
-    stride.from_before[k] = motion.from_before * before
-  }
-
-  stride
-}
-
-pub type History { building: Building, stride: Stride, summaries: List<Summary>, legs: List<Leg> }
 
 // `lane` is the building's place in the batch that `marks` are from.
-pub fn History.new(building: Building, marks: [Mark], lane: Size) -> History {
+pub fn History.new(building: Building, marks: [Mark], lane: Size, take room: List<Leg>) -> History {
   var summaries = marks.map(mark => Summary {
     stretch: mark.stretch[lane],
     velocity: mark.velocity[lane],
@@ -52,67 +40,76 @@ pub fn History.new(building: Building, marks: [Mark], lane: Size) -> History {
 
   var later_peak = 0.0
   for leg in reverse 0..summaries.size {
-    if summaries[leg].peak > later_peak { later_peak = summaries[leg].peak }
+    later_peak = larger(later_peak, summaries[leg].peak)
     summaries[leg].later_peak = later_peak
   }
 
-  var legs = List<Leg>()
-  legs.reserve(marks.size)
-  History { building, stride: Stride.of(Recurrence.of(building)), summaries, legs }
+  motion = Recurrence.of(building)
+  stride = Stride.of(motion.from_now(), motion.from_before, motion.from_ground)
+  History { building, stride, summaries, legs: room }
 }
+
+// Returns the memory that the legs took, for the next building to use.
+pub fn History.into_room(take self) -> List<Leg> { take @legs }
 
 pub inline fn History.peak(self, leg: Size) -> F64 { @summaries[leg].peak }
 
 pub inline fn History.peak_from(self, leg: Size) -> F64 { @summaries[leg].later_peak }
 
+// How far each sample of a row is from the post that ends it.
+const way_back = [0.875, 0.75, 0.625, 0.5, 0.375, 0.25, 0.125, 0.0]
+
 // Goes on from the first two stretches in `leg`.
 simd fn fill(edit leg: Leg, ground: [F64], stride: Stride) {
   require ground.size >= leg_size + 2
 
-  from_ground = stride.from_ground
-  var before = leg[0], now = leg[1]
+  var before = leg.stretches[0], now = leg.stretches[1], sags = [0.0; width]
+  leg.posts[0] = now
   for at in 0..leg_size by width {
-    var next = [0.0; width]
-    for tap in 0..width + 2 {
-      for k in 0..width {
-        next[k] = from_ground[tap][k].mul_add(ground[at + tap], next[k])
-      }
-    }
-
+    var next = stride.pushes(ground[at..at + width + 2])
     for k in 0..width {
       next[k] = stride.from_now[k].mul_add(now, stride.from_before[k].mul_add(before, next[k]))
     }
 
-    for k in 0..width { leg[at + 2 + k] = next[k] }
-    (before, now) = (next[width - 2], next[width - 1])
+    post = next[width - 1]
+    for k in 0..width {
+      leg.stretches[at + 2 + k] = next[k]
+      sags[k] = larger(sags[k], way_back[k].mul_add(post - now, next[k] - post).abs())
+    }
+
+    leg.posts[at / width + 1] = post
+    (before, now) = (next[width - 2], post)
   }
+
+  leg.sag = rows.largest(sags)
 }
 
 fn History.work_out(edit self, ground: [F64], leg: Size) -> Size {
   hint.no_inline()
-  rest = ground[leg * leg_size..]
-  place = @legs.size
-  @legs.push([0.0; leg_size + width])
+  place = @used
+  @used += 1
+  if place == @legs.size { @legs.push(Leg {}) }
   @summaries[leg].place = place
 
+  rest = ground[leg * leg_size..]
   start = @summaries[leg]
-  edit stretches = @legs[place]
-  stretches[0] = start.stretch
-  stretches[1] = @building.step(start.stretch, start.velocity, rest[0], rest[1]).0
+  edit found = @legs[place]
+  found.stretches[0] = start.stretch
+  found.stretches[1] = @building.step(start.stretch, start.velocity, rest[0], rest[1]).0
   if rest.size >= leg_size + 2 {
-    fill(edit stretches, rest, @stride)
+    fill(edit found, rest, @stride)
   } else {
     var padded = [0.0; leg_size + 2]
     padded[..rest.size].copy_from(rest)
-    fill(edit stretches, padded, @stride)
+    fill(edit found, padded, @stride)
   }
 
   place
 }
 
-// Returns where a leg is kept, for `stretches`.
+// Returns the place where a leg is kept, for `at`.
 pub inline fn History.find(edit self, ground: [F64], leg: Size) -> Size {
   @summaries[leg].place else @work_out(ground, leg)
 }
 
-pub inline fn History.stretches(self, place: Size) -> read Leg { @legs[place] }
+pub inline fn History.at(self, place: Size) -> read Leg { @legs[place] }

@@ -10,6 +10,7 @@
 // can't change, and no number that's printed comes from it.
 import ./building { Building }
 import ./quantities { Damping }
+import ./rows { Row, width }
 
 pub data Recurrence { from_stretch: F64, from_free: F64, from_before: F64, from_ground: [F64; 3] }
 
@@ -40,10 +41,58 @@ pub fn Recurrence.of(building: Building) -> Recurrence {
 // How much of this sample's stretch goes into the next one's, while the spring doesn't slip.
 pub inline fn Recurrence.from_now(self) -> F64 { @from_stretch + @from_free }
 
-// Returns the ground's part in the stretch after `sample`.
+// Returns the ground's part in the next sample's `free`.
 pub inline fn Recurrence.push(self, ground: [F64], sample: Size) -> F64 {
   earlier = @from_ground[1].mul_add(ground[sample], @from_ground[0] * ground[sample - 1])
   @from_ground[2].mul_add(ground[sample + 1], earlier)
+}
+
+// Returns the next sample's `free`.
+pub inline fn Recurrence.next(self, stretch: F64, free: F64, before: F64, push: F64) -> F64 {
+  @from_stretch.mul_add(stretch, @from_free.mul_add(free, @from_before.mul_add(before, push)))
+}
+
+// A row of steps at once: how each of the next samples depends on this one, on the one before, and
+// on the ground from that one on.
+pub data Stride {
+  from_now: Row = [0.0; width],
+  from_before: Row = [0.0; width],
+  from_ground: [Row; width + 2] = [[0.0; width]; width + 2],
+}
+
+// The arguments are those of one step.
+pub fn Stride.of(from_now: F64, from_before: F64, from_ground: [F64; 3]) -> Stride {
+  var stride = Stride {}, before = 0.0, now = 1.0
+  for k in 0..width {
+    for step in 0..width - k {
+      for tap in 0..3 {
+        stride.from_ground[step + tap][step + k] += now * from_ground[tap]
+      }
+    }
+
+    (before, now) = (now, from_now * now + from_before * before)
+    stride.from_now[k] = now
+    stride.from_before[k] = from_before * before
+  }
+
+  stride
+}
+
+// Returns the ground's part in each of the next samples.
+pub inline fn Stride.pushes(self, ground: [F64]) -> Row {
+  require ground.size == width + 2
+
+  // Two sums are quicker than one, as neither waits for the other.
+  var early = [0.0; width], late = [0.0; width]
+  for tap in 0..5 {
+    for k in 0..width {
+      early[k] = @from_ground[tap][k].mul_add(ground[tap], early[k])
+      late[k] = @from_ground[tap + 5][k].mul_add(ground[tap + 5], late[k])
+    }
+  }
+
+  for k in 0..width { early[k] += late[k] }
+  early
 }
 
 // Returns how far apart two ways of rounding can leave a building after `samples`, as a fraction of

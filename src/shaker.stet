@@ -1,6 +1,7 @@
 // Shakes many buildings at once, one in each SIMD lane.
 import ./building { Building, Response }
 import ./plain
+import ./rows as vectors
 
 // Each step waits for the one before, so three vectors of eight are needed to keep AVX-512 busy.
 // With more, the rows no longer fit in its registers.
@@ -92,7 +93,7 @@ pub fn shake(ground: [F64], buildings: [Building]) -> List<Response> {
 }
 
 // How many steps there are from one Mark to the next.
-pub const leg_size = 128
+pub const leg_size = 120
 
 // The state of buildings that never yield as a leg of the recording starts, and their largest sway
 // at the samples that its steps lead to.
@@ -152,7 +153,7 @@ fn response_in_lane(ground: [F64], building: Building, marks: [Mark], lane: Size
 }
 
 // What a recording does to a batch of buildings that never yield.
-pub data Survey { responses: List<Response>, marks: List<Mark> }
+pub data Survey { responses: List<Response>, marks: List<Mark>, ground_peak: F64 }
 
 // Shakes buildings as if they had no limit to their strength. The ground has to be finite.
 pub fn survey(ground: [F64], batch: [Building]) -> Survey {
@@ -160,5 +161,5 @@ pub fn survey(ground: [F64], batch: [Building]) -> Survey {
 
   marks = mark_legs(ground, batch)
   responses = List.filled_by(batch.size, k => response_in_lane(ground, batch[k], marks, k))
-  Survey { responses, marks }
+  Survey { responses, marks, ground_peak: vectors.peak(ground) }
 }

@@ -4,10 +4,12 @@
 // bisection could land on any of them. The safe one is the greatest. So this starts at the strength
 // that never yields, and steps down until it meets one that fails, with a trial in each lane.
 import ./building { Building, Response }
+import ./history { Leg }
 import ./quantities { Damping, Ductility }
 import ./recurrence
 import ./shaker { Survey, lanes }
-import ./trials { Lanes, Rig }
+import ./trials { Rig }
+import ./yielding { Lanes }
 
 // A strength as a fraction of the building's weight, and the response with it.
 pub data Design { strength: F64, response: Response }
@@ -98,12 +100,14 @@ fn propose(
   survey: Survey,
   lane: Size,
   ductility: Ductility,
+  edit room: List<Leg>,
 ) -> Proposal? {
   peak = survey.responses[lane].peak
   if peak < faintest_peak { return none }
 
   rounding = recurrence.rounding(ground.size, strong.phase_step, damping)
-  var rig = Rig(strong, damping, survey.marks, lane), held = Proposal { strength: peak, end: 0 }
+  var rig = Rig(strong, damping, survey, lane, replace(edit room, []))
+  var held = Proposal { strength: peak, end: 0 }
   for ratio in ratios {
     var holding: Size = lanes
     while holding == lanes {
@@ -125,6 +129,7 @@ fn propose(
     }
   }
 
+  room = rig.into_room()
   held
 }
 
@@ -166,8 +171,11 @@ pub fn search_all(
       or design.response.peak <= ductility * design.strength
   }
 
-  proposals =
-    List.filled_by(batch.size, k => propose(ground, batch[k], damping, survey, k, ductility))
+  var room = List<Leg>(), proposals = List<Proposal?>()
+  room.reserve(survey.marks.size)
+  for k, strong in batch {
+    proposals.push(propose(ground, strong, damping, survey, k, ductility, edit room))
+  }
 
   // Once a spring has yielded for the last time, its response can't change.
   end = proposals.map(proposal => proposal?.end else 0).max() else 0

@@ -9,7 +9,7 @@ fn compare(ground: [F64], strong: Building, damping: Damping, fraction: F64, rat
   peak = survey.responses[0].peak
   if peak == 0.0 { return }
 
-  var strengths = [0.0; lanes], rig = Rig(strong, damping, survey.marks, 0)
+  var strengths = [0.0; lanes], rig = Rig(strong, damping, survey, 0)
   for k in 0..lanes { strengths[k] = peak * fraction * ratio.powi(k) }
   rounding = recurrence.rounding(ground.size, strong.phase_step, damping)
   outcome = rig.run(ground, strengths, rounding * peak)
@@ -38,6 +38,6 @@ test "the quiet after an earthquake is left out" {
   ground = quake(1, 500) + List.filled(2000, 0.0)
   strong = building.elastic(0.5, 0.05, 0.01)
   survey = shaker.survey(ground, [strong])
-  var rig = Rig(strong, 0.05, survey.marks, 0)
+  var rig = Rig(strong, 0.05, survey, 0)
   expect rig.run(ground, [survey.responses[0].peak / 4.0; lanes], 1e-9).end < 500
 }

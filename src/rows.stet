@@ -1,0 +1,61 @@
+// Small helpers for vector code. None is meant for NaN, and so each is an instruction or a few.
+
+// How many floats fill the widest vector.
+pub const width = 8
+
+pub type Row = [F64; width]
+
+pub inline fn larger(a: F64, b: F64) -> F64 {
+  if a > b { a } else { b }
+}
+
+pub inline fn smaller(a: F64, b: F64) -> F64 {
+  if a < b { a } else { b }
+}
+
+pub inline fn largest(row: Row) -> F64 {
+  var four = [0.0; 4], two = [0.0; 2]
+  for k in 0..4 { four[k] = larger(row[k], row[k + 4]) }
+  for k in 0..2 { two[k] = larger(four[k], four[k + 2]) }
+  larger(two[0], two[1])
+}
+
+pub inline fn total(row: Row) -> F64 {
+  var four = [0.0; 4], two = [0.0; 2]
+  for k in 0..4 { four[k] = row[k] + row[k + 4] }
+  for k in 0..2 { two[k] = four[k] + four[k + 2] }
+  two[0] + two[1]
+}
+
+// Returns `row[at]`, by a shuffle that leaves the row in its register.
+pub inline fn pick(row: Row, at: Size) -> F64 {
+  require at < width
+
+  var picked = [0.0; width]
+  for k in 0..width { picked[k] = row[at] }
+  picked[0]
+}
+
+// Returns a mask whose bit `k` is set if `test(k)` is true.
+pub inline fn mask(test: fn(Int) -> Bool) -> u8 {
+  var bits: u8 = 0
+  for k in 0..width {
+    bits |= if test(k) { u8(1) << k } else { 0 }
+  }
+
+  bits
+}
+
+// Returns the largest distance from zero in `values`, or 0 if there are none.
+pub simd fn peak(values: [F64]) -> F64 {
+  var peaks = [0.0; 4 * width], at: Size = 0
+  while at + peaks.size <= values.size {
+    for k in 0..peaks.size { peaks[k] = larger(peaks[k], values[at + k].abs()) }
+    at += peaks.size
+  }
+
+  var peak = 0.0
+  for value in peaks { peak = larger(peak, value) }
+  for value in values[at..] { peak = larger(peak, value.abs()) }
+  peak
+}
