@@ -1,4 +1,5 @@
-// Reads a recording from the bytes of a file.
+// Reads a recording from the bytes of a file. This is the plain version, which says what a file
+// means and what can be wrong with it. Most are read by intake.stet, which has to agree with it.
 import ./columns { BadFile, Row }
 import ./quantities { Acceleration, Seconds, Units }
 import ./recording { Recording }
@@ -6,7 +7,7 @@ import ./recording { Recording }
 // What to assume where a file doesn't say.
 pub data Defaults { step: Seconds? = none, units: Units = :g }
 
-fn acceleration(value: F64, units: Units, line: Int) -> Acceleration {
+fn acceleration(value: F64, units: Units, line: Int) -> F64 {
   Acceleration.of(value / units.per_g) else fail BadFile { problem: :huge_acceleration, line }
 }
 
@@ -66,9 +67,13 @@ fn read_count_and_step(line: [u8]) -> (Int, Seconds)? {
   (try count.to_int(), try Seconds.of(try step.trim_suffix("SEC").to_float()))
 }
 
-// Reads the AT2 format of the PEER ground motion database: four lines of header, and then
-// accelerations in g, several to a line.
-fn read_peer(lines: [[u8]]) -> Recording {
+// `lines` has at least the first four of a file, if it has that many.
+pub fn is_peer(lines: [[u8]]) -> Bool {
+  lines.get(3) is some(line) and line.cut('#').0.contains("NPTS")
+}
+
+// Returns the number of samples and the step that a PEER file declares.
+pub fn read_peer_header(lines: [[u8]]) -> (Int, Seconds) {
   require lines.size >= 4
 
   // The database's velocity and displacement files look just the same, apart from this line.
@@ -76,9 +81,16 @@ fn read_peer(lines: [[u8]]) -> Recording {
     fail BadFile { problem: :not_in_g, line: 3 }
   }
 
-  (count, step) = read_count_and_step(lines[3]) else fail BadFile { problem: :bad_header, line: 4 }
+  read_count_and_step(lines[3]) else fail BadFile { problem: :bad_header, line: 4 }
+}
 
-  var samples = List<Acceleration>()
+// Reads the AT2 format of the PEER ground motion database: four lines of header, and then
+// accelerations in g, several to a line.
+fn read_peer(lines: [[u8]]) -> Recording {
+  require lines.size >= 4
+
+  (count, step) = read_peer_header(lines)
+  var samples = List<F64>()
   for i in 4..lines.size {
     for word in lines[i].words() {
       samples.push(acceleration(columns.number(word, i + 1), :g, i + 1))
@@ -99,6 +111,5 @@ fn read_peer(lines: [[u8]]) -> Recording {
 // Reads a file in either format.
 pub fn read_recording(text: [u8], defaults: Defaults) -> Recording {
   lines = text.split('\n').list()
-  is_peer = lines.get(3) is some(line) and line.cut('#').0.contains("NPTS")
-  if is_peer { read_peer(lines) } else { read_columns(text, defaults) }
+  if is_peer(lines) { read_peer(lines) } else { read_columns(text, defaults) }
 }

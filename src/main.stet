@@ -4,6 +4,7 @@ import io
 import system
 import ./columns { BadFile }
 import ./formats
+import ./intake
 import ./plot
 import ./quantities { Damping, Ductility, MaxScale, Seconds, Units }
 import ./ranking
@@ -56,16 +57,38 @@ Rank is cli.Cli
 // An input that can't be used, with the message for the user.
 type BadInput { message: Text }
 
-fn read_file<T: Owned>(file: cli.File, parse: fn([u8]) -> T fails BadFile) -> T {
-  text = io.read(file.path()) catch e { fail BadInput { message: "{e.unquoted()}" } }
+fn unreadable(error: io.Error) -> BadInput { BadInput { message: "{error.unquoted()}" } }
+
+fn parse_file<T: Owned>(file: cli.File, text: [u8], parse: fn([u8]) -> T fails BadFile) -> T {
   parse(text) catch e { fail BadInput { message: "{file.text()}: {e}" } }
 }
 
+// Returns none if the file has to be read the plain way, as it does if it changes meanwhile.
+fn read_quickly(opened: io.File, size: Size, defaults: formats.Defaults) -> Recording? {
+  opened.fail_if_changed(() => {
+    intake.read(size, defaults, (at, edit into) => opened.read_at(at, edit into))
+  }) catch _ {
+    none
+  }
+}
+
 fn Options.read_recording(self, file: cli.File) -> Recording {
-  read_file(file, text => formats.read_recording(text, formats.Defaults {
-    step: @step,
-    units: @units,
-  }))
+  defaults = formats.Defaults { step: @step, units: @units }
+  text = {
+    opened = io.open(file.path())
+    stat = opened.stat()
+    if stat.kind is not :file {
+      // A pipe can only be opened once.
+      opened.read_all()
+    } else {
+      if read_quickly(opened, stat.size, defaults) is some(recording) { return recording }
+      io.read(file.path())
+    }
+  } catch e {
+    fail unreadable(e)
+  }
+
+  parse_file(file, text, bytes => formats.read_recording(bytes, defaults))
 }
 
 fn run_curves(options: Options, file: cli.File, curves: Curves) -> Text {
@@ -88,7 +111,8 @@ fn run_curves(options: Options, file: cli.File, curves: Curves) -> Text {
 
 // A file that can't be used stops the run, since a ranking without it could pass over the best.
 fn run_rank(options: Options, files: [cli.File], rank: Rank) -> Text {
-  goals = read_file(rank.target, text => target.read_target(text))
+  text = io.read(rank.target.path()) catch e { fail unreadable(e) }
+  goals = parse_file(rank.target, text, bytes => target.read_target(bytes))
   candidates = cores.map(files, file => {
     ranking.assess(file.text(), options.read_recording(file), goals, options.damping)
   })

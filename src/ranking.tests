@@ -1,5 +1,4 @@
 import ./helpers { is_within, quake }
-import ./quantities { Acceleration }
 import ./target { Goal, Misfit }
 
 fn candidate(name: Str, scale: F64, misfit: Misfit) -> Candidate {
@@ -30,7 +29,7 @@ test "the limit itself is allowed, the best come first, and ties keep their orde
 expect rank([], 4.0, 1) == Ranking { selected: [], refused: [] }
 
 fn scaled_quake(seed: Int, factor: F64) -> Recording {
-  Recording(0.01, quake(seed, 300).map(a => Acceleration(a * factor)))
+  Recording(0.01, quake(seed, 300).map(a => a * factor))
 }
 
 test "a recording matches its own spectrum, at the scale that undoes its weakening" {

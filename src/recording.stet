@@ -7,12 +7,12 @@ pub type Recording {
   pub readonly offset: F64,
 }
 
-// The offset is the mean of the samples.
-pub fn Recording.new(step: Seconds, samples: [Acceleration]) -> Recording {
-  require samples.size > 0
+// The offset is the mean of the samples, which are Accelerations.
+pub fn Recording.new(step: Seconds, take samples: List<F64>) -> Recording {
+  require samples.size > 0, Acceleration.of(samples[0]) is not none
 
   // A silent recording becomes exactly zero, whatever its offset.
-  claim if samples.all(sample => sample == samples[0]) {
+  tested claim if samples.all(sample => sample == samples[0]) {
     every a in result.ground { a == 0.0 }
   }
 
@@ -23,7 +23,9 @@ pub fn Recording.new(step: Seconds, samples: [Acceleration]) -> Recording {
   for sample in samples { total += sample - first }
   mean = total / F64(samples.size)
 
-  Recording { step, ground: samples.map(sample => sample - first - mean), offset: first + mean }
+  var ground = samples
+  for edit sample in ground { sample = sample - first - mean }
+  Recording { step, ground, offset: first + mean }
 }
 
 const min_samples_per_cycle = 10.0

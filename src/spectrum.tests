@@ -2,7 +2,7 @@ import ./helpers { is_within, quake }
 import ./plain
 import ./quantities { Acceleration }
 
-fn recorded(ground: [F64]) -> Recording { Recording(0.01, ground.map(a => Acceleration(a))) }
+fn recorded(ground: [F64]) -> Recording { Recording(0.01, ground) }
 
 test "periods are evenly spaced on a logarithmic scale" {
   periods = periods_between(1e-9, 1e9, 19)

@@ -1,0 +1,168 @@
+// Reads an ordinary recording quickly, a piece at a time. It gives up on a file that has anything
+// unusual or wrong in it, and leaves that to formats.stet.
+import ./columns
+import ./fields { Layout }
+import ./formats { Defaults }
+import ./quantities { Acceleration, Seconds }
+import ./recording { Recording }
+import ./rows
+import ./words { Shape, lead, trail }
+
+// What the top of a file says about the rest.
+type Form = peer(count: Int, step: Seconds) | one_column | two_columns
+
+// Returns a file's form and where its numbers start. `top` is whole lines, and at least four unless
+// that's all there is.
+fn read_top(top: [u8]) -> (Form, Size)? {
+  lines = top.split_n('\n', 5)
+  if formats.is_peer(lines) {
+    (count, step) = formats.read_peer_header(lines) catch _ { return none }
+    return (:peer(count, step), top.size - (try lines.get(4)).size)
+  }
+
+  var at = top.size - (top.strip_prefix("\u{feff}") else top).size
+  loop {
+    line = top[at..at + (try top[at..].find('\n'))]
+    if not line.cut('#').0.trim().is_empty() {
+      row = try (columns.read_rows(line) catch _ { return none }).first()
+      return (if row.second is none { :one_column } else { :two_columns }, at)
+    }
+
+    at += line.size + 1
+  }
+}
+
+// Reads a PEER file's lines from `start`, and returns where it stopped. Unless they're the last, it
+// may leave a few for the next call.
+fn read_fields(
+  text: [u8],
+  start: Size,
+  end: Size,
+  is_last: Bool,
+  edit layout: Layout,
+  edit numbers: List<F64>,
+) -> Size? {
+  var at = start
+  loop {
+    lines = layout.lines_in(end - at)
+    if lines == 0 { break }
+
+    stop = at + lines * layout.line_size()
+    if layout.read(text, at, lines, edit numbers) {
+      at = stop
+    } else {
+      line_end = stop + (try text[stop - 1..end].find('\n'))
+      if not words.read(text, at, line_end, :any_count, edit numbers) { return none }
+      at = line_end
+    }
+  }
+
+  if at > start and not is_last { return at }
+  if words.read(text, at, end, :any_count, edit numbers) { end } else { none }
+}
+
+// Reads lines of columns. Blank ones are only allowed before and after the rest.
+fn read_columns(text: [u8], start: Size, end: Size, shape: Shape, edit numbers: List<F64>) -> Bool {
+  from = end - text[start..end].trim_start().size
+  if from == end { return true }
+
+  last = from + text[from..end].trim_end().size
+  words.read(text, from, last + text[last..end].find_or_end('\n') + 1, shape, edit numbers)
+}
+
+// Returns the step between the times, which are every other number, unless they're uneven.
+simd fn even_step(numbers: [F64]) -> Seconds? {
+  require numbers.size >= 4
+
+  count = numbers.size / 2
+  start = numbers[0]
+  step = try Seconds.of((numbers[2 * count - 2] - start) / F64(count - 1))
+  var uneven = 0
+  for i in 1..count {
+    time = numbers[2 * i]
+    uneven += Int((time - numbers[2 * i - 2] - step).abs() > 0.3 * step)
+    uneven += Int((time - start - F64(i) * step).abs() > 0.3 * step)
+  }
+
+  if uneven == 0 { step } else { none }
+}
+
+fn finish(form: Form, take numbers: List<F64>, defaults: Defaults) -> Recording? {
+  var samples = numbers
+  step = match form {
+    :peer(count, step) => if samples.size == count { step } else { return none }
+    :one_column => try defaults.step
+    :two_columns => {
+      if samples.size < 4 { return none }
+
+      step = try even_step(samples)
+      for i in 0..samples.size / 2 { samples[i] = samples[2 * i + 1] }
+      samples.truncate(samples.size / 2)
+      step
+    }
+  }
+
+  if form is not :peer(_, _) and defaults.units is not :g {
+    per_g = defaults.units.per_g
+    for edit sample in samples { sample /= per_g }
+  }
+
+  if samples.size < 2 or Acceleration.of(rows.peak(samples)) is none { return none }
+  Recording(step, samples)
+}
+
+// Returns what `formats.read_recording` does for a file of `size` bytes, or else none. `read_at`
+// fills a buffer from an offset in it, and returns how many bytes it got.
+pub fn read<E>(
+  size: Size,
+  defaults: Defaults,
+  read_at: fn(Size, edit [u8]) -> Int fails E,
+  piece: Size = 65536,
+) -> Recording? {
+  var buffer = List.filled(lead + min(piece, size) + 1 + trail, u8(0))
+  var numbers = List<F64>(), form: Form? = none, layout: Layout? = none, offset: Size = 0
+  while offset < size {
+    wanted = min(piece, size - offset)
+    is_last = offset + wanted == size
+    if read_at(offset, edit buffer[lead..lead + wanted]) != wanted { return none }
+
+    last_byte = buffer[lead + wanted - 1]
+    buffer[lead + wanted] = '\n'
+    var start: Size = lead
+    end = lead
+      + if is_last { wanted + 1 } else { (try buffer[lead..lead + wanted].find_last('\n')) + 1 }
+    if form is none {
+      top = buffer[lead..end]
+      if not is_last and top.split_n('\n', 5).size < 5 { return none }
+
+      (found, skipped) = try read_top(top)
+      form = found
+      start += skipped
+      if found is :peer(count, _) {
+        layout = Layout.of(buffer[start..end])
+        numbers.reserve(count.clamp(0, size / 2) + rows.width)
+      } else {
+        numbers.reserve(size / 8)
+      }
+    }
+
+    var stop = end
+    is_read = match try form {
+      :one_column => read_columns(buffer, start, end, :one_column, edit numbers)
+      :two_columns => read_columns(buffer, start, end, :two_columns, edit numbers)
+      :peer(_, _) => if is_last and not last_byte.is_space() {
+        false
+      } else if edit layout is some(fixed) {
+        stop = try read_fields(buffer, start, end, is_last, edit fixed, edit numbers)
+        true
+      } else {
+        words.read(buffer, start, end, :any_count, edit numbers)
+      }
+    }
+
+    if not is_read { return none }
+    offset += stop - lead
+  }
+
+  finish(try form, numbers, defaults)
+}
