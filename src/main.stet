@@ -10,6 +10,7 @@ import ./quantities { Damping, Ductility, MaxScale, Seconds, Units }
 import ./ranking
 import ./recording { Recording }
 import ./report
+import ./screening
 import ./spectrum
 import ./target
 
@@ -109,15 +110,28 @@ fn run_curves(options: Options, file: cli.File, curves: Curves) -> Text {
   report.curves(shaking, options.damping, points, designs)
 }
 
+const first_round = 32
+
 // A file that can't be used stops the run, since a ranking without it could pass over the best.
 fn run_rank(options: Options, files: [cli.File], rank: Rank) -> Text {
   text = io.read(rank.target.path()) catch e { fail unreadable(e) }
   goals = parse_file(rank.target, text, bytes => target.read_target(bytes))
-  candidates = cores.map(files, file => {
-    ranking.assess(file.text(), options.read_recording(file), goals, options.damping)
-  })
-
   count = if rank.top is some(top) { min(top, files.size) } else { files.size }
+
+  // Each round doubles the files that are done, and its best set the bar for the next.
+  var candidates = List<ranking.Candidate>(), done: Size = 0
+  while done < files.size {
+    round = files[done..].first_items(max(done, first_round))
+    cutoff = screening.cutoff(candidates, rank.max_scale, count)
+    found = cores.map(round.chunks(min(round.size.ceil_div(first_round), 32)).list(), batch => {
+      var screen = screening.Screen(goals, options.damping, rank.max_scale)
+      batch.filter_map(file => screen.assess(file.text(), options.read_recording(file), cutoff))
+    })
+
+    for batch in take found { candidates.append(batch) }
+    done += round.size
+  }
+
   report.ranked(ranking.rank(candidates, rank.max_scale, count), rank.max_scale)
 }
 

@@ -153,6 +153,23 @@ test "rank gives no ranking if any file can't be used" with scenarios {
   })
 }
 
+test "the best of a library that takes several rounds are selected, wherever they are"
+    with scenarios {
+  with_tool(() => {
+    library = "{"coarse ".repeat(70)}push gentle {"coarse ".repeat(70)}push"
+    expect run_command("rank {library} --target target --step 0.01 --top 3") == printed("""
+      # allowed scale 0.25 to 4
+      rank   scale  misfit  short_periods  recording
+         1       2  0.0000              1  push
+         2       2  0.0000              1  push
+         3  2.6875  0.0428              2  coarse
+      # refused: gentle needs a scale of 20
+      """)
+    expect run_command("rank {library} x damaged --target target --step 0.01")
+      == refused("x: no such file or folder")
+  })
+}
+
 test "a reader that goes away ends the tool with 141" with scenarios {
   with_tool(() => {
     process = start_command("curves silent")

@@ -19,7 +19,7 @@ pub fn assess(name: Str, recording: Recording, goals: Target, damping: Damping) 
   }
 }
 
-fn Candidate.is_allowed(self, max_scale: MaxScale) -> Bool {
+pub fn Candidate.is_allowed(self, max_scale: MaxScale) -> Bool {
   1.0 / max_scale <= @fit.scale <= max_scale
 }
 

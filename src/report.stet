@@ -9,7 +9,7 @@ import ./spectrum { Point }
 import ./strength { Design }
 import ./target
 
-fn number(x: F64) -> Text { printf.format_double(x, 'g', 5) }
+pub fn number(x: F64) -> Text { printf.format_double(x, 'g', 5) }
 
 // Turns a length as a Response gives it into meters.
 fn meters(scaled: F64, period: Seconds) -> F64 { scaled * gravity * (period / tau).powi(2) }

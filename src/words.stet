@@ -101,7 +101,10 @@ inline fn from_digits(digits: Words) -> Words {
 inline fn convert(early: [u64], late: [u64], sizes: [u64]) -> Row {
   require early.size == width, late.size == width, sizes.size == width
 
-  var high = [u64(0); width], low = [u64(0); width], places = [u64(0); width], wrong = [u64(0); width]
+  var high = [u64(0); width]
+  var low = [u64(0); width]
+  var places = [u64(0); width]
+  var wrong = [u64(0); width]
   for k in 0..width {
     whole_size = sizes[k] >> 1
     tail = late[k] >> 32
@@ -126,7 +129,8 @@ inline fn convert(early: [u64], late: [u64], sizes: [u64]) -> Row {
     first_moved = if points == 0 { 0 } else { first_point -% 1 }
     second_moved = second_point.saturating_sub(1)
     high[k] = (first_digits & ~first_moved) | ((first_digits & first_moved) <<% 8)
-    low[k] = (second_digits & ~second_moved) | ((second_digits & second_moved) <<% 8)
+    low[k] = (second_digits & ~second_moved)
+      | ((second_digits & second_moved) <<% 8)
       | ((first_digits & first_moved) >> 56)
 
     moved = u64(first_moved.count_ones() + second_moved.count_ones()) >> 3

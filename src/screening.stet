@@ -1,0 +1,95 @@
+// Spares most of a library's recordings from being assessed exactly. An estimate is enough if it
+// shows that a recording can't be selected, and settles whatever is printed about it.
+import ./building
+import ./estimate { Group }
+import ./outline { Outline }
+import ./quantities { Damping, MaxScale, Seconds }
+import ./ranking { Candidate }
+import ./recording { Recording }
+import ./report
+import ./rows { width }
+import ./target { Fit, Target }
+
+// A target's buildings for one time step, from the shortest period to the longest.
+data Town { step: Seconds, groups: List<Group> }
+
+// `sorted` is the target in that order, and `towns` has those for the steps that were met.
+pub type Screen {
+  goals: Target,
+  sorted: Target,
+  damping: Damping,
+  max_scale: MaxScale,
+  towns: List<Town> = [],
+}
+
+pub fn Screen.new(goals: Target, damping: Damping, max_scale: MaxScale) -> Screen {
+  Screen { goals, sorted: goals.sorted_by(goal => goal.period), damping, max_scale }
+}
+
+fn Screen.town(edit self, step: Seconds) -> Size {
+  if @towns.find_where(town => town.step == step) is some(at) { return at }
+
+  buildings = @sorted.map(goal => building.elastic(goal.period, @damping, step))
+  groups = buildings.chunks(width).map(batch => Group.of(batch, @damping))
+  @towns.push(Town { step, groups })
+  @towns.size - 1
+}
+
+// The exact scale is within a fraction `scale_error` of this one, and the exact misfit is at least
+// `least_misfit`.
+data RoughFit { fit: Fit, scale_error: F64, least_misfit: F64 }
+
+// Beyond this error, a logarithm is too far from a straight line.
+const roughest = 1e-3
+
+fn Screen.rough_fit(edit self, recording: Recording) -> RoughFit? {
+  shape = Outline.of(recording.ground)
+  if shape.peak < estimate.faintest { return none }
+
+  var peaks = List<F64>(), errors = List<F64>()
+  town = @town(recording.step)
+  for group in @towns[town].groups {
+    for found in group.estimates(recording.ground, shape).first_items(@sorted.size - peaks.size) {
+      if not (found.error < roughest * found.peak) { return none }
+
+      peaks.push(found.peak)
+      errors.push(1.01 * found.error / found.peak)
+    }
+  }
+
+  // The fit's own rounding differs too, as its sums are in another order.
+  rounding = 1e-12 * F64(peaks.size)
+  fit = target.fit(@sorted, peaks)
+  RoughFit {
+    fit,
+    scale_error: 1.01 * errors.sum() / F64(errors.size) + rounding,
+    least_misfit: fit.misfit - (errors.sum(e => e * e) / F64(errors.size)).sqrt() - rounding,
+  }
+}
+
+// Returns what `ranking.assess` does, with two exceptions that change nothing that's printed. It's
+// none if the scale is allowed and the misfit is above `cutoff`, and may be rough if it's refused.
+pub fn Screen.assess(edit self, name: Str, recording: Recording, cutoff: F64) -> Candidate? {
+  if @rough_fit(recording) is some(rough) {
+    (low, high) =
+      (rough.fit.scale * (1.0 - rough.scale_error), rough.fit.scale * (1.0 + rough.scale_error))
+    if 1.0 / @max_scale <= low and high <= @max_scale and rough.least_misfit > cutoff {
+      return none
+    }
+
+    if (high < 1.0 / @max_scale or low > @max_scale) and report.number(low) == report.number(high) {
+      short_periods = @goals.count(goal => recording.is_too_short(goal.period))
+      return Candidate { name, fit: rough.fit, short_periods }
+    }
+  }
+
+  ranking.assess(name, recording, @goals, @damping)
+}
+
+// Returns the misfit that a later recording mustn't exceed, to be among the best `count`.
+pub fn cutoff(candidates: [Candidate], max_scale: MaxScale, count: Size) -> F64 {
+  var misfits =
+    candidates.filter_map(c => if c.is_allowed(max_scale) { F64(c.fit.misfit) } else { none })
+  misfits.sort_by(misfit => misfit)
+  misfits.get(count - 1) else F64.infinity()
+}
