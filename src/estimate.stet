@@ -185,7 +185,8 @@ inline fn Group.walk(self, ground: [F64], edit pair: Pair, edit peaks: Row) {
   for k in 0..width { peaks[k] = larger(peaks[k], most[k] * @unit[k].abs()) }
 }
 
-simd fn Group.walk_all(self, ground: [F64], shape: Outline) -> Row {
+simd fn Group.walk_all(self, shape: Outline) -> Row {
+  ground = shape.ground
   group = copy self
   var pair = group.first_step([0.0; width], [0.0; width], ground), peaks = [0.0; width]
   for look, ceiling in @ceilings(shape) {
@@ -270,7 +271,8 @@ inline fn Group.find_suspects(
   suspects
 }
 
-simd fn Group.stride_all(self, ground: [F64], shape: Outline) -> Row {
+simd fn Group.stride_all(self, shape: Outline) -> Row {
+  ground = shape.ground
   var peaks = [0.0; width]
   suspects = match @pace {
     // A slow building remembers too much for its ceiling to come down.
@@ -300,19 +302,22 @@ pub data Estimate { peak: F64, error: F64 }
 pub const faintest = 1e-100
 
 // Returns an estimate for each lane.
-pub fn Group.estimates(self, ground: [F64], shape: Outline) -> List<Estimate> {
-  require ground.size >= 2, shape.peak >= faintest
+pub fn Group.estimates(self, shape: Outline) -> List<Estimate> {
+  require shape.ground.size >= 2, shape.peak >= faintest
 
-  peaks = if @pace is :fast { @walk_all(ground, shape) } else { @stride_all(ground, shape) }
+  peaks = if @pace is :fast { @walk_all(shape) } else { @stride_all(shape) }
+
+  // This is for the mean, which was rounded another way.
+  shifting = 8.0 * F64.epsilon() * F64(shape.ground.size) * shape.peak
   List.filled_by(width, k => {
     phase_step = @phase_step[k]
     size = peaks[k] + min(phase_step * phase_step, 1.0) * shape.peak
-    rounding = recurrence.rounding(ground.size, phase_step, @damping) * size
+    rounding = recurrence.rounding(shape.ground.size, phase_step, @damping) * size
 
     // How many strides' blur can add up, before the damper has taken it away.
     lasting =
       1.0 + ((1.0 + @damping) / (1.0 - @damping)).sqrt() / (@damping * phase_step * F64(span))
     blurring = @blur[k] * shape.peak * min(lasting, F64(shape.spans.size))
-    Estimate { peak: peaks[k], error: rounding + 2.0 * blurring }
+    Estimate { peak: peaks[k], error: rounding + shifting + 2.0 * blurring }
   })
 }

@@ -2,11 +2,13 @@ import sim
 import ./helpers { any_ground, quake }
 import ./plain
 import ./quantities { Seconds }
+import ./recording { Recording }
 
 // Returns the estimates, which have to be as close to the plain version's peaks as they say.
-fn checked(ground: [F64], periods: [F64], damping: Damping) -> List<Estimate> {
+fn checked(samples: [F64], periods: [F64], damping: Damping) -> List<Estimate> {
   batch = periods.map(period => building.elastic(Seconds(period), damping, 0.01))
-  found = Group.of(batch, damping).estimates(ground, Outline.of(ground))
+  found = Group.of(batch, damping).estimates(Outline.of(samples))
+  ground = Recording(0.01, samples).ground
   for k, strong in batch {
     expect (found[k].peak - plain.shake(ground, strong).peak).abs() <= found[k].error
   }
@@ -15,8 +17,9 @@ fn checked(ground: [F64], periods: [F64], damping: Damping) -> List<Estimate> {
 }
 
 test "an estimate is as close to the plain version as it says" (seed: u8) {
-  ground = any_ground(seed, 1500)
-  if rows.peak(ground) < faintest { return }
+  offset = sim.one_of([0.0, 0.0, 0.3])
+  ground = any_ground(seed, 1500).map(a => a + offset)
+  if Outline.of(ground).peak < faintest { return }
 
   shortest =
     sim.one_of([1e-9, 0.01, 0.02, 1e6, 0.05, 0.15, 0.4, 2.0, 0.02 * 1.01.powi(Sim.below(600))])

@@ -187,12 +187,10 @@ pub simd fn Layout.read(
   }
 
   had = numbers.size
-  numbers.grow_by(lines * @count, 0.0)
-  edit out = numbers[had..]
   var outside = [u8(0); 64], wrong = [u64(0); width]
-  for row in 0..min(out.size, batch) / width {
+  for row in 0..min(lines * @count, batch) / width {
     raw = @slots[row * width * slot..row * width * slot + width * slot]
-    out[row * width..row * width + width].copy_from(convert(raw, self, edit outside, edit wrong))
+    numbers.extend(convert(raw, self, edit outside, edit wrong))
   }
 
   var any_wrong: u64 = 0

@@ -4,9 +4,11 @@ import ./columns
 import ./fields { Layout }
 import ./formats { Defaults }
 import ./quantities { Acceleration, Seconds }
-import ./recording { Recording }
 import ./rows
 import ./words { Shape, lead, trail }
+
+// At least two Accelerations, whose offset hasn't been removed.
+pub data Samples { step: Seconds, values: List<F64> }
 
 // What the top of a file says about the rest.
 type Form = peer(count: Int, step: Seconds) | one_column | two_columns
@@ -87,7 +89,7 @@ simd fn even_step(numbers: [F64]) -> Seconds? {
   if uneven == 0 { step } else { none }
 }
 
-fn finish(form: Form, take numbers: List<F64>, defaults: Defaults) -> Recording? {
+fn finish(form: Form, take numbers: List<F64>, defaults: Defaults) -> Samples? {
   var samples = numbers
   step = match form {
     :peer(count, step) => if samples.size == count { step } else { return none }
@@ -108,18 +110,20 @@ fn finish(form: Form, take numbers: List<F64>, defaults: Defaults) -> Recording?
   }
 
   if samples.size < 2 or Acceleration.of(rows.peak(samples)) is none { return none }
-  Recording(step, samples)
+  Samples { step, values: samples }
 }
 
-// Returns what `formats.read_recording` does for a file of `size` bytes, or else none. `read_at`
-// fills a buffer from an offset in it, and returns how many bytes it got.
+// Returns the samples that `formats.read_recording` finds in a file of `size` bytes, or else none.
+// `read_at` fills a slice from an offset in it, and returns how many bytes it got. `buffer` is
+// scratch space.
 pub fn read<E>(
   size: Size,
   defaults: Defaults,
+  edit buffer: List<u8>,
   read_at: fn(Size, edit [u8]) -> Int fails E,
   piece: Size = 65536,
-) -> Recording? {
-  var buffer = List.filled(lead + min(piece, size) + 1 + trail, u8(0))
+) -> Samples? {
+  buffer.grow_to(lead + min(piece, size) + 1 + trail, 0)
   var numbers = List<F64>(), form: Form? = none, layout: Layout? = none, offset: Size = 0
   while offset < size {
     wanted = min(piece, size - offset)

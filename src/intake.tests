@@ -1,12 +1,16 @@
 import printf
 import random
 import sim
+import ./recording { Recording }
 
 fn quickly(text: [u8], defaults: Defaults = Defaults {}, piece: Size = 65536) -> Recording? {
-  read(text.size, defaults, (at, edit into) => {
+  var buffer = List<u8>()
+  samples = try read(text.size, defaults, edit buffer, (at, edit into) => {
     into.copy_from(text[at..at + into.size])
     into.size
   }, piece)
+
+  Recording(samples.step, samples.values)
 }
 
 fn bits(recording: Recording) -> List<u64> {
@@ -126,7 +130,8 @@ test "what the plain version refuses isn't taken" {
 }
 
 test "a file that turns out shorter than its size isn't taken" {
-  expect read(9, Defaults {}, (_, edit into) => {
+  var buffer = List<u8>()
+  expect read(9, Defaults {}, edit buffer, (_, edit into) => {
     into[..8].copy_from("0 1\n1 2\n")
     8
   }) is none

@@ -7,7 +7,7 @@ import ./formats
 import ./intake
 import ./plot
 import ./quantities { Damping, Ductility, MaxScale, Seconds, Units }
-import ./ranking
+import ./ranking { Candidate }
 import ./recording { Recording }
 import ./report
 import ./screening
@@ -58,42 +58,42 @@ Rank is cli.Cli
 // An input that can't be used, with the message for the user.
 type BadInput { message: Text }
 
-fn unreadable(error: io.Error) -> BadInput { BadInput { message: "{error.unquoted()}" } }
-
-fn parse_file<T: Owned>(file: cli.File, text: [u8], parse: fn([u8]) -> T fails BadFile) -> T {
+fn read_file<T: Owned>(file: cli.File, parse: fn([u8]) -> T fails BadFile) -> T {
+  text = io.read(file.path()) catch e { fail BadInput { message: "{e.unquoted()}" } }
   parse(text) catch e { fail BadInput { message: "{file.text()}: {e}" } }
 }
 
-// Returns none if the file has to be read the plain way, as it does if it changes meanwhile.
-fn read_quickly(opened: io.File, size: Size, defaults: formats.Defaults) -> Recording? {
-  opened.fail_if_changed(() => {
-    intake.read(size, defaults, (at, edit into) => opened.read_at(at, edit into))
-  }) catch _ {
+fn Options.defaults(self) -> formats.Defaults { formats.Defaults { step: @step, units: @units } }
+
+// Returns none if the file has to be read the plain way, as it does if it changes meanwhile. A pipe
+// can only be read once, so it isn't even opened.
+fn Options.read_quickly(self, file: cli.File, edit buffer: List<u8>) -> intake.Samples? {
+  {
+    stat = try io.stat(file.path())
+    if stat.kind is not :file { return none }
+
+    opened = io.open(file.path())
+    samples = intake.read(stat.size, @defaults(), edit buffer, (at, edit into) => {
+      opened.read_at(at, edit into)
+    })
+
+    if opened.stat() == stat { samples } else { none }
+  } catch _ {
     none
   }
 }
 
-fn Options.read_recording(self, file: cli.File) -> Recording {
-  defaults = formats.Defaults { step: @step, units: @units }
-  text = {
-    opened = io.open(file.path())
-    stat = opened.stat()
-    if stat.kind is not :file {
-      // A pipe can only be opened once.
-      opened.read_all()
-    } else {
-      if read_quickly(opened, stat.size, defaults) is some(recording) { return recording }
-      io.read(file.path())
-    }
-  } catch e {
-    fail unreadable(e)
+fn Options.read_recording(self, file: cli.File, edit buffer: List<u8>) -> Recording {
+  if take @read_quickly(file, edit buffer) is some(samples) {
+    return Recording(samples.step, take samples.values)
   }
 
-  parse_file(file, text, bytes => formats.read_recording(bytes, defaults))
+  read_file(file, text => formats.read_recording(text, @defaults()))
 }
 
 fn run_curves(options: Options, file: cli.File, curves: Curves) -> Text {
-  shaking = options.read_recording(file)
+  var buffer = List<u8>()
+  shaking = options.read_recording(file, edit buffer)
   periods = if curves.periods.is_empty() {
     spectrum.periods_between(curves.from, curves.to, curves.count)
   } else {
@@ -110,22 +110,43 @@ fn run_curves(options: Options, file: cli.File, curves: Curves) -> Text {
   report.curves(shaking, options.damping, points, designs)
 }
 
+// Returns a candidate for each file, apart from some that are allowed but worse than `cutoff`.
+fn assess_all(
+  options: Options,
+  files: [cli.File],
+  goals: target.Target,
+  max_scale: MaxScale,
+  cutoff: F64,
+) -> List<Candidate> {
+  var screen = screening.Screen(goals, options.damping, max_scale), buffer = List<u8>()
+  files.filter_map(file => {
+    // With no cutoff, too few would be spared to pay for their estimates.
+    if cutoff.is_finite() and take options.read_quickly(file, edit buffer) is some(samples) {
+      match screen.judge(file.text(), samples, cutoff) {
+        :outranked => return none
+        :refused(candidate) => return candidate
+        :unsure => {}
+      }
+    }
+
+    ranking.assess(file.text(), options.read_recording(file, edit buffer), goals, options.damping)
+  })
+}
+
 const first_round = 32
 
 // A file that can't be used stops the run, since a ranking without it could pass over the best.
 fn run_rank(options: Options, files: [cli.File], rank: Rank) -> Text {
-  text = io.read(rank.target.path()) catch e { fail unreadable(e) }
-  goals = parse_file(rank.target, text, bytes => target.read_target(bytes))
+  goals = read_file(rank.target, text => target.read_target(text))
   count = if rank.top is some(top) { min(top, files.size) } else { files.size }
 
   // Each round doubles the files that are done, and its best set the bar for the next.
-  var candidates = List<ranking.Candidate>(), done: Size = 0
+  var candidates = List<Candidate>(), done: Size = 0
   while done < files.size {
     round = files[done..].first_items(max(done, first_round))
     cutoff = screening.cutoff(candidates, rank.max_scale, count)
     found = cores.map(round.chunks(min(round.size.ceil_div(first_round), 32)).list(), batch => {
-      var screen = screening.Screen(goals, options.damping, rank.max_scale)
-      batch.filter_map(file => screen.assess(file.text(), options.read_recording(file), cutoff))
+      assess_all(options, batch, goals, rank.max_scale, cutoff)
     })
 
     for batch in take found { candidates.append(batch) }

@@ -30,14 +30,35 @@ fn make_shares() -> [Row; span] {
 // A span's largest acceleration and the sum of its squares, counting the samples at both ends.
 pub data Span { peak: F64, energy: F64 }
 
-// `spans` leaves out any steps after the last whole one, and `rest` is for those. `condensed` has
-// eight numbers for each span and then the sample that ends the last, and moves a slow building
-// almost as the recording does.
-pub data Outline { spans: List<Span>, rest: Span, condensed: List<F64>, peak: F64 }
+// `ground` is as a Recording's, apart from the rounding of its mean. `spans` leaves out any steps
+// after the last whole one, and `rest` is for those. `condensed` has eight numbers for each span
+// and then the sample that ends the last, and moves a slow building almost as the ground does.
+pub data Outline {
+  ground: List<F64>,
+  spans: List<Span>,
+  rest: Span,
+  condensed: List<F64>,
+  peak: F64,
+}
 
-pub simd fn Outline.of(ground: [F64]) -> Outline {
-  require ground.size > 0
+// A Recording adds its samples up in order, which takes several times as long.
+inline fn remove_offset(edit samples: [F64]) {
+  first = samples[0]
+  var totals = [0.0; span], at: Size = 0
+  while at + span <= samples.size {
+    for k in 0..span { totals[k] += samples[at + k] - first }
+    at += span
+  }
 
+  mean = (totals.sum() + samples[at..].sum(sample => sample - first)) / F64(samples.size)
+  for edit sample in samples { sample = sample - first - mean }
+}
+
+pub simd fn Outline.of(take samples: List<F64>) -> Outline {
+  require samples.size > 0
+
+  var ground = samples
+  remove_offset(edit ground)
   count = (ground.size - 1) / span
   var spans = List.filled(count, Span { peak: 0.0, energy: 0.0 })
   var condensed = List.filled(count * width + 1, 0.0), peak = 0.0
@@ -73,5 +94,5 @@ pub simd fn Outline.of(ground: [F64]) -> Outline {
   last = ground[count * span..]
   condensed[count * width] = last[0]
   rest = Span { peak: rows.peak(last), energy: last.sum(a => a * a) }
-  Outline { spans, rest, condensed, peak: larger(peak, rest.peak) }
+  Outline { ground, spans, rest, condensed, peak: larger(peak, rest.peak) }
 }

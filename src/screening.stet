@@ -2,6 +2,7 @@
 // shows that a recording can't be selected, and settles whatever is printed about it.
 import ./building
 import ./estimate { Group }
+import ./intake { Samples }
 import ./outline { Outline }
 import ./quantities { Damping, MaxScale, Seconds }
 import ./ranking { Candidate }
@@ -11,19 +12,13 @@ import ./rows { width }
 import ./target { Fit, Target }
 
 // A target's buildings for one time step, from the shortest period to the longest.
-data Town { step: Seconds, groups: List<Group> }
+data Town { step: Seconds, groups: List<Group>, short_periods: Int }
 
 // `sorted` is the target in that order, and `towns` has those for the steps that were met.
-pub type Screen {
-  goals: Target,
-  sorted: Target,
-  damping: Damping,
-  max_scale: MaxScale,
-  towns: List<Town> = [],
-}
+pub type Screen { sorted: Target, damping: Damping, max_scale: MaxScale, towns: List<Town> = [] }
 
 pub fn Screen.new(goals: Target, damping: Damping, max_scale: MaxScale) -> Screen {
-  Screen { goals, sorted: goals.sorted_by(goal => goal.period), damping, max_scale }
+  Screen { sorted: goals.sorted_by(goal => goal.period), damping, max_scale }
 }
 
 fn Screen.town(edit self, step: Seconds) -> Size {
@@ -31,7 +26,9 @@ fn Screen.town(edit self, step: Seconds) -> Size {
 
   buildings = @sorted.map(goal => building.elastic(goal.period, @damping, step))
   groups = buildings.chunks(width).map(batch => Group.of(batch, @damping))
-  @towns.push(Town { step, groups })
+  silence = Recording(step, [0.0])
+  short_periods = @sorted.count(goal => silence.is_too_short(goal.period))
+  @towns.push(Town { step, groups, short_periods })
   @towns.size - 1
 }
 
@@ -42,14 +39,12 @@ data RoughFit { fit: Fit, scale_error: F64, least_misfit: F64 }
 // Beyond this error, a logarithm is too far from a straight line.
 const roughest = 1e-3
 
-fn Screen.rough_fit(edit self, recording: Recording) -> RoughFit? {
-  shape = Outline.of(recording.ground)
+fn Screen.rough_fit(self, town: Town, shape: Outline) -> RoughFit? {
   if shape.peak < estimate.faintest { return none }
 
   var peaks = List<F64>(), errors = List<F64>()
-  town = @town(recording.step)
-  for group in @towns[town].groups {
-    for found in group.estimates(recording.ground, shape).first_items(@sorted.size - peaks.size) {
+  for group in town.groups {
+    for found in group.estimates(shape).first_items(@sorted.size - peaks.size) {
       if not (found.error < roughest * found.peak) { return none }
 
       peaks.push(found.peak)
@@ -67,23 +62,23 @@ fn Screen.rough_fit(edit self, recording: Recording) -> RoughFit? {
   }
 }
 
-// Returns what `ranking.assess` does, with two exceptions that change nothing that's printed. It's
-// none if the scale is allowed and the misfit is above `cutoff`, and may be rough if it's refused.
-pub fn Screen.assess(edit self, name: Str, recording: Recording, cutoff: F64) -> Candidate? {
-  if @rough_fit(recording) is some(rough) {
-    (low, high) =
-      (rough.fit.scale * (1.0 - rough.scale_error), rough.fit.scale * (1.0 + rough.scale_error))
-    if 1.0 / @max_scale <= low and high <= @max_scale and rough.least_misfit > cutoff {
-      return none
-    }
+// An outranked recording's scale is allowed, but its misfit is above the cutoff. A refused one's
+// fit is rough, but is printed just as the exact one is.
+pub type Verdict = outranked | refused(Candidate) | unsure
 
-    if (high < 1.0 / @max_scale or low > @max_scale) and report.number(low) == report.number(high) {
-      short_periods = @goals.count(goal => recording.is_too_short(goal.period))
-      return Candidate { name, fit: rough.fit, short_periods }
-    }
+pub fn Screen.judge(edit self, name: Str, take samples: Samples, cutoff: F64) -> Verdict {
+  town = @town(samples.step)
+  rough = @rough_fit(@towns[town], Outline.of(take samples.values)) else return :unsure
+  low = rough.fit.scale * (1.0 - rough.scale_error)
+  high = rough.fit.scale * (1.0 + rough.scale_error)
+  if 1.0 / @max_scale <= low and high <= @max_scale and rough.least_misfit > cutoff {
+    :outranked
+  } else if (high < 1.0 / @max_scale or low > @max_scale)
+      and report.number(low) == report.number(high) {
+    :refused(Candidate { name, fit: rough.fit, short_periods: @towns[town].short_periods })
+  } else {
+    :unsure
   }
-
-  ranking.assess(name, recording, @goals, @damping)
 }
 
 // Returns the misfit that a later recording mustn't exceed, to be among the best `count`.

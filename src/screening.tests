@@ -9,15 +9,17 @@ const goals: Target = [
   Goal { period: 4.0, level: 0.05 },
 ]
 
-fn scaled_quake(seed: Int, factor: F64, step: Seconds = 0.01) -> Recording {
-  Recording(step, quake(seed, 100).map(a => a * factor))
+fn scaled_quake(seed: Int, factor: F64, step: Seconds = 0.01) -> Samples {
+  Samples { step, values: quake(seed, 100).map(a => a * factor) }
 }
 
-fn exactly(recording: Recording) -> Candidate { ranking.assess("a", recording, goals, 0.05) }
+fn exactly(samples: Samples, name: Str = "a") -> Candidate {
+  ranking.assess(name, Recording(samples.step, samples.values), goals, 0.05)
+}
 
-fn screened(recording: Recording, max_scale: MaxScale, bar: F64) -> Candidate? {
+fn judged(samples: Samples, max_scale: MaxScale, bar: F64) -> Verdict {
   var screen = Screen(goals, 0.05, max_scale)
-  screen.assess("a", recording, bar)
+  screen.judge("a", samples, bar)
 }
 
 test "screening changes nothing that's printed" (size: u8) {
@@ -26,33 +28,37 @@ test "screening changes nothing that's printed" (size: u8) {
   for i in 0..size % 16 {
     // Many are copies, or scaled copies, whose misfits differ only by rounding.
     factor = sim.one_of([0.0, 1e-200, 0.1, 0.5, 1.0, 1.0, 1.5, 2.0, 30.0])
-    recording = scaled_quake(Sim.below(4), factor, Seconds(sim.one_of([0.01, 0.01, 0.02])))
-    all.push(ranking.assess("{i}", recording, goals, 0.05))
-    bar = cutoff(kept, max_scale, count)
-    if screen.assess("{i}", recording, bar) is some(candidate) { kept.push(candidate) }
+    samples = scaled_quake(Sim.below(4), factor, Seconds(sim.one_of([0.01, 0.01, 0.02])))
+    exact = exactly(samples, "{i}")
+    all.push(exact)
+    match screen.judge("{i}", samples, cutoff(kept, max_scale, count)) {
+      :outranked => {}
+      :refused(rough) => kept.push(rough)
+      :unsure => kept.push(exact)
+    }
   }
 
-  expect ranking.rank(kept, max_scale, count).selected
-    == ranking.rank(all, max_scale, count).selected
-  expect report.ranked(ranking.rank(kept, max_scale, count), max_scale)
-    == report.ranked(ranking.rank(all, max_scale, count), max_scale)
+  (screened, expected) = (ranking.rank(kept, max_scale, count), ranking.rank(all, max_scale, count))
+  expect screened.selected == expected.selected
+  expect report.ranked(screened, max_scale) == report.ranked(expected, max_scale)
 }
 
-test "a recording is only dropped if it's clearly worse than the cutoff" {
-  recording = scaled_quake(1, 1.0)
-  exact = exactly(recording)
-  expect screened(recording, 100.0, exact.fit.misfit) == exact
-  expect screened(recording, 100.0, exact.fit.misfit - 1e-4) is none
+test "a recording is only outranked if it's clearly worse than the cutoff" {
+  samples = scaled_quake(1, 1.0)
+  misfit = exactly(samples).fit.misfit
+  expect judged(samples, 100.0, misfit) is :unsure
+  expect judged(samples, 100.0, misfit - 1e-4) is :outranked
 }
 
-test "a scale at the limit is worked out exactly" {
-  recording = scaled_quake(1, each(0.1, 50.0))
-  exact = exactly(recording)
-  limit = max(exact.fit.scale, 1.0 / exact.fit.scale)
-  expect screened(recording, MaxScale(limit.nextafter(each(0.0, limit, 1e9))), 0.0) == exact
+test "a scale at the limit is left to be worked out exactly" {
+  samples = scaled_quake(1, each(0.1, 50.0))
+  scale = exactly(samples).fit.scale
+  limit = max(scale, 1.0 / scale)
+  expect judged(samples, MaxScale(limit.nextafter(each(0.0, limit, 1e9))), 0.0) is :unsure
 }
 
-test "a refused scale that could be printed two ways is worked out exactly" {
-  recording = scaled_quake(1, exactly(scaled_quake(1, 1.0)).fit.scale / 12.3455)
-  expect screened(recording, 4.0, 0.0) == exactly(recording)
+test "a refused scale is left to be worked out exactly if it could be printed two ways" {
+  scale = exactly(scaled_quake(1, 1.0)).fit.scale
+  expect judged(scaled_quake(1, scale / 12.3455), 4.0, 0.0) is :unsure
+  expect judged(scaled_quake(1, scale / 12.345), 4.0, 0.0) is :refused(_)
 }
