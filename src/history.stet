@@ -63,22 +63,23 @@ const way_back = [0.875, 0.75, 0.625, 0.5, 0.375, 0.25, 0.125, 0.0]
 simd fn fill(edit leg: Leg, ground: [F64], stride: Stride) {
   require ground.size >= leg_size + 2
 
-  var before = leg.stretches[0], now = leg.stretches[1], sags = [0.0; width]
-  leg.posts[0] = now
+  var before = [leg.stretches[0]; width], now = [leg.stretches[1]; width], sags = [0.0; width]
+  leg.posts[0] = now[0]
   for at in 0..leg_size by width {
     var next = stride.pushes(ground[at..at + width + 2])
     for k in 0..width {
-      next[k] = stride.from_now[k].mul_add(now, stride.from_before[k].mul_add(before, next[k]))
+      next[k] =
+        stride.from_now[k].mul_add(now[k], stride.from_before[k].mul_add(before[k], next[k]))
     }
 
-    post = next[width - 1]
+    post = rows.spread(next, width - 1)
     for k in 0..width {
       leg.stretches[at + 2 + k] = next[k]
-      sags[k] = larger(sags[k], way_back[k].mul_add(post - now, next[k] - post).abs())
+      sags[k] = larger(sags[k], way_back[k].mul_add(post[k] - now[k], next[k] - post[k]).abs())
     }
 
-    leg.posts[at / width + 1] = post
-    (before, now) = (next[width - 2], post)
+    leg.posts[at / width + 1] = post[0]
+    (before, now) = (rows.spread(next, width - 2), post)
   }
 
   leg.sag = rows.largest(sags)

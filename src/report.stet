@@ -1,10 +1,12 @@
 // The tables that the command prints. Each has a line of titles, and any notes begin with #.
 import math { tau }
+import parallel
 import printf
 import unicode
 import ./quantities { Damping, MaxScale, Seconds, gravity }
 import ./ranking { Ranking }
 import ./recording { Recording }
+import ./rows as vectors
 import ./spectrum { Point }
 import ./strength { Design }
 import ./target
@@ -24,7 +26,7 @@ fn flag(is_too_short: Bool) -> Text {
 }
 
 fn summary(recording: Recording, damping: Damping) -> Text {
-  peak = recording.ground.map(a => a.abs()).max() else panic("a recording has samples")
+  peak = vectors.peak(recording.ground)
   "# {recording.ground.size} samples, {number(recording.step)} s apart, damping {damping}\n"
     + "# offset removed {number(recording.offset)} g, peak ground acceleration {number(peak)} g\n"
 }
@@ -68,13 +70,14 @@ pub fn curves(
   var titles = elastic_titles
   if designs is not none { titles += design_titles }
 
-  var rows: List<List<Text>> = [titles + ["flag"]]
-  for i, point in points {
-    var cells = elastic_cells(point, recording.step)
-    if designs is some(found) { cells += design_cells(point, found[i]) }
-    rows.push(cells + [flag(point.is_too_short)])
-  }
+  var rows = parallel.filled_by(points.size, i => {
+    var cells = elastic_cells(points[i], recording.step)
+    if designs is some(found) { cells += design_cells(points[i], found[i]) }
+    cells.push(flag(points[i].is_too_short))
+    cells
+  })
 
+  rows.insert(0, titles + ["flag"])
   summary(recording, damping) + aligned(rows)
 }
 

@@ -27,13 +27,13 @@ pub inline fn total(row: Row) -> F64 {
   two[0] + two[1]
 }
 
-// Returns `row[at]`, by a shuffle that leaves the row in its register.
-pub inline fn pick(row: Row, at: Size) -> F64 {
+// Returns a row that's all `row[at]`. Written this way, it's a single shuffle.
+pub inline fn spread(row: Row, at: Size) -> Row {
   require at < width
 
-  var picked = [0.0; width]
-  for k in 0..width { picked[k] = row[at] }
-  picked[0]
+  var from = [u64(at); width], picked = [0.0; width]
+  for k in 0..width { picked[k] = row[Int(from[k] & 7)] }
+  picked
 }
 
 // Returns a mask whose bit `k` is set if `test(k)` is true.

@@ -40,35 +40,67 @@ inline fn Rows.of(batch: [Building]) -> Rows {
   rows
 }
 
+// How many steps there are from one Mark to the next.
+pub const leg_size = 120
+
+// The state of buildings that never yield as a leg of the recording starts, and their largest sway
+// at the samples that its steps lead to.
+pub data Mark {
+  stretch: [F64; lanes] = [0.0; lanes],
+  velocity: [F64; lanes] = [0.0; lanes],
+  peak: [F64; lanes] = [0.0; lanes],
+}
+
+// The load as each of a leg's steps starts, and its rise during the step. It's quicker to work them
+// out in vectors and load each into every lane than to work them out one by one.
+data Loads { load: [F64; leg_size] = [0.0; leg_size], rise: [F64; leg_size] = [0.0; leg_size] }
+
+// Returns how many steps the leg from `start` has.
+inline fn Loads.set(edit self, ground: [F64], start: Size) -> Size {
+  near = ground[start..].first_items(leg_size + 1)
+  for j in 0..near.size - 1 { (@load[j], @rise[j]) = (-near[j], near[j] - near[j + 1]) }
+  near.size - 1
+}
+
 // Each lane does the plain version's operations in its order, so that they agree to the last bit.
-simd fn shake_lanes(ground: [F64], rows: Rows) -> [Response; lanes] {
-  var stretch = [0.0; lanes], velocity = [0.0; lanes], drift = [0.0; lanes]
-  var peak = [0.0; lanes], sample = [0; lanes]
-  for i in 1..ground.size {
-    load = -ground[i - 1]
-    rise = ground[i - 1] - ground[i]
-    for k in 0..lanes {
-      net = load - stretch[k]
+// The lanes start from `mark`, at sample `first`.
+simd fn shake_lanes(
+  ground: [F64],
+  batch: [Building],
+  first: Size,
+  mark: Mark,
+) -> [Response; lanes] {
+  require batch.size <= lanes
 
-      var free_stretch = rows.stretch_from_rise[k].mul_add(rise, stretch[k])
-      free_stretch = rows.stretch_from_net[k].mul_add(net, free_stretch)
-      free_stretch = rows.stretch_from_velocity[k].mul_add(velocity[k], free_stretch)
+  rows = Rows.of(batch)
+  var stretch = copy mark.stretch, velocity = copy mark.velocity, drift = [0.0; lanes]
+  var peak = [0.0; lanes], sample = [0; lanes], loads = Loads {}
+  for start in first..ground.size - 1 by leg_size {
+    for j in 0..loads.set(ground, start) {
+      (load, rise, i) = (loads.load[j], loads.rise[j], start + j + 1)
+      for k in 0..lanes {
+        net = load - stretch[k]
 
-      var free_velocity = rows.velocity_from_rise[k] * rise
-      free_velocity = rows.velocity_from_net[k].mul_add(net, free_velocity)
-      free_velocity = rows.velocity_from_velocity[k].mul_add(velocity[k], free_velocity)
+        var free_stretch = rows.stretch_from_rise[k].mul_add(rise, stretch[k])
+        free_stretch = rows.stretch_from_net[k].mul_add(net, free_stretch)
+        free_stretch = rows.stretch_from_velocity[k].mul_add(velocity[k], free_stretch)
 
-      // These comparisons are one instruction each, while `clamp` has to take care over NaN.
-      strength = rows.strength[k]
-      capped = if free_stretch < strength { free_stretch } else { strength }
-      stretch[k] = if capped > -strength { capped } else { -strength }
-      excess = free_stretch - stretch[k]
-      velocity[k] = rows.velocity_from_excess[k].mul_add(excess, free_velocity)
-      drift[k] = rows.drift_from_excess[k].mul_add(excess, drift[k])
+        var free_velocity = rows.velocity_from_rise[k] * rise
+        free_velocity = rows.velocity_from_net[k].mul_add(net, free_velocity)
+        free_velocity = rows.velocity_from_velocity[k].mul_add(velocity[k], free_velocity)
 
-      sway = (stretch[k] + drift[k]).abs()
-      sample[k] = if sway > peak[k] { i } else { sample[k] }
-      peak[k] = if sway > peak[k] { sway } else { peak[k] }
+        // These comparisons are one instruction each, while `clamp` has to take care over NaN.
+        strength = rows.strength[k]
+        capped = if free_stretch < strength { free_stretch } else { strength }
+        stretch[k] = if capped > -strength { capped } else { -strength }
+        excess = free_stretch - stretch[k]
+        velocity[k] = rows.velocity_from_excess[k].mul_add(excess, free_velocity)
+        drift[k] = rows.drift_from_excess[k].mul_add(excess, drift[k])
+
+        sway = (stretch[k] + drift[k]).abs()
+        sample[k] = if sway > peak[k] { i } else { sample[k] }
+        peak[k] = if sway > peak[k] { sway } else { peak[k] }
+      }
     }
   }
 
@@ -86,31 +118,23 @@ pub fn shake(ground: [F64], buildings: [Building]) -> List<Response> {
 
   var responses = List<Response>()
   for batch in buildings.chunks(lanes) {
-    responses.extend(shake_lanes(ground, Rows.of(batch))[..batch.size])
+    responses.extend(shake_lanes(ground, batch, 0, Mark {})[..batch.size])
   }
 
   responses
 }
-
-// How many steps there are from one Mark to the next.
-pub const leg_size = 120
-
-// The state of buildings that never yield as a leg of the recording starts, and their largest sway
-// at the samples that its steps lead to.
-pub data Mark { stretch: [F64; lanes], velocity: [F64; lanes], peak: [F64; lanes] }
 
 // The plain version's operations again, without those that do nothing unless a spring yields.
 simd fn mark_legs(ground: [F64], batch: [Building]) -> List<Mark> {
   require batch.size <= lanes
 
   rows = Rows.of(batch)
-  var marks = List<Mark>(), stretch = [0.0; lanes], velocity = [0.0; lanes]
+  var marks = List<Mark>(), stretch = [0.0; lanes], velocity = [0.0; lanes], loads = Loads {}
   marks.reserve(ground.size.ceil_div(leg_size))
   for start in 0..ground.size - 1 by leg_size {
-    var mark = Mark { stretch, velocity, peak: [0.0; lanes] }, peak = [0.0; lanes]
-    for i in start + 1..min(start + leg_size + 1, ground.size) {
-      load = -ground[i - 1]
-      rise = ground[i - 1] - ground[i]
+    var mark = Mark { stretch, velocity }, peak = [0.0; lanes]
+    for j in 0..loads.set(ground, start) {
+      (load, rise) = (loads.load[j], loads.rise[j])
       for k in 0..lanes {
         net = load - stretch[k]
 
@@ -162,4 +186,21 @@ pub fn survey(ground: [F64], batch: [Building]) -> Survey {
   marks = mark_legs(ground, batch)
   responses = List.filled_by(batch.size, k => response_in_lane(ground, batch[k], marks, k))
   Survey { responses, marks, ground_peak: vectors.peak(ground) }
+}
+
+// Shakes the surveyed buildings again, now with the strengths that they have in `batch`. It skips
+// the legs before the first in which one yields, so a building that never does gets no true
+// response.
+pub fn Survey.shake_again(self, ground: [F64], batch: [Building]) -> List<Response> {
+  require batch.size <= lanes
+
+  leg = @marks.find_where(mark => {
+    for k, weak in batch {
+      if mark.peak[k] > weak.strength { return true }
+    }
+
+    false
+  }) else @marks.size
+
+  copy shake_lanes(ground, batch, leg * leg_size, @marks.get(leg) else Mark {})[..batch.size]
 }

@@ -179,7 +179,7 @@ pub fn search_all(
 
   // Once a spring has yielded for the last time, its response can't change.
   end = proposals.map(proposal => proposal?.end else 0).max() else 0
-  responses = shaker.shake(ground[..end], List.filled_by(batch.size, k => {
+  responses = survey.shake_again(ground[..end], List.filled_by(batch.size, k => {
     if proposals[k] is some(proposal) {
       batch[k].with_strength(proposal.strength)
     } else {

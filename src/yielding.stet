@@ -109,11 +109,11 @@ inline fn Slide.follow(
   least = -largest(shortfalls)
   pull = @from_strength * strengths[0]
 
-  var last = least, sums = [0.0; width], progress = Progress {}
+  var last = [least; width], sums = [0.0; width], progress = Progress {}
   while state.sample + width + 1 < ground.size {
     var next = @stride.pushes(ground[state.sample - 1..state.sample + width + 1])
     for k in 0..width {
-      next[k] = @stride.from_now[k].mul_add(last, side.mul_add(next[k], pull * @steady[k + 1]))
+      next[k] = @stride.from_now[k].mul_add(last[k], side.mul_add(next[k], pull * @steady[k + 1]))
     }
 
     stopped = rows.mask(k => next[k] <= 0.0)
@@ -123,23 +123,24 @@ inline fn Slide.follow(
         sums[k] += if k < steps { next[k] } else { 0.0 }
       }
 
-      last = rows.pick(next, steps - 1)
+      last = rows.spread(next, steps - 1)
       progress.add(self, steps)
       state.sample += steps
       break
     }
 
     for k in 0..width { sums[k] += next[k] }
-    last = next[width - 1]
+    last = rows.spread(next, width - 1)
     progress.add(self, width)
     state.sample += width
   }
 
-  total = rows.total(sums) + (least - last)
+  total = rows.total(sums) + (least - last[0])
   for k in 0..lanes {
     lead = -shortfalls[k] - least
     ease = @from_strength * (strengths[k] - strengths[0])
-    state.free[k] = strengths[k] + lead.mul_add(progress.kept, ease.mul_add(progress.steady, last))
+    state.free[k] =
+      strengths[k] + lead.mul_add(progress.kept, ease.mul_add(progress.steady, last[0]))
     excess[k] += lead.mul_add(progress.steady, ease.mul_add(progress.steady_sum, total))
   }
 }
@@ -198,10 +199,11 @@ inline fn Follower.follow_one_way(
     var pushes = [0.0; width]
     for j in 0..width { pushes[j] = side * motion.push(near, j + 1) }
     for j in 0..width {
+      push = rows.spread(pushes, j)
       for k in 0..lanes {
         free = mirrored.free[k]
         stretch = smaller(free, strengths[k])
-        mirrored.free[k] = motion.next(stretch, free, mirrored.before[k], rows.pick(pushes, j))
+        mirrored.free[k] = motion.next(stretch, free, mirrored.before[k], push[k % width])
         mirrored.before[k] = stretch
         excess[k] += free - stretch
       }
