@@ -12,7 +12,7 @@ pub fn Recording.new(step: Seconds, take samples: List<F64>) -> Recording {
   require samples.size > 0, Acceleration.of(samples[0]) is not none
 
   // A silent recording becomes exactly zero, whatever its offset.
-  tested claim if samples.all(sample => sample == samples[0]) {
+  claim if samples.all(sample => sample == samples[0]) {
     every a in result.ground { a == 0.0 }
   }
 
@@ -20,11 +20,22 @@ pub fn Recording.new(step: Seconds, take samples: List<F64>) -> Recording {
   // shake. So this averages their distances from the first, which are then exactly zero.
   first = samples[0]
   var total = 0.0
-  for sample in samples { total += sample - first }
-  mean = total / F64(samples.size)
+  for sample in samples {
+    invariant if samples.all(other => other == first) { total == 0.0 }
 
+    total += sample - first
+  }
+
+  mean = total / F64(samples.size)
+  spec given = samples
   var ground = samples
-  for edit sample in ground { sample = sample - first - mean }
+  for i in 0..ground.size {
+    invariant every j in 0..i { identical(ground[j], given[j] - first - mean) }
+    invariant every j in i..ground.size { identical(ground[j], given[j]) }
+
+    ground[i] = ground[i] - first - mean
+  }
+
   Recording { step, ground, offset: first + mean }
 }
 

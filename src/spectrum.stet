@@ -16,16 +16,12 @@ pub fn periods_between(from: Seconds, to: Seconds, count: Int) -> List<Seconds> 
   List.filled_by(count, i => (from * (to / from).pow(F64(i) / F64(count - 1))).clamp(from, to))
 }
 
-pub fn elastic_points(recording: Recording, periods: [Seconds], damping: Damping) -> List<Point> {
+fn points_of(recording: Recording, periods: [Seconds], responses: [Response]) -> List<Point> {
   claim result.size == periods.size
   claim every i, point in result {
     point.period == periods[i] and point.is_too_short == recording.is_too_short(periods[i])
   }
 
-  buildings = periods.map(period => building.elastic(period, damping, recording.step))
-  batches = buildings.chunks(shaker.lanes).list()
-  responses =
-    parallel.map(batches, batch => shaker.survey(recording.ground, batch).responses).join([])
   List.filled_by(periods.size, i => {
     Point {
       period: periods[i],
@@ -33,6 +29,43 @@ pub fn elastic_points(recording: Recording, periods: [Seconds], damping: Damping
       elastic: responses[i],
     }
   })
+}
+
+fn elastic_responses(recording: Recording, periods: [Seconds], damping: Damping) -> List<Response> {
+  buildings = periods.map(period => building.elastic(period, damping, recording.step))
+  batches = buildings.chunks(shaker.lanes).list()
+  parallel.map(batches, batch => shaker.survey(recording.ground, batch).responses).join([])
+}
+
+pub fn elastic_points(recording: Recording, periods: [Seconds], damping: Damping) -> List<Point> {
+  claim result.size == periods.size
+  claim every i, point in result {
+    point.period == periods[i] and point.is_too_short == recording.is_too_short(periods[i])
+  }
+
+  points_of(recording, periods, elastic_responses(recording, periods, damping))
+}
+
+// A few periods are split into this many batches, though they'd fit in fewer, to share out the
+// work.
+const least_batches = 8
+
+// Returns each period's elastic response and its design. None may be too short.
+fn search_periods(
+  recording: Recording,
+  periods: [Seconds],
+  damping: Damping,
+  ductility: Ductility,
+) -> List<(Response, Design)> {
+  size = periods.size.ceil_div(least_batches).clamp(1, shaker.lanes)
+  parallel
+    .map(periods.chunks(size).list(), batch => {
+      buildings = batch.map(period => building.elastic(period, damping, recording.step))
+      survey = shaker.survey(recording.ground, buildings)
+      designs = strength.search_all(recording.ground, buildings, damping, survey, ductility)
+      List.filled_by(batch.size, k => (survey.responses[k], designs[k]))
+    })
+    .join([])
 }
 
 // `designs` has an item for each point, if a ductility was chosen.
@@ -46,32 +79,29 @@ pub fn with_designs(
   damping: Damping,
   ductility: Ductility,
 ) -> Spectrum {
-  // The longest periods take the most time, and usually come last. So the cores start from there.
-  batches = periods.filter(period => not recording.is_too_short(period)).reversed()
-  found = parallel.map(batches.chunks(shaker.lanes).list(), batch => {
-    buildings = batch.map(period => building.elastic(period, damping, recording.step))
-    survey = shaker.survey(recording.ground, buildings)
-    designs = strength.search_all(recording.ground, buildings, damping, survey, ductility)
-    List.filled_by(batch.size, k => (survey.responses[k], designs[k]))
-  })
+  claim result.points.size == periods.size
+  claim every i, point in result.points {
+    point.period == periods[i] and point.is_too_short == recording.is_too_short(periods[i])
+  }
 
-  var long = found.join([])
-  var short = elastic_points(
-    recording,
-    periods.filter(period => recording.is_too_short(period)),
-    damping,
-  ).reversed()
-  var points = List<Point>(), designs = List<Design?>()
+  // The longest periods take the most time, and usually come last. So the cores start from there.
+  backward = periods.reversed()
+  short_periods = backward.filter(period => recording.is_too_short(period))
+  long_periods = backward.filter(period => not recording.is_too_short(period))
+  var short = elastic_responses(recording, short_periods, damping)
+  var long = search_periods(recording, long_periods, damping, ductility)
+
+  var responses = List<Response>(), designs = List<Design?>()
   for period in periods {
     if recording.is_too_short(period) {
-      points.push(short.pop() else panic("each short period has a point"))
+      responses.push(short.pop() else panic("each short period has a response"))
       designs.push(none)
     } else {
-      (elastic, design) = long.pop() else panic("each other period has a design")
-      points.push(Point { period, is_too_short: false, elastic })
+      (response, design) = long.pop() else panic("each other period has a design")
+      responses.push(response)
       designs.push(design)
     }
   }
 
-  Spectrum { points, designs }
+  Spectrum { points: points_of(recording, periods, responses), designs }
 }

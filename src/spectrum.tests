@@ -58,9 +58,14 @@ test "each period has a design for its own building, unless it's too short" {
   }
 }
 
-test "the points beside the designs are the elastic ones, in order" {
+test "each period gets the plain search's design beside its elastic point, in order" {
   shaking = recorded(quake(3, 20))
   periods = List.filled_by(40, i => Seconds(0.02 * F64(1 + i * 7 % 13)))
   found = with_designs(shaking, periods, 0.05, 1.1)
   expect found.points == elastic_points(shaking, periods, 0.05)
+  expect found.designs == found.points.map(point => {
+    if point.is_too_short { return none }
+    strong = building.elastic(point.period, 0.05, 0.01)
+    some(strength.search(shaking.ground, strong, point.elastic, 1.1))
+  })
 }

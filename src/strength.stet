@@ -103,6 +103,7 @@ fn propose(
   edit room: List<Leg>,
 ) -> Proposal? {
   peak = survey.responses[lane].peak
+  if peak == 0.0 { return Proposal { strength: peak, end: 0 } }
   if peak < faintest_peak { return none }
 
   rounding = recurrence.rounding(ground.size, strong.phase_step, damping)

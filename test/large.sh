@@ -23,3 +23,13 @@ python3 "$demo/make_quakes.py" many 200 4000
 "$PROGRAM" rank many/* --target target --max-scale 3 > ranking
 awk 'NR == 3 { exit !($2 == 2 && $3 == 0 && $5 == "many/quake77.AT2") }' ranking
 awk 'NR > 2 && $1 != "#" && ($2 > 3 || $2 < 1 / 3) { bad = 1 } END { exit bad || NR != 202 }' ranking
+
+# With --top, most are judged by estimates, and without it none are. They have to print the same.
+"$PROGRAM" rank many/* --target target --max-scale 3 --top 5 > best
+test "$(awk '{ $1 = $1; print }' best)" = "$(awk 'NR <= 7 || $1 == "#" { $1 = $1; print }' ranking)"
+
+# A pipe goes to the plain reader, and a file to the vector code.
+awk 'NR > 4 { for (i = 1; i <= NF; i++) printf "%.3f,%.6g\n", 0.005 * n++, $i }' long/quake1.AT2 > columns
+for file in long/quake1.AT2 columns; do
+  test "$(cat $file | "$PROGRAM" curves /dev/stdin)" = "$("$PROGRAM" curves $file)"
+done
