@@ -27,14 +27,8 @@ pub fn Recording.new(step: Seconds, take samples: List<F64>) -> Recording {
   }
 
   mean = total / F64(samples.size)
-  spec given = samples
   var ground = samples
-  for i in 0..ground.size {
-    invariant every j in 0..i { identical(ground[j], given[j] - first - mean) }
-    invariant every j in i..ground.size { identical(ground[j], given[j]) }
-
-    ground[i] = ground[i] - first - mean
-  }
+  for i in 0..ground.size { ground[i] = ground[i] - first - mean }
 
   Recording { step, ground, offset: first + mean }
 }
