@@ -1,6 +1,5 @@
 // The stretch of a building that never yields, at every sample. Most of a recording is too weak to
 // matter to a search, so each leg is only worked out when it's first asked for.
-import hint
 import ./building { Building }
 import ./recurrence { Recurrence, Stride }
 import ./rows { larger, width }
@@ -86,7 +85,6 @@ simd fn fill(edit leg: Leg, ground: [F64], stride: Stride) {
 }
 
 fn History.work_out(edit self, ground: [F64], leg: Size) -> Size {
-  hint.no_inline()
   place = @used
   @used += 1
   if place == @legs.size { @legs.push(Leg {}) }

@@ -133,7 +133,12 @@ fn assess_all(
   })
 }
 
+// How many files the first round has, and the most that a core takes at a time.
 const first_round = 32
+const largest_batch = 32
+
+// A failure is kept as a value, so that it doesn't cancel a batch that may have an earlier one.
+type Batch = assessed(List<Candidate>) | stopped(BadInput)
 
 // A file that can't be used stops the run, since a ranking without it could pass over the best.
 fn run_rank(options: Options, files: [cli.File], rank: Rank) -> Text {
@@ -145,11 +150,20 @@ fn run_rank(options: Options, files: [cli.File], rank: Rank) -> Text {
   while done < files.size {
     round = files[done..].first_items(max(done, first_round))
     cutoff = screening.cutoff(candidates, rank.max_scale, count)
-    found = cores.map(round.chunks(min(round.size.ceil_div(first_round), 32)).list(), batch => {
-      assess_all(options, batch, goals, rank.max_scale, cutoff)
+    batches = round.chunks(min(round.size.ceil_div(first_round), largest_batch)).list()
+    found = cores.map(batches, batch => {
+      Batch.assessed(assess_all(options, batch, goals, rank.max_scale, cutoff)) catch e {
+        Batch.stopped(e)
+      }
     })
 
-    for batch in take found { candidates.append(batch) }
+    for batch in take found {
+      match take batch {
+        :assessed(more) => candidates.append(more)
+        :stopped(failure) => fail failure
+      }
+    }
+
     done += round.size
   }
 

@@ -55,6 +55,8 @@ fn Screen.rough_fit(self, town: Town, shape: Outline) -> RoughFit? {
   // The fit's own rounding differs too, as its sums are in another order.
   rounding = 1e-12 * F64(peaks.size)
   fit = target.fit(@sorted, peaks)
+  if fit.scale < F64.smallest_normal() { return none }
+
   RoughFit {
     fit,
     scale_error: 1.01 * errors.sum() / F64(errors.size) + rounding,

@@ -33,3 +33,9 @@ awk 'NR > 4 { for (i = 1; i <= NF; i++) printf "%.3f,%.6g\n", 0.005 * n++, $i }'
 for file in long/quake1.AT2 columns; do
   test "$(cat $file | "$PROGRAM" curves /dev/stdin)" = "$("$PROGRAM" curves $file)"
 done
+
+# Of several files that can't be used, the first is named, whichever core meets one first.
+code=0
+"$PROGRAM" rank many/* many/* many/* $(ls many/* | head -1) first second many/* --target target --top 5 2> err || code=$?
+test $code = 2
+grep -qx 'spectra: first: no such file or folder' err
