@@ -46,21 +46,40 @@ whose factor is above `--max-scale`, or below its inverse, is listed as refused.
 the target's periods that are too short for the recording.
 
 ## Speed
-Buildings run 24 at a time in SIMD lanes of 64-bit floats, on all cores. On four cores with AVX-512, a
-recording of 60,000 samples takes 0.01 s at 500 periods, or 0.4 s with the strength search. Ranking
-2,000 such files against 12 periods takes 1 s.
+Buildings run in SIMD lanes of 64-bit floats, on all cores. `demo/make_load.py` writes two heavy jobs,
+and `demo/time_load.sh` times them. On four cores with AVX-512, with the files in the system's cache:
+
+| Job | Time | Memory |
+|-|-|-|
+| 60 runs of `curves` with the search, at 500 periods, on 8,000 to 60,000 samples | 1.2 s | 7 MB |
+| `rank --top 11` of 10,000 recordings (1.9 GB) against 100 periods | 0.65 s | 19 MB |
+
+Three shortcuts make that possible. Each leaves what it can't settle to exact code, so what's printed
+is what the plain versions would print.
+- **The search** (src/trials.stet) steps a trial only while a spring may be yielding, and jumps over
+  the rest. A trial that rounding could decide is run exactly, and so is the one that's printed.
+- **Ranking** (src/screening.stet) first estimates a spectrum, with a bound on its error. That's
+  enough for a recording that's clearly outranked, or clearly refused. It needs `--top`, and without
+  that the job takes 1.6 s.
+- **Reading** (src/intake.stet) converts eight numbers at once. A pipe, a damaged file, or columns
+  with blank lines or comments below the top go to the slower, plain reader.
 
 ## What's proved
-- A recording whose fitted scale is outside the allowed range is never selected. Of the rest, as many
-  as were asked for are selected, best first, and none that's left out has a lower misfit.
+- A recording whose fitted scale is outside the allowed range is never selected. Of the rest that
+  screening passes on, as many as were asked for are selected, best first, and none that's left out
+  has a lower misfit. That screening drops only outranked ones is only tested.
 - Every period of up to 9.999 time steps is flagged, and none of 10 or more.
 - A recording whose samples are all equal is exactly zero once its offset is removed.
 - The search returns either the elastic strength, or one whose trial stayed within the ductility. It
-  checks that on every trial.
+  checks that on every call. The trial leaves out the parts of the recording before any spring yields
+  and after the last does, and that this changes nothing is only tested.
 
 ## What's only tested
 - The vector code gives the same peaks, samples and drifts as the plain version in src/plain.stet, to
   the last bit, and still ground gives exactly zero response.
+- The quick search finds the plain search's strengths, and the quick reader the plain reader's
+  samples, to the last bit. Screening changes nothing that's printed. The search and the screening
+  rely on bounds on rounding that were worked out by hand.
 - The motion agrees with textbook answers, with a fine-step model of Newton's law, and with a separate
   solution in Python. Elastic sway is exact at the samples, apart from rounding. A yielding spring's is
   within 6% of the model's at 10 samples a cycle, and 0.5% at 50. The recordings are all made up.
