@@ -14,12 +14,15 @@
 import math { tau }
 import ./quantities { Damping, Seconds }
 
+// The force at which a spring yields, as a fraction of the building's weight.
+pub type Strength = F64 where it >= 0.0
+
 // Each `a_from_b` is how much of `b` a step adds to `a`. `net` is the load less the stretch as the
 // step starts, `rise` is the load's change during it, and `excess` is how far past its strength the
 // spring would end if it didn't slip.
 pub data Building {
   phase_step: F64,  // Radians from one sample to the next.
-  strength: F64,
+  strength: Strength,
   stretch_from_velocity: F64,
   stretch_from_net: F64,
   stretch_from_rise: F64,
@@ -95,7 +98,7 @@ pub fn elastic(period: Seconds, damping: Damping, step: Seconds) -> Building {
 }
 
 // Returns the same building with a spring that yields at `strength` times its weight.
-pub fn Building.with_strength(self, strength: F64) -> Building {
+pub fn Building.with_strength(self, strength: Strength) -> Building {
   // The slip has no solution once a step nears half a cycle.
   require @phase_step < small_phase
 

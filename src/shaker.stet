@@ -1,6 +1,6 @@
 // Shakes many buildings at once, one in each SIMD lane.
 import ./building { Building, Response }
-import ./plain
+import ./plain { Motion, motion_at }
 import ./rows as vectors
 
 // Each step waits for the one before, so three vectors of eight are needed to keep AVX-512 busy.
@@ -20,12 +20,28 @@ data Rows {
   drift_from_excess: [F64; lanes] = [0.0; lanes],
 }
 
+spec fn Rows.has(self, k: Int, building: Building) -> Bool {
+  0 <= k < lanes
+    and identical(@strength[k], F64(building.strength))
+    and identical(@stretch_from_velocity[k], building.stretch_from_velocity)
+    and identical(@stretch_from_net[k], building.stretch_from_net)
+    and identical(@stretch_from_rise[k], building.stretch_from_rise)
+    and identical(@velocity_from_velocity[k], building.velocity_from_velocity)
+    and identical(@velocity_from_net[k], building.velocity_from_net)
+    and identical(@velocity_from_rise[k], building.velocity_from_rise)
+    and identical(@velocity_from_excess[k], building.velocity_from_excess)
+    and identical(@drift_from_excess[k], building.drift_from_excess)
+}
+
 // Spare lanes are left as zeros, which never move.
 inline fn Rows.of(batch: [Building]) -> Rows {
   require batch.size <= lanes
+  claim every k, building in batch { result.has(k, building) }
 
   var rows = Rows {}
   for k, building in batch {
+    invariant every done in 0..k { rows.has(done, batch[done]) }
+
     rows.strength[k] = building.strength
     rows.stretch_from_velocity[k] = building.stretch_from_velocity
     rows.stretch_from_net[k] = building.stretch_from_net
@@ -57,68 +73,122 @@ data Loads { load: [F64; leg_size] = [0.0; leg_size], rise: [F64; leg_size] = [0
 
 // Returns how many steps the leg from `start` has.
 inline fn Loads.set(edit self, ground: [F64], start: Size) -> Size {
+  proved require start < ground.size
+  claim result == min(leg_size, ground.size - 1 - start)
+  claim every j in 0..result {
+    identical(@load[j], -ground[start + j])
+      and identical(@rise[j], ground[start + j] - ground[start + j + 1])
+  }
+
   near = ground[start..].first_items(leg_size + 1)
   for j in 0..near.size - 1 { (@load[j], @rise[j]) = (-near[j], near[j] - near[j + 1]) }
   near.size - 1
 }
 
-// Each lane does the plain version's operations in its order, so that they agree to the last bit.
-// The lanes start from `mark`, at sample `first`.
-simd fn shake_lanes(
-  ground: [F64],
-  batch: [Building],
-  first: Size,
-  mark: Mark,
-) -> [Response; lanes] {
+// A Motion in each lane.
+data Motions {
+  stretch: [F64; lanes] = [0.0; lanes],
+  velocity: [F64; lanes] = [0.0; lanes],
+  drift: [F64; lanes] = [0.0; lanes],
+  peak: [F64; lanes] = [0.0; lanes],
+  sample: [Int; lanes] = [0; lanes],
+}
+
+inline fn Motions.response(self, k: Size) -> Response {
+  require k < lanes
+
+  Response { peak: @peak[k], sample: @sample[k], drift: @drift[k] }
+}
+
+spec fn Motions.has(self, k: Int, motion: Motion) -> Bool {
+  0 <= k < lanes
+    and identical(@stretch[k], motion.stretch)
+    and identical(@velocity[k], motion.velocity)
+    and identical(@response(k), motion.response)
+}
+
+// Each building's lane is where the plain version is at sample `i`.
+spec fn Motions.are_at(self, ground: [F64], batch: [Building], i: Int) -> Bool {
+  every k, building in batch { @has(k, motion_at(ground, building, i)) }
+}
+
+// Takes `start` on from sample `first` to the end. Each lane does the plain version's operations in
+// its order, so that they agree to the last bit.
+simd fn shake_lanes(ground: [F64], batch: [Building], first: Size, start: Motions) -> Motions {
   require batch.size <= lanes
+  claim if start.are_at(ground, batch, first) and (first == 0 or first < ground.size) {
+    result.are_at(ground, batch, ground.size - 1)
+  }
 
+  spec is_true = start.are_at(ground, batch, first)
   rows = Rows.of(batch)
-  var stretch = copy mark.stretch, velocity = copy mark.velocity, drift = [0.0; lanes]
-  var peak = [0.0; lanes], sample = [0; lanes], loads = Loads {}
-  for start in first..ground.size - 1 by leg_size {
-    for j in 0..loads.set(ground, start) {
-      (load, rise, i) = (loads.load[j], loads.rise[j], start + j + 1)
-      for k in 0..lanes {
-        net = load - stretch[k]
+  var lane = copy start, loads = Loads {}, at = first
+  while at + 1 < ground.size {
+    invariant at == first or at < ground.size
+    invariant if is_true { lane.are_at(ground, batch, at) }
 
-        var free_stretch = rows.stretch_from_rise[k].mul_add(rise, stretch[k])
+    count = loads.set(ground, at)
+    for j in 0..count {
+      invariant if is_true { lane.are_at(ground, batch, at + j) }
+
+      (load, rise, i) = (loads.load[j], loads.rise[j], at + j + 1)
+      for k in 0..lanes {
+        invariant if is_true {
+          every m, building in batch {
+            lane.has(m, motion_at(ground, building, if m < k { i } else { i - 1 }))
+          }
+        }
+
+        net = load - lane.stretch[k]
+
+        var free_stretch = rows.stretch_from_rise[k].mul_add(rise, lane.stretch[k])
         free_stretch = rows.stretch_from_net[k].mul_add(net, free_stretch)
-        free_stretch = rows.stretch_from_velocity[k].mul_add(velocity[k], free_stretch)
+        free_stretch = rows.stretch_from_velocity[k].mul_add(lane.velocity[k], free_stretch)
 
         var free_velocity = rows.velocity_from_rise[k] * rise
         free_velocity = rows.velocity_from_net[k].mul_add(net, free_velocity)
-        free_velocity = rows.velocity_from_velocity[k].mul_add(velocity[k], free_velocity)
+        free_velocity = rows.velocity_from_velocity[k].mul_add(lane.velocity[k], free_velocity)
 
         // These comparisons are one instruction each, while `clamp` has to take care over NaN.
         strength = rows.strength[k]
-        capped = if free_stretch < strength { free_stretch } else { strength }
-        stretch[k] = if capped > -strength { capped } else { -strength }
-        excess = free_stretch - stretch[k]
-        velocity[k] = rows.velocity_from_excess[k].mul_add(excess, free_velocity)
-        drift[k] = rows.drift_from_excess[k].mul_add(excess, drift[k])
+        capped = if free_stretch > strength { strength } else { free_stretch }
+        stretch = if capped < -strength { -strength } else { capped }
+        excess = free_stretch - stretch
+        slipped_velocity = rows.velocity_from_excess[k].mul_add(excess, free_velocity)
+        slipped_drift = rows.drift_from_excess[k].mul_add(excess, lane.drift[k])
 
-        sway = (stretch[k] + drift[k]).abs()
-        sample[k] = if sway > peak[k] { i } else { sample[k] }
-        peak[k] = if sway > peak[k] { sway } else { peak[k] }
+        slips = free_stretch.abs() > strength
+        lane.stretch[k] = stretch
+        lane.velocity[k] = if slips { slipped_velocity } else { free_velocity }
+        lane.drift[k] = if slips { slipped_drift } else { lane.drift[k] }
+
+        sway = (stretch + lane.drift[k]).abs()
+        lane.sample[k] = if sway > lane.peak[k] { i } else { lane.sample[k] }
+        lane.peak[k] = if sway > lane.peak[k] { sway } else { lane.peak[k] }
       }
     }
+
+    at += count
   }
 
-  var responses = [Response { peak: 0.0, sample: 0, drift: 0.0 }; lanes]
-  for k in 0..lanes {
-    responses[k] = Response { peak: peak[k], sample: sample[k], drift: drift[k] }
-  }
-
-  responses
+  lane
 }
 
 // Returns each building's response to the ground's acceleration, which is in g.
 pub fn shake(ground: [F64], buildings: [Building]) -> List<Response> {
-  tested claim identical(result, buildings.map(building => plain.shake(ground, building)))
+  claim result.size == buildings.size
+  claim every k, building in buildings { identical(result[k], plain.shake(ground, building)) }
 
   var responses = List<Response>()
-  for batch in buildings.chunks(lanes) {
-    responses.extend(shake_lanes(ground, batch, 0, Mark {})[..batch.size])
+  while responses.size < buildings.size {
+    invariant responses.size <= buildings.size
+    invariant every k, response in responses {
+      identical(response, motion_at(ground, buildings[k], ground.size - 1).response)
+    }
+
+    batch = buildings[responses.size..].first_items(lanes)
+    motions = shake_lanes(ground, batch, 0, Motions {})
+    responses.append(List.filled_by(batch.size, k => motions.response(k)))
   }
 
   responses
@@ -202,5 +272,8 @@ pub fn Survey.shake_again(self, ground: [F64], batch: [Building]) -> List<Respon
     false
   }) else @marks.size
 
-  copy shake_lanes(ground, batch, leg * leg_size, @marks.get(leg) else Mark {})[..batch.size]
+  mark = @marks.get(leg) else Mark {}
+  start = Motions { stretch: mark.stretch, velocity: mark.velocity }
+  motions = shake_lanes(ground, batch, leg * leg_size, start)
+  List.filled_by(batch.size, k => motions.response(k))
 }
