@@ -76,6 +76,8 @@ fn kick_in_closed_form(phase: F64, damping: F64) -> Kick {
 
 // Returns a building that never yields, for a recording with `step` between its samples.
 pub fn elastic(period: Seconds, damping: Damping, step: Seconds) -> Building {
+  claim result.is_elastic()
+
   phase_step = tau * step / period
   kick = if phase_step < small_phase {
     kick_by_series(phase_step, damping)
@@ -96,6 +98,8 @@ pub fn elastic(period: Seconds, damping: Damping, step: Seconds) -> Building {
     drift_from_excess: 0.0,
   }
 }
+
+pub spec fn Building.is_elastic(self) -> Bool { @strength == F64.infinity() }
 
 // Returns the same building with a spring that yields at `strength` times its weight.
 pub fn Building.with_strength(self, strength: Strength) -> Building {

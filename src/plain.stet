@@ -43,8 +43,36 @@ inline fn Motion.step(self, building: Building, before: F64, after: F64, i: Int)
 
 // Where `shake` has got to at sample `i`. Proofs follow the vector code with this.
 pub spec fn motion_at(ground: [F64], building: Building, i: Int) -> Motion {
+  claim result.response.peak > 0.0
+    or (identical(result.response.peak, 0.0) and result.response.sample == 0)
+  claim if building.is_elastic() { identical(result.response.drift, 0.0) }
+
   if not (0 < i < ground.size and i <= Int.max_value()) { return Motion {} }
   motion_at(ground, building, i - 1).step(building, ground[i - 1], ground[i], i)
+}
+
+// A peak never falls, and its sample only changes when it rises.
+pub proof fn peak_only_rises(ground: [F64], building: Building, i: Int, later: Int) {
+  require 0 <= i <= later < ground.size <= Int.max_value()
+
+  spec early = motion_at(ground, building, i).response
+  spec late = motion_at(ground, building, later).response
+  claim early.peak < late.peak or (identical(early.peak, late.peak) and early.sample == late.sample)
+
+  if i < later { peak_only_rises(ground, building, i, later - 1) }
+}
+
+// If the spring never yields, the sway is just its stretch.
+pub proof fn peak_is_first_largest_stretch(ground: [F64], building: Building, i: Int) {
+  require building.is_elastic(), 0 < i < ground.size <= Int.max_value()
+
+  spec before = motion_at(ground, building, i - 1).response
+  spec now = motion_at(ground, building, i)
+  claim if now.stretch.abs() > before.peak {
+    identical(now.response, Response { peak: now.stretch.abs(), sample: i, drift: 0.0 })
+  } else {
+    identical(now.response, before)
+  }
 }
 
 // Shakes a building that is at rest at the first sample.

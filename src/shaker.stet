@@ -194,18 +194,95 @@ pub fn shake(ground: [F64], buildings: [Building]) -> List<Response> {
   responses
 }
 
-// The plain version's operations again, without those that do nothing unless a spring yields.
-simd fn mark_legs(ground: [F64], batch: [Building]) -> List<Mark> {
-  require batch.size <= lanes
+// A lane has swung freely from sample `first` to `i`, and `peak` is its largest stretch on the way.
+// If that's within its strength, the plain version has done the same.
+spec fn has_swung(
+  ground: [F64],
+  building: Building,
+  first: Int,
+  i: Int,
+  stretch: F64,
+  velocity: F64,
+  peak: F64,
+) -> Bool {
+  if not (peak >= 0.0) { return false }
+  if peak > building.strength { return true }
 
-  rows = Rows.of(batch)
-  var marks = List<Mark>(), stretch = [0.0; lanes], velocity = [0.0; lanes], loads = Loads {}
-  marks.reserve(ground.size.ceil_div(leg_size))
-  for start in 0..ground.size - 1 by leg_size {
-    var mark = Mark { stretch, velocity }, peak = [0.0; lanes]
-    for j in 0..loads.set(ground, start) {
+  (before, now) = (motion_at(ground, building, first).response, motion_at(ground, building, i))
+  identical(stretch, now.stretch)
+    and identical(velocity, now.velocity)
+    and (not building.is_elastic() or now.response.peak == vectors.larger(peak, before.peak))
+}
+
+// Each building's lane has the plain version's stretch and velocity at sample `i`.
+spec fn Mark.is_at(self, ground: [F64], batch: [Building], i: Int) -> Bool {
+  batch.size <= lanes and every k, building in batch {
+    identical(@stretch[k], motion_at(ground, building, i).stretch)
+      and identical(@velocity[k], motion_at(ground, building, i).velocity)
+  }
+}
+
+// Takes `start` on from sample `first` to `last`, and returns the state there with the largest
+// stretches on the way. These are the plain version's operations again, without those for a slip.
+inline fn swing(
+  ground: [F64],
+  batch: [Building],
+  rows: Rows,
+  first: Size,
+  last: Size,
+  start: Mark,
+  edit loads: Loads,
+) -> Mark {
+  proved require first <= last < ground.size
+  proved require every k, building in batch { rows.has(k, building) }
+  claim if start.is_at(ground, batch, first) {
+    every k, building in batch {
+      has_swung(
+        ground,
+        building,
+        first,
+        last,
+        result.stretch[k],
+        result.velocity[k],
+        result.peak[k],
+      )
+    }
+  }
+
+  spec is_true = start.is_at(ground, batch, first)
+  var stretch = copy start.stretch, velocity = copy start.velocity, peak = [0.0; lanes], at = first
+  while at < last {
+    invariant first <= at <= last
+    invariant if is_true {
+      every m, building in batch {
+        has_swung(ground, building, first, at, stretch[m], velocity[m], peak[m])
+      }
+    }
+
+    count = loads.set(ground[..last + 1], at)
+    for j in 0..count {
+      invariant if is_true {
+        every m, building in batch {
+          has_swung(ground, building, first, at + j, stretch[m], velocity[m], peak[m])
+        }
+      }
+
       (load, rise) = (loads.load[j], loads.rise[j])
       for k in 0..lanes {
+        invariant if is_true {
+          every m, building in batch {
+            has_swung(
+              ground,
+              building,
+              first,
+              at + j + Int(m < k),
+              stretch[m],
+              velocity[m],
+              peak[m],
+            )
+          }
+        }
+
         net = load - stretch[k]
 
         var next_stretch = rows.stretch_from_rise[k].mul_add(rise, stretch[k])
@@ -216,32 +293,87 @@ simd fn mark_legs(ground: [F64], batch: [Building]) -> List<Mark> {
         next_velocity = rows.velocity_from_net[k].mul_add(net, next_velocity)
         velocity[k] = rows.velocity_from_velocity[k].mul_add(velocity[k], next_velocity)
 
-        sway = stretch[k].abs()
-        peak[k] = if peak[k] > sway { peak[k] } else { sway }
+        peak[k] = vectors.larger(stretch[k].abs(), peak[k])
       }
     }
 
-    mark.peak = peak
-    marks.push(mark)
+    at += count
+  }
+
+  Mark { stretch, velocity, peak }
+}
+
+// The sample that a leg starts from, or the last one if the recording has ended by then.
+spec fn leg_start(ground: [F64], leg: Int) -> Int { min(leg * leg_size, max(ground.size - 1, 0)) }
+
+// `marks` are those of the recording's first legs, for a building in lane `k`.
+spec fn are_marks(marks: [Mark], k: Int, ground: [F64], building: Building) -> Bool {
+  0 <= k < lanes and every leg, mark in marks { is_mark(mark, k, ground, building, leg) }
+}
+
+spec fn is_mark(mark: Mark, k: Int, ground: [F64], building: Building, leg: Int) -> Bool {
+  start = motion_at(ground, building, leg * leg_size)
+  end = motion_at(ground, building, leg_start(ground, leg + 1))
+  0 <= k < lanes
+    and leg * leg_size < ground.size - 1
+    and identical(mark.stretch[k], start.stretch)
+    and identical(mark.velocity[k], start.velocity)
+    and end.response.peak == vectors.larger(mark.peak[k], start.response.peak)
+}
+
+simd fn mark_legs(ground: [F64], batch: [Building]) -> List<Mark> {
+  require batch.size <= lanes
+  proved require every building in batch { building.is_elastic() }
+  claim result.size * leg_size >= ground.size - 1
+  claim every k, building in batch { are_marks(result, k, ground, building) }
+
+  rows = Rows.of(batch)
+  var marks = List<Mark>(), now = Mark {}, loads = Loads {}
+  marks.reserve(ground.size.ceil_div(leg_size))
+  while marks.size * leg_size + 1 < ground.size {
+    invariant now.is_at(ground, batch, leg_start(ground, marks.size))
+    invariant every k, building in batch { are_marks(marks, k, ground, building) }
+
+    first = marks.size * leg_size
+    next =
+      swing(ground, batch, rows, first, min(first + leg_size, ground.size - 1), now, edit loads)
+    marks.push(Mark { ..now, peak: next.peak })
+    now = next
   }
 
   marks
 }
 
-// Finds the first leg that has the building's peak, and goes over it again for the sample.
+// Returns the response as the last of `marks` ends. This finds the first leg that has the
+// building's peak, and goes over it again for the sample.
 fn response_in_lane(ground: [F64], building: Building, marks: [Mark], lane: Size) -> Response {
+  proved require building.is_elastic() and are_marks(marks, lane, ground, building)
+  claim identical(result, motion_at(ground, building, leg_start(ground, marks.size)).response)
+
   var peak = 0.0, leg = 0
   for i, mark in marks {
+    invariant peak == motion_at(ground, building, leg_start(ground, i)).response.peak
+    invariant if peak > 0.0 {
+      0 <= leg < i and motion_at(ground, building, leg * leg_size).response.peak < peak
+    }
+
     if mark.peak[lane] > peak { (peak, leg) = (mark.peak[lane], i) }
   }
 
-  if peak == 0.0 { return Response { peak, sample: 0, drift: 0.0 } }
+  if peak == 0.0 { return Response { peak: 0.0, sample: 0, drift: 0.0 } }
 
+  spec end = leg_start(ground, marks.size)
   var stretch = marks[leg].stretch[lane], velocity = marks[leg].velocity[lane]
   var sample = leg * leg_size
   loop {
+    invariant 0 <= sample < end and motion_at(ground, building, sample).response.peak < peak
+    invariant identical(stretch, motion_at(ground, building, sample).stretch)
+    invariant identical(velocity, motion_at(ground, building, sample).velocity)
+
     (stretch, velocity) = building.step(stretch, velocity, ground[sample], ground[sample + 1])
     sample += 1
+    proof plain.peak_only_rises(ground, building, sample, end)
+    proof plain.peak_is_first_largest_stretch(ground, building, sample)
     if stretch.abs() == peak { return Response { peak, sample, drift: 0.0 } }
   }
 }
@@ -249,9 +381,14 @@ fn response_in_lane(ground: [F64], building: Building, marks: [Mark], lane: Size
 // What a recording does to a batch of buildings that never yield.
 pub data Survey { responses: List<Response>, marks: List<Mark>, ground_peak: F64 }
 
-// Shakes buildings as if they had no limit to their strength. The ground has to be finite.
+// Shakes buildings that never yield.
 pub fn survey(ground: [F64], batch: [Building]) -> Survey {
   require batch.size <= lanes
+  proved require every building in batch { building.is_elastic() }
+  claim result.responses.size == batch.size
+  claim every k, building in batch {
+    identical(result.responses[k], plain.shake(ground, building))
+  }
 
   marks = mark_legs(ground, batch)
   responses = List.filled_by(batch.size, k => response_in_lane(ground, batch[k], marks, k))
