@@ -77,6 +77,7 @@ fn kick_in_closed_form(phase: F64, damping: F64) -> Kick {
 // Returns a building that never yields, for a recording with `step` between its samples.
 pub fn elastic(period: Seconds, damping: Damping, step: Seconds) -> Building {
   claim result.is_elastic()
+  claim if period >= 7.0 * step { result.can_yield() }
 
   phase_step = tau * step / period
   kick = if phase_step < small_phase {
@@ -101,10 +102,12 @@ pub fn elastic(period: Seconds, damping: Damping, step: Seconds) -> Building {
 
 pub spec fn Building.is_elastic(self) -> Bool { @strength == F64.infinity() }
 
+// The slip has no solution once a step nears half a cycle.
+pub fn Building.can_yield(self) -> Bool { @phase_step < small_phase }
+
 // Returns the same building with a spring that yields at `strength` times its weight.
 pub fn Building.with_strength(self, strength: Strength) -> Building {
-  // The slip has no solution once a step nears half a cycle.
-  require @phase_step < small_phase
+  require @can_yield()
 
   drift_from_excess = 1.0 / (1.0 - @stretch_from_rise)
   velocity_from_excess = @velocity_from_rise * drift_from_excess

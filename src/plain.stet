@@ -1,6 +1,6 @@
 // The plain version, which shakes one building at a time. It says what the vector code has to give,
 // so keep the two apart.
-import ./building { Building, Response }
+import ./building { Building, Response, Strength }
 
 // A building as it is at some sample, with its response up to there.
 pub data Motion {
@@ -72,6 +72,22 @@ pub proof fn peak_is_first_largest_stretch(ground: [F64], building: Building, i:
     identical(now.response, Response { peak: now.stretch.abs(), sample: i, drift: 0.0 })
   } else {
     identical(now.response, before)
+  }
+}
+
+// A spring's strength makes no difference until the sway has passed it.
+pub proof fn strong_enough(ground: [F64], strong: Building, strength: Strength, i: Int) {
+  require strong.is_elastic(), strong.can_yield(), ground.size <= Int.max_value()
+  require motion_at(ground, strong, i).response.peak <= strength
+  claim identical(
+    motion_at(ground, strong.with_strength(strength), i),
+    motion_at(ground, strong, i),
+  )
+
+  if 0 < i < ground.size {
+    peak_is_first_largest_stretch(ground, strong, i)
+    strong_enough(ground, strong, strength, i - 1)
+    prove not (motion_at(ground, strong, i).stretch.abs() > strength)
   }
 }
 

@@ -1,5 +1,5 @@
 // Shakes many buildings at once, one in each SIMD lane.
-import ./building { Building, Response }
+import ./building { Building, Response, Strength }
 import ./plain { Motion, motion_at }
 import ./rows as vectors
 
@@ -85,6 +85,8 @@ inline fn Loads.set(edit self, ground: [F64], start: Size) -> Size {
   near.size - 1
 }
 
+fn last_sample(ground: [F64]) -> Size { max(ground.size - 1, 0) }
+
 // A Motion in each lane.
 data Motions {
   stretch: [F64; lanes] = [0.0; lanes],
@@ -112,31 +114,32 @@ spec fn Motions.are_at(self, ground: [F64], batch: [Building], i: Int) -> Bool {
   every k, building in batch { @has(k, motion_at(ground, building, i)) }
 }
 
-// Takes `start` on from sample `first` to the end. Each lane does the plain version's operations in
+// Takes `start` on from sample `first` to `last`. Each lane does the plain version's operations in
 // its order, so that they agree to the last bit.
-simd fn shake_lanes(ground: [F64], batch: [Building], first: Size, start: Motions) -> Motions {
+simd fn shake_lanes(
+  ground: [F64],
+  batch: [Building],
+  first: Size,
+  last: Size,
+  start: Motions,
+) -> Motions {
   require batch.size <= lanes
-  claim if start.are_at(ground, batch, first) and (first == 0 or first < ground.size) {
-    result.are_at(ground, batch, ground.size - 1)
-  }
+  proved require first <= last <= last_sample(ground) and start.are_at(ground, batch, first)
+  claim result.are_at(ground, batch, last)
 
-  spec is_true = start.are_at(ground, batch, first)
   rows = Rows.of(batch)
   var lane = copy start, loads = Loads {}, at = first
-  while at + 1 < ground.size {
-    invariant at == first or at < ground.size
-    invariant if is_true { lane.are_at(ground, batch, at) }
+  while at < last {
+    invariant at <= last and lane.are_at(ground, batch, at)
 
-    count = loads.set(ground, at)
+    count = loads.set(ground[..last + 1], at)
     for j in 0..count {
-      invariant if is_true { lane.are_at(ground, batch, at + j) }
+      invariant lane.are_at(ground, batch, at + j)
 
       (load, rise, i) = (loads.load[j], loads.rise[j], at + j + 1)
       for k in 0..lanes {
-        invariant if is_true {
-          every m, building in batch {
-            lane.has(m, motion_at(ground, building, if m < k { i } else { i - 1 }))
-          }
+        invariant every m, building in batch {
+          lane.has(m, motion_at(ground, building, if m < k { i } else { i - 1 }))
         }
 
         net = load - lane.stretch[k]
@@ -187,7 +190,7 @@ pub fn shake(ground: [F64], buildings: [Building]) -> List<Response> {
     }
 
     batch = buildings[responses.size..].first_items(lanes)
-    motions = shake_lanes(ground, batch, 0, Motions {})
+    motions = shake_lanes(ground, batch, 0, last_sample(ground), Motions {})
     responses.append(List.filled_by(batch.size, k => motions.response(k)))
   }
 
@@ -211,7 +214,45 @@ spec fn has_swung(
   (before, now) = (motion_at(ground, building, first).response, motion_at(ground, building, i))
   identical(stretch, now.stretch)
     and identical(velocity, now.velocity)
+    and identical(now.response.drift, before.drift)
+    and (not cannot_beat(peak, before) or identical(now.response, before))
     and (not building.is_elastic() or now.response.peak == vectors.larger(peak, before.peak))
+}
+
+// A spring that has this drift, and isn't stretched beyond `reach`, can't raise the response's
+// peak.
+fn cannot_beat(reach: F64, response: Response) -> Bool {
+  (reach + response.drift).abs() <= response.peak
+    and (-reach + response.drift).abs() <= response.peak
+}
+
+proof fn less_cannot_beat(stretch: F64, reach: F64, response: Response) {
+  require cannot_beat(reach, response), not (stretch.abs() > reach)
+  claim not ((stretch + response.drift).abs() > response.peak)
+  claim if not stretch.is_nan() { cannot_beat(stretch, response) }
+}
+
+proof fn swings_on(
+  ground: [F64],
+  building: Building,
+  first: Int,
+  i: Int,
+  stretch: F64,
+  velocity: F64,
+  peak: F64,
+) {
+  require 0 <= i < ground.size - 1, ground.size <= Int.max_value()
+  require has_swung(ground, building, first, i, stretch, velocity, peak)
+
+  spec next = building.step(stretch, velocity, ground[i], ground[i + 1])
+  spec next_peak = vectors.larger(next.0.abs(), peak)
+  claim has_swung(ground, building, first, i + 1, next.0, next.1, next_peak)
+
+  spec before = motion_at(ground, building, first).response
+  if cannot_beat(next_peak, before) {
+    less_cannot_beat(next.0, next_peak, before)
+    less_cannot_beat(peak, next_peak, before)
+  }
 }
 
 // Each building's lane has the plain version's stretch and velocity at sample `i`.
@@ -281,6 +322,10 @@ inline fn swing(
               peak[m],
             )
           }
+        }
+
+        proof if is_true and k < batch.size {
+          swings_on(ground, batch[k], first, at + j, stretch[k], velocity[k], peak[k])
         }
 
         net = load - stretch[k]
@@ -381,6 +426,16 @@ fn response_in_lane(ground: [F64], building: Building, marks: [Mark], lane: Size
 // What a recording does to a batch of buildings that never yield.
 pub data Survey { responses: List<Response>, marks: List<Mark>, ground_peak: F64 }
 
+pub spec fn Survey.is_of(self, ground: [F64], batch: [Building]) -> Bool {
+  @responses.size == batch.size
+    and @marks.size * leg_size >= ground.size - 1
+    and every k, building in batch {
+      building.is_elastic()
+        and are_marks(@marks, k, ground, building)
+        and identical(@responses[k], motion_at(ground, building, ground.size - 1).response)
+    }
+}
+
 // Shakes buildings that never yield.
 pub fn survey(ground: [F64], batch: [Building]) -> Survey {
   require batch.size <= lanes
@@ -395,22 +450,99 @@ pub fn survey(ground: [F64], batch: [Building]) -> Survey {
   Survey { responses, marks, ground_peak: vectors.peak(ground) }
 }
 
-// Shakes the surveyed buildings again, now with the strengths that they have in `batch`. It skips
-// the legs before the first in which one yields, so a building that never does gets no true
-// response.
-pub fn Survey.shake_again(self, ground: [F64], batch: [Building]) -> List<Response> {
-  require batch.size <= lanes
+// Returns the first sample of the first leg in which a spring of `weak` yields, and the lanes
+// there.
+fn Survey.first_yield(
+  self,
+  ground: [F64],
+  strong: [Building],
+  weak: [Building],
+) -> (Size, Motions) {
+  proved require @is_of(ground, strong) and are_weakened(weak, strong) and weak.size <= lanes
+  claim result.0 <= last_sample(ground) and result.1.are_at(ground, weak, result.0)
 
-  leg = @marks.find_where(mark => {
-    for k, weak in batch {
-      if mark.peak[k] > weak.strength { return true }
+  // If none does, this takes the last leg.
+  var leg: Size = 0
+  while leg + 1 < @marks.size {
+    invariant leg == 0 or leg < @marks.size
+    invariant every k, building in strong {
+      motion_at(ground, building, leg * leg_size).response.peak <= weak[k].strength
     }
 
-    false
-  }) else @marks.size
+    if not every k in 0..weak.size { @marks[leg].peak[k] <= weak[k].strength } { break }
+    leg += 1
+  }
 
-  mark = @marks.get(leg) else Mark {}
-  start = Motions { stretch: mark.stretch, velocity: mark.velocity }
-  motions = shake_lanes(ground, batch, leg * leg_size, start)
+  if leg == 0 or weak.is_empty() { return (0, Motions {}) }
+
+  first = leg * leg_size
+  var start = Motions { stretch: @marks[leg].stretch, velocity: @marks[leg].velocity }
+  for k, building in strong {
+    invariant identical(start.stretch, @marks[leg].stretch)
+    invariant identical(start.velocity, @marks[leg].velocity)
+    invariant every m in 0..k { start.has(m, motion_at(ground, weak[m], first)) }
+
+    response = response_in_lane(ground, building, @marks[..leg], k)
+    (start.peak[k], start.sample[k], start.drift[k]) =
+      (response.peak, response.sample, response.drift)
+    proof plain.strong_enough(ground, building, weak[k].strength, first)
+  }
+
+  (first, start)
+}
+
+spec fn are_weakened(weak: [Building], strong: [Building]) -> Bool {
+  weak.size == strong.size and every k, building in strong {
+    building.can_yield() and identical(weak[k], building.with_strength(weak[k].strength))
+  }
+}
+
+// Returns whether the responses of `lane`, which is at sample `first`, are sure to be final.
+simd fn are_final(ground: [F64], batch: [Building], first: Size, lane: Motions) -> Bool {
+  require batch.size <= lanes
+  proved require first < ground.size and lane.are_at(ground, batch, first)
+  claim if result {
+    every k, building in batch {
+      identical(lane.response(k), motion_at(ground, building, ground.size - 1).response)
+    }
+  }
+
+  var loads = Loads {}
+  start = Mark { stretch: lane.stretch, velocity: lane.velocity }
+  rest = swing(ground, batch, Rows.of(batch), first, ground.size - 1, start, edit loads)
+  for k, building in batch {
+    if rest.peak[k] > building.strength or not cannot_beat(rest.peak[k], lane.response(k)) {
+      return false
+    }
+  }
+
+  true
+}
+
+// Shakes the surveyed buildings again, now with `strengths`. The slower steps that allow for a slip
+// start with the first leg that has one. They stop at `calm_from`, which is a guess at a sample
+// from which no spring yields. A wrong guess only takes longer.
+pub fn Survey.shake_again(
+  self,
+  ground: [F64],
+  batch: [Building],
+  strengths: [Strength],
+  calm_from: Size,
+) -> List<Response> {
+  require batch.size <= lanes, strengths.size == batch.size
+  proved require @is_of(ground, batch) and every building in batch { building.can_yield() }
+  claim result.size == batch.size
+  claim every k, building in batch {
+    identical(result[k], plain.shake(ground, building.with_strength(strengths[k])))
+  }
+
+  weak = List.filled_by(batch.size, k => batch[k].with_strength(strengths[k]))
+  (first, start) = @first_yield(ground, batch, weak)
+  (calm, last) = (calm_from.clamp(first, last_sample(ground)), last_sample(ground))
+  var motions = shake_lanes(ground, weak, first, calm, start)
+  if calm < last and not are_final(ground, weak, calm, motions) {
+    motions = shake_lanes(ground, weak, calm, last, motions)
+  }
+
   List.filled_by(batch.size, k => motions.response(k))
 }

@@ -69,3 +69,22 @@ test "of equal peaks in a survey, the first is reported" {
   ground = List.filled_by(3 * leg_size, i => if i % 50 == 49 { 2.0 } else { 0.0 })
   expect survey(ground, [rigid]).responses == [Response { peak: 2.0, sample: 49, drift: 0.0 }]
 }
+
+test "shaking again gets the plain version's answers, whatever the guess at the last yield" {
+  ground = List.filled(each(0, 2 * leg_size), 0.01) + quake(7, 150) + quake(8, 150)
+  batch = List.filled_by(3, i => building.elastic(0.1 + 0.4 * F64(i), 0.02, 0.01))
+  found = survey(ground, batch)
+
+  // The first never yields, and with a fraction of 1, none does.
+  fraction = each(1.0, 0.99, 0.2, 0.0)
+  strengths = List.filled_by(3, k => Strength(found.responses[k].peak * fraction.powi(k)))
+  expect found.shake_again(ground, batch, strengths, each(0, 1, 290, ground.size - 1, 9999))
+    == List.filled_by(3, k => plain.shake(ground, batch[k].with_strength(strengths[k])))
+}
+
+test "a response is known to be final once the spring has stopped yielding, and not before" {
+  ground = quake(1, 300) + List.filled(300, 0.0)
+  weak = [building.elastic(0.5, 0.05, 0.01).with_strength(0.1)]
+  (at, expected) = each((50, false), (400, true))
+  expect are_final(ground, weak, at, shake_lanes(ground, weak, 0, at, Motions {})) == expected
+}

@@ -50,22 +50,33 @@ pub fn elastic_points(recording: Recording, periods: [Seconds], damping: Damping
 // work.
 const least_batches = 8
 
-// Returns each period's elastic response and its design. None may be too short.
+fn search_batch(
+  recording: Recording,
+  periods: [Seconds],
+  damping: Damping,
+  ductility: Ductility,
+) -> List<(Response, Design)> {
+  proved require every period in periods { not recording.is_too_short(period) }
+
+  buildings = periods.map(period => building.elastic(period, damping, recording.step))
+  prove every period in periods { period >= 7.0 * recording.step }
+  survey = shaker.survey(recording.ground, buildings)
+  designs = strength.search_all(recording.ground, buildings, damping, survey, ductility)
+  List.filled_by(periods.size, k => (survey.responses[k], designs[k]))
+}
+
+// Returns each period's elastic response and its design.
 fn search_periods(
   recording: Recording,
   periods: [Seconds],
   damping: Damping,
   ductility: Ductility,
 ) -> List<(Response, Design)> {
+  proved require every period in periods { not recording.is_too_short(period) }
+
   size = periods.size.ceil_div(least_batches).clamp(1, shaker.lanes)
-  parallel
-    .map(periods.chunks(size).list(), batch => {
-      buildings = batch.map(period => building.elastic(period, damping, recording.step))
-      survey = shaker.survey(recording.ground, buildings)
-      designs = strength.search_all(recording.ground, buildings, damping, survey, ductility)
-      List.filled_by(batch.size, k => (survey.responses[k], designs[k]))
-    })
-    .join([])
+  batches = periods.chunks(size).list()
+  parallel.map(batches, batch => search_batch(recording, batch, damping, ductility)).join([])
 }
 
 // `designs` has an item for each point, if a ductility was chosen.
