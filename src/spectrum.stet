@@ -1,6 +1,7 @@
 // A response spectrum: what one recording does to buildings of many periods.
 import parallel
 import ./building { Response }
+import ./plain { motion_at }
 import ./quantities { Damping, Ductility, Seconds }
 import ./recording { Recording }
 import ./shaker
@@ -16,67 +17,140 @@ pub fn periods_between(from: Seconds, to: Seconds, count: Int) -> List<Seconds> 
   List.filled_by(count, i => (from * (to / from).pow(F64(i) / F64(count - 1))).clamp(from, to))
 }
 
-fn points_of(recording: Recording, periods: [Seconds], responses: [Response]) -> List<Point> {
-  claim result.size == periods.size
-  claim every i, point in result {
-    point.period == periods[i] and point.is_too_short == recording.is_too_short(periods[i])
-  }
+pub spec fn Point.is_for(self, period: Seconds, recording: Recording, damping: Damping) -> Bool {
+  opaque
 
-  List.filled_by(periods.size, i => {
-    Point {
-      period: periods[i],
-      is_too_short: recording.is_too_short(periods[i]),
-      elastic: responses[i],
-    }
-  })
+  strong = building.elastic(period, damping, recording.step)
+  identical(@period, period)
+    and @is_too_short == recording.is_too_short(period)
+    and identical(@elastic, motion_at(recording.ground, strong, recording.ground.size - 1).response)
 }
 
-fn elastic_responses(recording: Recording, periods: [Seconds], damping: Damping) -> List<Response> {
+fn Point.new(period: Seconds, recording: Recording, elastic: Response) -> Point {
+  Point { period, is_too_short: recording.is_too_short(period), elastic }
+}
+
+proof fn batch_size(periods: [Seconds], size: Int, i: Int) {
+  require 0 < size <= shaker.lanes, periods.size <= 1 << 48
+
+  spec batches = periods.chunks(size).remaining()
+
+  require 0 <= i < batches.size
+
+  claim batches[i].size == min(size, periods.size - i * size)
+
+  if i > 0 { batch_size(periods[size..], size, i - 1) }
+}
+
+fn survey_batch(recording: Recording, periods: [Seconds], damping: Damping) -> List<Point> {
+  claim result.size == periods.size
+  claim every i, period in periods { result[i].is_for(period, recording, damping) }
+
   buildings = periods.map(period => building.elastic(period, damping, recording.step))
-  batches = buildings.chunks(shaker.lanes).list()
-  parallel.map(batches, batch => shaker.survey(recording.ground, batch).responses).join([])
+  survey = shaker.survey(recording.ground, buildings)
+  List.filled_by(periods.size, i => Point(periods[i], recording, survey.responses[i]))
 }
 
 pub fn elastic_points(recording: Recording, periods: [Seconds], damping: Damping) -> List<Point> {
+  // Each period has its own flag, and the plain version's response for its own building.
   claim result.size == periods.size
-  claim every i, point in result {
-    point.period == periods[i] and point.is_too_short == recording.is_too_short(periods[i])
+  claim every i, period in periods { result[i].is_for(period, recording, damping) }
+
+  batches = periods.chunks(shaker.lanes).list()
+  var points = List<Point>()
+  for done, found in parallel.map(batches, batch => survey_batch(recording, batch, damping)) {
+    invariant points.size == min(done * shaker.lanes, periods.size)
+    invariant every i, point in points { point.is_for(periods[i], recording, damping) }
+
+    prove identical(found, survey_batch(recording, batches[done], damping))
+    prove found.size == batches[done].size
+    proof batch_size(periods, shaker.lanes, done)
+    points.extend(found)
   }
 
-  points_of(recording, periods, elastic_responses(recording, periods, damping))
+  points
 }
 
-// A few periods are split into this many batches, though they'd fit in fewer, to share out the
-// work.
-const least_batches = 8
+// A period's point, and its design if it has one.
+data Finding { point: Point, design: Design? }
+
+pub spec fn is_design_for(
+  design: Design?,
+  period: Seconds,
+  recording: Recording,
+  damping: Damping,
+  ductility: Ductility,
+) -> Bool {
+  opaque
+
+  found = design else return recording.is_too_short(period)
+  strong = building.elastic(period, damping, recording.step)
+  not recording.is_too_short(period) and found.is_sound(recording.ground, strong, ductility)
+}
+
+spec fn Finding.is_for(
+  self,
+  period: Seconds,
+  recording: Recording,
+  damping: Damping,
+  ductility: Ductility,
+) -> Bool {
+  @point.is_for(period, recording, damping)
+    and is_design_for(@design, period, recording, damping, ductility)
+}
 
 fn search_batch(
   recording: Recording,
   periods: [Seconds],
   damping: Damping,
   ductility: Ductility,
-) -> List<(Response, Design)> {
+) -> List<Finding> {
   proved require every period in periods { not recording.is_too_short(period) }
+  claim result.size == periods.size
+  claim every i, period in periods { result[i].is_for(period, recording, damping, ductility) }
 
   buildings = periods.map(period => building.elastic(period, damping, recording.step))
   prove every period in periods { period >= 7.0 * recording.step }
   survey = shaker.survey(recording.ground, buildings)
   designs = strength.search_all(recording.ground, buildings, damping, survey, ductility)
-  List.filled_by(periods.size, k => (survey.responses[k], designs[k]))
+  List.filled_by(periods.size, i => {
+    Finding { point: Point(periods[i], recording, survey.responses[i]), design: designs[i] }
+  })
 }
 
-// Returns each period's elastic response and its design.
+// A few periods are split into this many batches, though they'd fit in fewer, to share out the
+// work.
+const least_batches = 8
+
 fn search_periods(
   recording: Recording,
   periods: [Seconds],
   damping: Damping,
   ductility: Ductility,
-) -> List<(Response, Design)> {
+) -> List<Finding> {
   proved require every period in periods { not recording.is_too_short(period) }
+  claim result.size == periods.size
+  claim every i, period in periods { result[i].is_for(period, recording, damping, ductility) }
 
   size = periods.size.ceil_div(least_batches).clamp(1, shaker.lanes)
   batches = periods.chunks(size).list()
-  parallel.map(batches, batch => search_batch(recording, batch, damping, ductility)).join([])
+  var findings = List<Finding>()
+  for done, found in parallel.map(
+    batches,
+    batch => search_batch(recording, batch, damping, ductility),
+  ) {
+    invariant findings.size == min(done * size, periods.size)
+    invariant every i, finding in findings {
+      finding.is_for(periods[i], recording, damping, ductility)
+    }
+
+    prove identical(found, search_batch(recording, batches[done], damping, ductility))
+    prove found.size == batches[done].size
+    proof batch_size(periods, size, done)
+    findings.extend(found)
+  }
+
+  findings
 }
 
 // `designs` has an item for each point, if a ductility was chosen.
@@ -91,28 +165,44 @@ pub fn with_designs(
   ductility: Ductility,
 ) -> Spectrum {
   claim result.points.size == periods.size
-  claim every i, point in result.points {
-    point.period == periods[i] and point.is_too_short == recording.is_too_short(periods[i])
-  }
+  claim every i, period in periods { result.points[i].is_for(period, recording, damping) }
+
+  // Just the flagged periods have no design, and each other has a sound one for its own building.
+  claim result.designs is some(designs)
+    and designs.size == periods.size
+    and every i, period in periods {
+      is_design_for(designs[i], period, recording, damping, ductility)
+    }
 
   // The longest periods take the most time, and usually come last. So the cores start from there.
-  backward = periods.reversed()
-  short_periods = backward.filter(period => recording.is_too_short(period))
-  long_periods = backward.filter(period => not recording.is_too_short(period))
-  var short = elastic_responses(recording, short_periods, damping)
-  var long = search_periods(recording, long_periods, damping, ductility)
+  short_periods = periods.filter(period => recording.is_too_short(period))
+  long_periods = periods.filter(period => not recording.is_too_short(period))
+  short = elastic_points(recording, short_periods, damping)
+  long = search_periods(recording, long_periods.reversed(), damping, ductility).reversed()
 
-  var responses = List<Response>(), designs = List<Design?>()
-  for period in periods {
+  var points = List<Point>(), designs = List<Design?>(), shorts: Size = 0, longs: Size = 0
+  for at, period in periods {
+    invariant shorts == periods[..at].filter(other => recording.is_too_short(other)).size
+    invariant longs == periods[..at].filter(other => not recording.is_too_short(other)).size
+    invariant points.size == at and designs.size == at
+    invariant every i, point in points { point.is_for(periods[i], recording, damping) }
+    invariant every i, design in designs {
+      is_design_for(design, periods[i], recording, damping, ductility)
+    }
+
     if recording.is_too_short(period) {
-      responses.push(short.pop() else panic("each short period has a response"))
+      prove identical(short_periods[shorts], period)
+      points.push(short[shorts])
       designs.push(none)
+      shorts += 1
     } else {
-      (response, design) = long.pop() else panic("each other period has a design")
-      responses.push(response)
-      designs.push(design)
+      prove identical(long_periods[longs], period)
+      prove long[longs].is_for(period, recording, damping, ductility)
+      points.push(long[longs].point)
+      designs.push(long[longs].design)
+      longs += 1
     }
   }
 
-  Spectrum { points: points_of(recording, periods, responses), designs }
+  Spectrum { points, designs }
 }
