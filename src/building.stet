@@ -17,18 +17,21 @@ import ./quantities { Damping, Seconds }
 // The force at which a spring yields, as a fraction of the building's weight.
 pub type Strength = F64 where it >= 0.0
 
+// None is much over 2. With an infinite one or a NaN, still ground would not give zero.
+pub type Coefficient = F64 where -10.0 <= it <= 10.0
+
 // Each `a_from_b` is how much of `b` a step adds to `a`. `net` is the load less the stretch as the
 // step starts, `rise` is the load's change during it, and `excess` is how far past its strength the
 // spring would end if it didn't slip.
 pub data Building {
   phase_step: F64,  // Radians from one sample to the next.
   strength: Strength,
-  stretch_from_velocity: F64,
-  stretch_from_net: F64,
-  stretch_from_rise: F64,
-  velocity_from_velocity: F64,
-  velocity_from_net: F64,
-  velocity_from_rise: F64,
+  stretch_from_velocity: Coefficient,
+  stretch_from_net: Coefficient,
+  stretch_from_rise: Coefficient,
+  velocity_from_velocity: Coefficient,
+  velocity_from_net: Coefficient,
+  velocity_from_rise: Coefficient,
   velocity_from_excess: F64,
   drift_from_excess: F64,
 }
@@ -39,6 +42,8 @@ pub data Response {
   sample: Int,  // The first sample at which the sway was that large.
   drift: F64,   // How far the spring had slipped in all, by the end.
 }
+
+pub spec fn Response.is_zero(self) -> Bool { @peak == 0.0 and @sample == 0 and @drift == 0.0 }
 
 // Where a mass is one step after a unit kick, its velocity then, and the first two integrals of its
 // position. The integrals are its responses to a steady load and to a rising one.

@@ -98,3 +98,18 @@ test "a spring as strong as the elastic peak never yields" {
   response = plain.shake(ground, strong)
   expect plain.shake(ground, strong.with_strength(response.peak)) == response
 }
+
+fn largest_coefficient(strong: Building) -> F64 {
+  stretch = [strong.stretch_from_velocity, strong.stretch_from_net, strong.stretch_from_rise]
+  velocity = [strong.velocity_from_velocity, strong.velocity_from_net, strong.velocity_from_rise]
+  (stretch[..] + velocity).map(part => part.abs()).max() else panic("there are six")
+}
+
+test "coefficients are well inside their range, from the softest building to the stiffest" {
+  damping = Damping(each(0.0, 1e-300, 0.05, 0.9, 1.0.nextafter(0.0)))
+  step = Seconds(each(1e-9, 0.01, 1e9))
+  for i in 0..=1800 {
+    period = Seconds(10.0.pow(F64(i - 900) / 100.0).clamp(1e-9, 1e9))
+    expect largest_coefficient(elastic(period, damping, step)) <= 2.001
+  }
+}

@@ -91,6 +91,32 @@ pub proof fn strong_enough(ground: [F64], strong: Building, strength: Strength, 
   }
 }
 
+// On still ground, a building stays exactly at rest, whatever its strength.
+proof fn stays_at_rest(ground: [F64], building: Building, i: Int) {
+  require every a in ground { a == 0.0 }
+
+  spec motion = motion_at(ground, building, i)
+  claim motion.stretch == 0.0 and motion.velocity == 0.0 and motion.response.is_zero()
+
+  if 0 < i < ground.size { stays_at_rest(ground, building, i - 1) }
+}
+
+pub proof fn all_stay_at_rest(ground: [F64]) {
+  claim if every a in ground { a == 0.0 } {
+    every building: Building {
+      motion_at(ground, building, ground.size - 1).response.is_zero()
+    }
+  }
+
+  if every a in ground { a == 0.0 } {
+    prove every building: Building {
+      motion_at(ground, building, ground.size - 1).response.is_zero()
+    } by {
+      stays_at_rest(ground, building, ground.size - 1)
+    }
+  }
+}
+
 // Shakes a building that is at rest at the first sample.
 pub fn shake(ground: [F64], building: Building) -> Response {
   claim identical(result, motion_at(ground, building, ground.size - 1).response)

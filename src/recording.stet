@@ -7,14 +7,16 @@ pub type Recording {
   pub readonly offset: F64,
 }
 
+pub spec fn Recording.is_silent(self) -> Bool {
+  every a in @ground { a == 0.0 }
+}
+
 // The offset is the mean of the samples, which are Accelerations.
 pub fn Recording.new(step: Seconds, take samples: List<F64>) -> Recording {
   require samples.size > 0, Acceleration.of(samples[0]) is not none
 
   // A silent recording becomes exactly zero, whatever its offset.
-  claim if samples.all(sample => sample == samples[0]) {
-    every a in result.ground { a == 0.0 }
-  }
+  claim if samples.all(sample => sample == samples[0]) { result.is_silent() }
 
   // The rounded mean of equal numbers may differ from them, which would make a silent recording
   // shake. So this averages their distances from the first, which are then exactly zero.

@@ -24,6 +24,7 @@ pub spec fn Point.is_for(self, period: Seconds, recording: Recording, damping: D
   identical(@period, period)
     and @is_too_short == recording.is_too_short(period)
     and identical(@elastic, motion_at(recording.ground, strong, recording.ground.size - 1).response)
+    and (not recording.is_silent() or @elastic.is_zero())
 }
 
 fn Point.new(period: Seconds, recording: Recording, elastic: Response) -> Point {
@@ -48,6 +49,7 @@ fn survey_batch(recording: Recording, periods: [Seconds], damping: Damping) -> L
 
   buildings = periods.map(period => building.elastic(period, damping, recording.step))
   survey = shaker.survey(recording.ground, buildings)
+  proof plain.all_stay_at_rest(recording.ground)
   List.filled_by(periods.size, i => Point(periods[i], recording, survey.responses[i]))
 }
 
@@ -55,6 +57,9 @@ pub fn elastic_points(recording: Recording, periods: [Seconds], damping: Damping
   // Each period has its own flag, and the plain version's response for its own building.
   claim result.size == periods.size
   claim every i, period in periods { result[i].is_for(period, recording, damping) }
+  claim if recording.is_silent() {
+    every point in result { point.elastic.is_zero() }
+  }
 
   batches = periods.chunks(shaker.lanes).list()
   var points = List<Point>()
@@ -85,7 +90,9 @@ pub spec fn is_design_for(
 
   found = design else return recording.is_too_short(period)
   strong = building.elastic(period, damping, recording.step)
-  not recording.is_too_short(period) and found.is_sound(recording.ground, strong, ductility)
+  not recording.is_too_short(period)
+    and found.is_sound(recording.ground, strong, ductility)
+    and (not recording.is_silent() or found.response.is_zero())
 }
 
 spec fn Finding.is_for(
@@ -112,6 +119,7 @@ fn search_batch(
   buildings = periods.map(period => building.elastic(period, damping, recording.step))
   prove every period in periods { period >= 7.0 * recording.step }
   survey = shaker.survey(recording.ground, buildings)
+  proof plain.all_stay_at_rest(recording.ground)
   designs = strength.search_all(recording.ground, buildings, damping, survey, ductility)
   List.filled_by(periods.size, i => {
     Finding { point: Point(periods[i], recording, survey.responses[i]), design: designs[i] }
@@ -173,6 +181,11 @@ pub fn with_designs(
     and every i, period in periods {
       is_design_for(designs[i], period, recording, damping, ductility)
     }
+
+  claim if recording.is_silent() {
+    (every point in result.points { point.elastic.is_zero() })
+      and every design in result.designs else [] { design?.response.is_zero() else true }
+  }
 
   // The longest periods take the most time, and usually come last. So the cores start from there.
   short_periods = periods.filter(period => recording.is_too_short(period))
