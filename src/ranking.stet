@@ -45,6 +45,27 @@ pub fn rank(candidates: [Candidate], max_scale: MaxScale, count: Size) -> Rankin
     }
   }
 
+  // Of those that match equally well, the earlier ones come first, and are selected first.
+  claim every j, later in result.selected {
+    every earlier in result.selected[..j] {
+      if earlier.fit.misfit == later.fit.misfit { appears_before(candidates, earlier, later) }
+    }
+  }
+
+  claim every other in candidates {
+    if other.is_allowed(max_scale) and not result.selected.has(other) {
+      every chosen in result.selected {
+        if chosen.fit.misfit == other.fit.misfit { appears_before(candidates, chosen, other) }
+      }
+    }
+  }
+
+  // Just those that need more than the allowed scaling are refused, in their order.
+  claim identical(
+    result.refused,
+    candidates.filter(c => not (1.0 / max_scale <= c.fit.scale <= max_scale)),
+  )
+
   var selected = candidates.filter(candidate => candidate.is_allowed(max_scale))
   selected.sort_by(candidate => candidate.fit.misfit)
   selected.truncate(count)
