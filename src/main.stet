@@ -5,14 +5,16 @@ import system
 import ./columns { BadFile }
 import ./formats
 import ./intake
+import ./lemmas
 import ./plot
 import ./quantities { Damping, Ductility, MaxScale, Seconds, Units }
-import ./ranking { Candidate }
+import ./ranking
 import ./recording { Recording }
 import ./report
 import ./screening
 import ./spectrum
 import ./target
+import ./verdicts { Tally, Verdict }
 
 // Shakes idealized buildings with recorded earthquakes.
 data Options {
@@ -110,27 +112,36 @@ fn run_curves(options: Options, file: cli.File, curves: Curves) -> Text {
   report.curves(shaking, options.damping, points, designs)
 }
 
-// Returns a candidate for each file, apart from some that are allowed but worse than `cutoff`.
-fn assess_all(
+// Returns a verdict on each file.
+fn judge_all(
   options: Options,
   files: [cli.File],
   goals: target.Target,
   max_scale: MaxScale,
   cutoff: F64,
-) -> List<Candidate> {
-  var screen = screening.Screen(goals, options.damping, max_scale), buffer = List<u8>()
-  files.filter_map(file => {
-    // With no cutoff, too few would be spared to pay for their estimates.
-    if cutoff.is_finite() and take options.read_quickly(file, edit buffer) is some(samples) {
-      match screen.judge(file.text(), samples, cutoff) {
-        :outranked => return none
-        :refused(candidate) => return candidate
-        :unsure => {}
-      }
-    }
+) -> List<Verdict> {
+  claim if succeeds {
+    result.size == files.size and every verdict in result { verdict.is_within(max_scale, cutoff) }
+  }
 
-    ranking.assess(file.text(), options.read_recording(file, edit buffer), goals, options.damping)
-  })
+  var screen = screening.Screen(goals, options.damping, max_scale), buffer = List<u8>()
+  var found = List<Verdict>()
+  for i, file in files {
+    invariant found.size == i and identical(screen.max_scale, max_scale)
+    invariant every verdict in found { verdict.is_within(max_scale, cutoff) }
+
+    // With no cutoff, too few would be spared to pay for their estimates.
+    if cutoff.is_finite()
+        and take options.read_quickly(file, edit buffer) is some(samples)
+        and take screen.judge(file.text(), samples, cutoff) is some(verdict) {
+      found.push(verdict)
+    } else {
+      shaking = options.read_recording(file, edit buffer)
+      found.push(:exact(ranking.assess(file.text(), shaking, goals, options.damping)))
+    }
+  }
+
+  found
 }
 
 // How many files the first round has, and the most that a core takes at a time.
@@ -138,28 +149,48 @@ const first_round = 32
 const largest_batch = 32
 
 // A failure is kept as a value, so that it doesn't cancel a batch that may have an earlier one.
-type Batch = assessed(List<Candidate>) | stopped(BadInput)
+type Batch = judged(List<Verdict>) | stopped(BadInput)
 
 // A file that can't be used stops the run, since a ranking without it could pass over the best.
-fn run_rank(options: Options, files: [cli.File], rank: Rank) -> Text {
-  goals = read_file(rank.target, text => target.read_target(text))
-  count = if rank.top is some(top) { min(top, files.size) } else { files.size }
+fn tally_files(
+  options: Options,
+  files: [cli.File],
+  goals: target.Target,
+  max_scale: MaxScale,
+  count: Size,
+) -> Tally {
+  claim if succeeds {
+    result.verdicts.size == files.size
+      and identical(result.max_scale, max_scale)
+      and result.count == count
+  }
 
   // Each round doubles the files that are done, and its best set the bar for the next.
-  var candidates = List<Candidate>(), done: Size = 0
+  var tally = Tally(max_scale, count), done: Size = 0
   while done < files.size {
+    invariant tally.verdicts.size == done <= files.size
+    invariant identical(tally.max_scale, max_scale) and tally.count == count
+
+    tally.lower_cutoff()
+    cutoff = tally.cutoff
     round = files[done..].first_items(max(done, first_round))
-    cutoff = screening.cutoff(candidates, rank.max_scale, count)
-    batches = round.chunks(min(round.size.ceil_div(first_round), largest_batch)).list()
+    size = min(round.size.ceil_div(first_round), largest_batch)
+    batches = round.chunks(size).list()
     found = cores.map(batches, batch => {
-      Batch.assessed(assess_all(options, batch, goals, rank.max_scale, cutoff)) catch e {
-        Batch.stopped(e)
-      }
+      Batch.judged(judge_all(options, batch, goals, max_scale, cutoff)) catch e { Batch.stopped(e) }
     })
 
-    for batch in take found {
+    for i, batch in take found {
+      invariant tally.verdicts.size == done + min(i * size, round.size)
+      invariant identical((tally.max_scale, tally.count, tally.cutoff), (max_scale, count, cutoff))
+
+      proof lemmas.chunk_size(round, size, i)
+      prove if batch is :judged(more) { more.size == batches[i].size }
+      prove batches[i].size == min(size, round.size - i * size)
+      prove i * size < round.size
+      prove (i + 1) * size == i * size + size
       match take batch {
-        :assessed(more) => candidates.append(more)
+        :judged(more) => tally.add(more)
         :stopped(failure) => fail failure
       }
     }
@@ -167,7 +198,13 @@ fn run_rank(options: Options, files: [cli.File], rank: Rank) -> Text {
     done += round.size
   }
 
-  report.ranked(ranking.rank(candidates, rank.max_scale, count), rank.max_scale)
+  tally
+}
+
+fn run_rank(options: Options, files: [cli.File], rank: Rank) -> Text {
+  goals = read_file(rank.target, text => target.read_target(text))
+  count = if rank.top is some(top) { min(top, files.size) } else { files.size }
+  report.ranked(tally_files(options, files, goals, rank.max_scale, count).rank(), rank.max_scale)
 }
 
 fn run(options: Options) -> Text {

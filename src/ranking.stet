@@ -1,4 +1,5 @@
 // Chooses the recordings that match a target best.
+import ./lemmas
 import ./quantities { Damping, MaxScale }
 import ./recording { Recording }
 import ./spectrum
@@ -45,6 +46,12 @@ pub fn rank(candidates: [Candidate], max_scale: MaxScale, count: Size) -> Rankin
     }
   }
 
+  // The selection is full and within a bar, just when that many allowed candidates are.
+  claim every bar: F64 {
+    (result.selected.size == count and every chosen in result.selected { chosen.fit.misfit <= bar })
+      == (candidates.count(c => c.is_allowed(max_scale) and c.fit.misfit <= bar) >= count)
+  }
+
   // Of those that match equally well, the earlier ones come first, and are selected first.
   claim every j, later in result.selected {
     every earlier in result.selected[..j] {
@@ -68,6 +75,18 @@ pub fn rank(candidates: [Candidate], max_scale: MaxScale, count: Size) -> Rankin
 
   var selected = candidates.filter(candidate => candidate.is_allowed(max_scale))
   selected.sort_by(candidate => candidate.fit.misfit)
+  prove every bar: F64 {
+    selected.count(c => c.fit.misfit <= bar)
+      == candidates.count(c => c.is_allowed(max_scale) and c.fit.misfit <= bar)
+  }
+
+  prove every bar: F64 {
+    (selected.count(c => c.fit.misfit <= bar) >= count)
+      == (selected.size >= count and every i in 0..count { selected[i].fit.misfit <= bar })
+  } by {
+    lemmas.passing_come_first(selected, count, c => c.fit.misfit <= bar)
+  }
+
   selected.truncate(count)
   Ranking { selected, refused: candidates.filter(candidate => not candidate.is_allowed(max_scale)) }
 }

@@ -10,12 +10,18 @@ import ./recording { Recording }
 import ./report
 import ./rows { width }
 import ./target { Fit, Target }
+import ./verdicts { Verdict }
 
 // A target's buildings for one time step, from the shortest period to the longest.
 data Town { step: Seconds, groups: List<Group>, short_periods: Int }
 
 // `sorted` is the target in that order, and `towns` has those for the steps that were met.
-pub type Screen { sorted: Target, damping: Damping, max_scale: MaxScale, towns: List<Town> = [] }
+pub type Screen {
+  sorted: Target,
+  damping: Damping,
+  pub readonly max_scale: MaxScale,
+  towns: List<Town> = [],
+}
 
 pub fn Screen.new(goals: Target, damping: Damping, max_scale: MaxScale) -> Screen {
   Screen { sorted: goals.sorted_by(goal => goal.period), damping, max_scale }
@@ -34,12 +40,14 @@ fn Screen.town(edit self, step: Seconds) -> Size {
 
 // The exact scale is within a fraction `scale_error` of this one, and the exact misfit is at least
 // `least_misfit`.
-data RoughFit { fit: Fit, scale_error: F64, least_misfit: F64 }
+data RoughFit { fit: Fit, scale_error: F64, least_misfit: F64 } where scale_error >= 0.0
 
 // Beyond this error, a logarithm is too far from a straight line.
 const roughest = 1e-3
 
 fn Screen.rough_fit(self, town: Town, shape: Outline) -> RoughFit? {
+  claim if result is some(rough) { not (rough.fit.scale <= 0.0) }
+
   if shape.peak < estimate.faintest { return none }
 
   var peaks = List<F64>(), errors = List<F64>()
@@ -64,29 +72,24 @@ fn Screen.rough_fit(self, town: Town, shape: Outline) -> RoughFit? {
   }
 }
 
-// An outranked recording's scale is allowed, but its misfit is above the cutoff. A refused one's
-// fit is rough, but is printed just as the exact one is.
-pub type Verdict = outranked | refused(Candidate) | unsure
+// Returns a verdict if an estimate is enough for one, and none if the recording has to be assessed
+// exactly.
+pub fn Screen.judge(edit self, name: Str, take samples: Samples, cutoff: F64) -> Verdict? {
+  claim identical(@max_scale, old @max_scale)
+  claim if result is some(verdict) {
+    verdict is not :exact(_) and verdict.is_within(@max_scale, cutoff)
+  }
 
-pub fn Screen.judge(edit self, name: Str, take samples: Samples, cutoff: F64) -> Verdict {
   town = @town(samples.step)
-  rough = @rough_fit(@towns[town], Outline.of(take samples.values)) else return :unsure
+  rough = try @rough_fit(@towns[town], Outline.of(take samples.values))
   low = rough.fit.scale * (1.0 - rough.scale_error)
   high = rough.fit.scale * (1.0 + rough.scale_error)
   if 1.0 / @max_scale <= low and high <= @max_scale and rough.least_misfit > cutoff {
-    :outranked
+    Verdict.outranked(rough.least_misfit)
   } else if (high < 1.0 / @max_scale or low > @max_scale)
       and report.number(low) == report.number(high) {
-    :refused(Candidate { name, fit: rough.fit, short_periods: @towns[town].short_periods })
+    Verdict.refused(Candidate { name, fit: rough.fit, short_periods: @towns[town].short_periods })
   } else {
-    :unsure
+    none
   }
-}
-
-// Returns the misfit that a later recording mustn't exceed, to be among the best `count`.
-pub fn cutoff(candidates: [Candidate], max_scale: MaxScale, count: Size) -> F64 {
-  var misfits =
-    candidates.filter_map(c => if c.is_allowed(max_scale) { F64(c.fit.misfit) } else { none })
-  misfits.sort_by(misfit => misfit)
-  misfits.get(count - 1) else F64.infinity()
 }

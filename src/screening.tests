@@ -17,28 +17,26 @@ fn exactly(samples: Samples, name: Str = "a") -> Candidate {
   ranking.assess(name, Recording(samples.step, samples.values), goals, 0.05)
 }
 
-fn judged(samples: Samples, max_scale: MaxScale, bar: F64) -> Verdict {
+fn judged(samples: Samples, max_scale: MaxScale, bar: F64) -> Verdict? {
   var screen = Screen(goals, 0.05, max_scale)
   screen.judge("a", samples, bar)
 }
 
 test "screening changes nothing that's printed" (size: u8) {
   (max_scale, count) = (MaxScale(sim.one_of([1.5, 4.0])), 1 + Sim.below(4))
-  var screen = Screen(goals, 0.05, max_scale), all = List<Candidate>(), kept = List<Candidate>()
+  var screen = Screen(goals, 0.05, max_scale), all = List<Candidate>()
+  var tally = verdicts.Tally(max_scale, count)
   for i in 0..size % 16 {
     // Many are copies, or scaled copies, whose misfits differ only by rounding.
     factor = sim.one_of([0.0, 1e-200, 0.1, 0.5, 1.0, 1.0, 1.5, 2.0, 30.0])
     samples = scaled_quake(Sim.below(4), factor, Seconds(sim.one_of([0.01, 0.01, 0.02])))
     exact = exactly(samples, "{i}")
     all.push(exact)
-    match screen.judge("{i}", samples, cutoff(kept, max_scale, count)) {
-      :outranked => {}
-      :refused(rough) => kept.push(rough)
-      :unsure => kept.push(exact)
-    }
+    tally.lower_cutoff()
+    tally.add([screen.judge("{i}", samples, tally.cutoff) else :exact(exact)])
   }
 
-  (screened, expected) = (ranking.rank(kept, max_scale, count), ranking.rank(all, max_scale, count))
+  (screened, expected) = (tally.rank(), ranking.rank(all, max_scale, count))
   expect screened.selected == expected.selected
   expect report.ranked(screened, max_scale) == report.ranked(expected, max_scale)
 }
@@ -46,19 +44,19 @@ test "screening changes nothing that's printed" (size: u8) {
 test "a recording is only outranked if it's clearly worse than the cutoff" {
   samples = scaled_quake(1, 1.0)
   misfit = exactly(samples).fit.misfit
-  expect judged(samples, 100.0, misfit) is :unsure
-  expect judged(samples, 100.0, misfit - 1e-4) is :outranked
+  expect judged(samples, 100.0, misfit) is none
+  expect judged(samples, 100.0, misfit - 1e-4) is some(:outranked(_))
 }
 
 test "a scale at the limit is left to be worked out exactly" {
   samples = scaled_quake(1, each(0.1, 50.0))
   scale = exactly(samples).fit.scale
   limit = max(scale, 1.0 / scale)
-  expect judged(samples, MaxScale(limit.nextafter(each(0.0, limit, 1e9))), 0.0) is :unsure
+  expect judged(samples, MaxScale(limit.nextafter(each(0.0, limit, 1e9))), 0.0) is none
 }
 
 test "a refused scale is left to be worked out exactly if it could be printed two ways" {
   scale = exactly(scaled_quake(1, 1.0)).fit.scale
-  expect judged(scaled_quake(1, scale / 12.3455), 4.0, 0.0) is :unsure
-  expect judged(scaled_quake(1, scale / 12.345), 4.0, 0.0) is :refused(_)
+  expect judged(scaled_quake(1, scale / 12.3455), 4.0, 0.0) is none
+  expect judged(scaled_quake(1, scale / 12.345), 4.0, 0.0) is some(:refused(_))
 }

@@ -1,6 +1,7 @@
 // A response spectrum: what one recording does to buildings of many periods.
 import parallel
 import ./building { Response }
+import ./lemmas { chunk_size }
 import ./plain { motion_at }
 import ./quantities { Damping, Ductility, Seconds }
 import ./recording { Recording }
@@ -31,18 +32,6 @@ fn Point.new(period: Seconds, recording: Recording, elastic: Response) -> Point 
   Point { period, is_too_short: recording.is_too_short(period), elastic }
 }
 
-proof fn batch_size(periods: [Seconds], size: Int, i: Int) {
-  require 0 < size <= shaker.lanes, periods.size <= 1 << 48
-
-  spec batches = periods.chunks(size).remaining()
-
-  require 0 <= i < batches.size
-
-  claim batches[i].size == min(size, periods.size - i * size)
-
-  if i > 0 { batch_size(periods[size..], size, i - 1) }
-}
-
 fn survey_batch(recording: Recording, periods: [Seconds], damping: Damping) -> List<Point> {
   claim result.size == periods.size
   claim every i, period in periods { result[i].is_for(period, recording, damping) }
@@ -69,7 +58,7 @@ pub fn elastic_points(recording: Recording, periods: [Seconds], damping: Damping
 
     prove identical(found, survey_batch(recording, batches[done], damping))
     prove found.size == batches[done].size
-    proof batch_size(periods, shaker.lanes, done)
+    proof chunk_size(periods, shaker.lanes, done)
     points.extend(found)
   }
 
@@ -154,7 +143,7 @@ fn search_periods(
 
     prove identical(found, search_batch(recording, batches[done], damping, ductility))
     prove found.size == batches[done].size
-    proof batch_size(periods, size, done)
+    proof chunk_size(periods, size, done)
     findings.extend(found)
   }
 

@@ -1,0 +1,101 @@
+// Ranks a library in which only some recordings were assessed exactly.
+import ./quantities { MaxScale }
+import ./ranking { Candidate, Ranking }
+
+// What's known of a recording. A refused one's fit is rough, but is printed just as the exact one
+// is. An outranked one's scale is allowed, and its misfit is at least `least_misfit`.
+pub type Verdict = exact(Candidate) | refused(Candidate) | outranked(least_misfit: F64)
+
+fn Verdict.candidate(self) -> Candidate? {
+  match self {
+    :exact(candidate) | :refused(candidate) => candidate
+    :outranked(_) => none
+  }
+}
+
+// A rough fit is never an allowed one, and a recording is only dropped if it's above the cutoff.
+pub spec fn Verdict.is_within(self, max_scale: MaxScale, cutoff: F64) -> Bool {
+  match self {
+    :exact(_) => true
+    :refused(rough) => not rough.is_allowed(max_scale)
+    :outranked(least_misfit) => least_misfit > cutoff
+  }
+}
+
+// The verdicts so far on a library, of which `count` are to be selected. `candidates` has those
+// that weren't outranked, and a later recording is outranked if its misfit is above `cutoff`.
+pub type Tally {
+  pub readonly max_scale: MaxScale,
+  pub readonly count: Size,
+  pub readonly cutoff: F64,
+  pub readonly verdicts: ProofOnly<List<Verdict>>,
+  candidates: List<Candidate>,
+}
+  claim @cutoff == F64.infinity() or count_up_to(@candidates, @max_scale, @cutoff) >= @count
+  claim every verdict in @verdicts { verdict.is_within(@max_scale, @cutoff) }
+  claim every verdict in @verdicts {
+    if verdict is :exact(candidate) {
+      any kept in @candidates { identical(kept, candidate) }
+    }
+  }
+  claim every candidate in @candidates {
+    if candidate.is_allowed(@max_scale) {
+      any verdict in @verdicts { identical(verdict, Verdict.exact(candidate)) }
+    }
+  }
+
+// How many candidates are allowed, and have a misfit of at most `bar`.
+spec fn count_up_to(candidates: [Candidate], max_scale: MaxScale, bar: F64) -> Int {
+  candidates.count(c => c.is_allowed(max_scale) and c.fit.misfit <= bar)
+}
+
+pub fn Tally.new(max_scale: MaxScale, count: Size) -> Tally {
+  claim identical(result.max_scale, max_scale)
+    and result.count == count
+    and result.verdicts.size == 0
+
+  Tally { max_scale, count, cutoff: F64.infinity(), verdicts: proof_only([]), candidates: [] }
+}
+
+pub fn Tally.add(edit self, more: [Verdict]) {
+  proved require every verdict in more { verdict.is_within(@max_scale, @cutoff) }
+  claim identical(@verdicts, old @verdicts + more)
+  claim identical((@max_scale, @count, @cutoff), old (@max_scale, @count, @cutoff))
+
+  @verdicts = proof_only(@verdicts + more)
+  @candidates.append(more.filter_map(verdict => verdict.candidate()))
+}
+
+// Brings the cutoff down to the worst misfit of the best `count` so far, if there are that many.
+pub fn Tally.lower_cutoff(edit self) {
+  claim identical((@max_scale, @count, @verdicts), old (@max_scale, @count, @verdicts))
+
+  best = ranking.rank(@candidates, @max_scale, @count).selected
+  if best.size == @count and best.last() is some(worst) and worst.fit.misfit < @cutoff {
+    @cutoff = worst.fit.misfit
+  }
+}
+
+pub fn Tally.rank(self) -> Ranking {
+  // Each that's selected was assessed exactly, and needs no more than the allowed scaling.
+  claim every chosen in result.selected {
+    @verdicts.has(:exact(chosen)) and 1.0 / @max_scale <= chosen.fit.scale <= @max_scale
+  }
+
+  // If an allowed one isn't selected, the selection is full, and has none that's worse.
+  claim every verdict in @verdicts {
+    match verdict {
+      :exact(other) => not other.is_allowed(@max_scale)
+        or result.selected.has(other)
+        or is_full(result, @count, other.fit.misfit)
+      :outranked(least_misfit) => is_full(result, @count, @cutoff) and @cutoff < least_misfit
+      :refused(_) => true
+    }
+  }
+
+  ranking.rank(@candidates, @max_scale, @count)
+}
+
+pub spec fn is_full(ranked: Ranking, count: Size, bar: F64) -> Bool {
+  ranked.selected.size == count and every chosen in ranked.selected { chosen.fit.misfit <= bar }
+}

@@ -1,0 +1,26 @@
+import ./target { Fit, Misfit }
+
+fn candidate(name: Str, scale: F64, misfit: Misfit) -> Candidate {
+  Candidate { name, fit: Fit { scale, misfit }, short_periods: 0 }
+}
+
+test "the cutoff is the worst of the best, once enough are allowed" {
+  var tally = Tally(4.0, 2), cutoffs = List<F64>()
+  for (scale, misfit) in [(1.0, 0.5), (9.0, 0.0), (1.0, 0.7), (1.0, 0.9), (1.0, 0.1)] {
+    tally.add([:exact(candidate("a", scale, misfit))])
+    tally.lower_cutoff()
+    cutoffs.push(tally.cutoff)
+  }
+
+  expect cutoffs == [F64.infinity(), F64.infinity(), 0.7, 0.7, 0.5]
+}
+
+test "recordings keep their order from round to round, whether or not their fits are rough" {
+  (a, b) = (candidate("a", 1.0, 0.5), candidate("b", 2.0, 0.5))
+  (x, y) = (candidate("x", 9.0, 0.3), candidate("y", 0.1, 0.0))
+  var tally = Tally(4.0, 1)
+  tally.add([:exact(a), :refused(x)])
+  tally.lower_cutoff()
+  tally.add([:outranked(0.6), :exact(y), :exact(b)])
+  expect tally.rank() == Ranking { selected: [a], refused: [x, y] }
+}
