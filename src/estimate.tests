@@ -1,5 +1,5 @@
 import sim
-import ./helpers { any_ground, quake }
+import ./helpers { Shaking, any_ground, quake }
 import ./plain
 import ./quantities { Seconds }
 import ./recording { Recording }
@@ -41,4 +41,14 @@ test "a weaker shock that comes later still counts, if it's in tune" {
 test "an earthquake's peaks are estimated to five digits at worst" {
   found = checked(quake(1, 2000), [each(0.02, 0.1, 0.2, 0.5, 2.0, 10.0)], 0.05)[0]
   expect found.error < 1e-5 * found.peak
+}
+
+test "an estimate of a long recording is as close as it says, at every pace" {
+  set_time_limit(120s)
+
+  // At 0.02 s a step is half a cycle, and 0.14 to 1.905 s are just long enough for their paces.
+  period = each(0.02, 0.1, 0.14, 0.331, 1.905, 50.0)
+  (damping, offset) = each((0.0, 0.0), (0.05, 1e6))
+  samples = each(Shaking.all).long(period).map(a => a + offset)
+  _ = checked(samples, [period], Damping(damping))
 }

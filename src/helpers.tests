@@ -1,4 +1,4 @@
-import math { pi }
+import math { pi, tau }
 import random
 import sim
 import ./quantities { Seconds }
@@ -40,3 +40,20 @@ pub fn any_ground(seed: Int, most: Size) -> List<F64> {
 
 // Returns a period that isn't too short for a step of 0.01 s.
 pub fn any_period() -> Seconds { Seconds(0.1 * 1.01.powi(Sim.below(sim.one_of([200, 600])))) }
+
+// Kinds of shaking that are hard on rounding. A `jolt` leaves an undamped building swinging to the
+// end, `resonance` keeps adding to its sway, `chatter` is strong but hardly moves it, and `tilt`
+// holds it to one side.
+pub type Shaking = earthquake | jolt | resonance | chatter | tilt
+
+// Returns 60,000 samples, 0.01 s apart, for a building of `period`.
+pub fn Shaking.long(self, period: F64) -> List<F64> {
+  size = 60_000
+  match self {
+    :earthquake => quake(1, size)
+    :jolt => List.filled_by(size, i => if i == 3 { 1.0 } else { 0.0 })
+    :resonance => List.filled_by(size, i => (tau * 0.01 * F64(i) / period).cos_full_range())
+    :chatter => List.filled_by(size, i => if i % 2 == 0 { 1.0 } else { -1.0 })
+    :tilt => List.filled_by(size, i => F64(i) / F64(size))
+  }
+}

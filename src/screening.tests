@@ -1,5 +1,5 @@
 import sim
-import ./helpers { quake }
+import ./helpers { Shaking, any_ground, quake }
 import ./target { Goal }
 
 const goals: Target = [
@@ -59,4 +59,27 @@ test "a refused scale is left to be worked out exactly if it could be printed tw
   scale = exactly(scaled_quake(1, 1.0)).fit.scale
   expect judged(scaled_quake(1, scale / 12.3455), 4.0, 0.0) is none
   expect judged(scaled_quake(1, scale / 12.345), 4.0, 0.0) is some(:refused(_))
+}
+
+// Returns whether there's a rough fit. If so, the exact one has to be within its bounds.
+fn has_rough_fit(values: [F64], damping: Damping) -> Bool {
+  var screen = Screen(goals, damping, 4.0)
+  town = screen.town(0.01)
+  rough = screen.rough_fit(screen.towns[town], Outline.of(values)) else return false
+  exact = ranking.assess("a", Recording(0.01, values), goals, damping)
+  expect (exact.fit.scale - rough.fit.scale).abs() <= rough.scale_error * rough.fit.scale
+  expect exact.fit.misfit >= rough.least_misfit
+  expect exact.short_periods == screen.towns[town].short_periods
+  true
+}
+
+test "a rough fit's bounds hold for any shaking" (seed: u8) {
+  _ = has_rough_fit(any_ground(seed, 1500), Damping(sim.one_of([0.0, 0.02, 0.05, 0.5, 0.999])))
+}
+
+test "a rough fit's bounds hold for a long recording" {
+  set_time_limit(120s)
+  shaking = each(Shaking.all)
+  is_found = has_rough_fit(shaking.long(0.3), Damping(each(0.0, 0.05)))
+  expect is_found or shaking is not :earthquake
 }

@@ -1,6 +1,7 @@
 import sim
-import ./helpers { any_ground, any_period, quake }
+import ./helpers { Shaking, any_ground, any_period, quake }
 import ./plain
+import ./quantities { Seconds }
 
 // Runs strengths that come down from `fraction` of the elastic peak, and compares each lane with
 // the plain version. It has to be well inside the margin that a search allows for rounding.
@@ -40,4 +41,13 @@ test "the quiet after an earthquake is left out" {
   survey = shaker.survey(ground, [strong])
   var rig = Rig(strong, 0.05, survey, 0)
   expect rig.run(ground, [survey.responses[0].peak / 4.0; lanes], 1e-9).end < 500
+}
+
+test "the margin for rounding holds on a long recording" {
+  set_time_limit(120s)
+  (period, damping, fraction) =
+    each((0.1, 0.0, 0.9999), (1.5, 0.0, 0.3), (20.0, 0.0, 0.9), (8.0, 0.999, 0.99))
+
+  strong = building.elastic(Seconds(period), Damping(damping), 0.01)
+  compare(each(Shaking.all).long(period), strong, Damping(damping), fraction, 0.99)
 }

@@ -28,6 +28,14 @@ awk 'NR > 2 && $1 != "#" && ($2 > 3 || $2 < 1 / 3) { bad = 1 } END { exit bad ||
 "$PROGRAM" rank many/* --target target --max-scale 3 --top 5 > best
 test "$(awk '{ $1 = $1; print }' best)" = "$(awk 'NR <= 7 || $1 == "#" { $1 = $1; print }' ranking)"
 
+# The same for long recordings with no damping, where rounding grows most. Each has copies, which
+# only rounding tells from the cutoff.
+python3 "$demo/make_quakes.py" longer 8 60000
+library=$(for _ in 1 2 3 4 5 6; do ls longer/*; done)
+"$PROGRAM" rank $library --target target --damping 0 > ranking
+"$PROGRAM" rank $library --target target --damping 0 --top 8 > best
+test "$(awk '{ $1 = $1; print }' best)" = "$(awk 'NR <= 10 || $1 == "#" { $1 = $1; print }' ranking)"
+
 # A pipe goes to the plain reader, and a file to the vector code.
 awk 'NR > 4 { for (i = 1; i <= NF; i++) printf "%.3f,%.6g\n", 0.005 * n++, $i }' long/quake1.AT2 > columns
 for file in long/quake1.AT2 columns; do
