@@ -11,10 +11,23 @@ fn acceleration(value: F64, units: Units, line: Int) -> F64 {
   Acceleration.of(value / units.per_g) else fail BadFile { problem: :huge_acceleration, line }
 }
 
+// The time of sample `i` is within 0.3 of a step of where the even grid and the one before put it.
+pub spec fn is_on_time(i: Size, time: F64, before: F64, start: F64, step: Seconds) -> Bool {
+  not ((time - before - step).abs() > 0.3 * step
+    or (time - start - F64(i) * step).abs() > 0.3 * step)
+}
+
+spec fn has_even_times(rows: [Row], step: Seconds) -> Bool {
+  rows.size <= 1 << 48 and every i in 1..rows.size {
+    is_on_time(i, rows[i].first, rows[i - 1].first, rows[0].first, step)
+  }
+}
+
 // Returns the step between the times in the first column. They're often printed with few digits, so
 // each may be a little off, but not by the half a step or so that a lost line causes.
 fn even_step(rows: [Row]) -> Seconds {
   require rows.size >= 2
+  claim if succeeds { has_even_times(rows, result) }
 
   start = rows[0].first
   span = rows[rows.size - 1].first - start
@@ -22,12 +35,20 @@ fn even_step(rows: [Row]) -> Seconds {
 
   // A gap is found first, so that the message names its line and not one that it has shifted.
   for i in 1..rows.size {
+    invariant every j in 1..i {
+      not ((rows[j].first - rows[j - 1].first - step).abs() > 0.3 * step)
+    }
+
     if (rows[i].first - rows[i - 1].first - step).abs() > 0.3 * step {
       fail BadFile { problem: :uneven_times, line: rows[i].line }
     }
   }
 
   for i, row in rows {
+    invariant every j in 0..i {
+      not ((rows[j].first - start - F64(j) * step).abs() > 0.3 * step)
+    }
+
     if (row.first - start - F64(i) * step).abs() > 0.3 * step {
       fail BadFile { problem: :uneven_times, line: row.line }
     }
@@ -38,6 +59,12 @@ fn even_step(rows: [Row]) -> Seconds {
 
 // Reads a column of accelerations, which may have a column of times before it.
 fn read_columns(text: [u8], defaults: Defaults) -> Recording {
+  // It has a sample for each row, and any times are evenly spaced.
+  claim if succeeds and columns.read_rows(text) returns found {
+    result.ground.size == found.size >= 2
+      and (found[0].second is none or has_even_times(found, result.step))
+  }
+
   rows = columns.read_rows(text)
   if rows.size < 2 { fail BadFile { problem: :too_few_samples } }
 
@@ -89,10 +116,19 @@ pub fn read_peer_header(lines: [[u8]]) -> (Int, Seconds) {
 fn read_peer(lines: [[u8]]) -> Recording {
   require lines.size >= 4
 
+  // It has as many samples as it declares, and the step that it declares.
+  claim if succeeds {
+    identical(read_peer_header(lines), (result.ground.size, result.step))
+  }
+
   (count, step) = read_peer_header(lines)
   var samples = List<F64>()
   for i in 4..lines.size {
+    invariant quantities.are_accelerations(samples)
+
     for word in lines[i].words() {
+      invariant quantities.are_accelerations(samples)
+
       samples.push(acceleration(columns.number(word, i + 1), :g, i + 1))
     }
   }

@@ -3,12 +3,15 @@
 import ./columns
 import ./fields { Layout }
 import ./formats { Defaults }
-import ./quantities { Acceleration, Seconds }
+import ./quantities { Acceleration, Seconds, are_accelerations }
+import ./recording { Recording }
 import ./rows
 import ./words { Shape, lead, trail }
 
-// At least two Accelerations, whose offset hasn't been removed.
+// A recording whose offset hasn't been removed.
 pub data Samples { step: Seconds, values: List<F64> }
+
+pub spec fn Samples.are_valid(self) -> Bool { @values.size >= 2 and are_accelerations(@values) }
 
 // What the top of a file says about the rest.
 type Form = peer(count: Int, step: Seconds) | one_column | two_columns
@@ -72,15 +75,29 @@ fn read_columns(text: [u8], start: Size, end: Size, shape: Shape, edit numbers: 
   words.read(text, from, last + text[last..end].find_or_end('\n') + 1, shape, edit numbers)
 }
 
+spec fn has_even_times(numbers: [F64], step: Seconds) -> Bool {
+  numbers.size <= 1 << 48 and every i in 1..numbers.size / 2 {
+    formats.is_on_time(i, numbers[2 * i], numbers[2 * i - 2], numbers[0], step)
+  }
+}
+
 // Returns the step between the times, which are every other number, unless they're uneven.
 simd fn even_step(numbers: [F64]) -> Seconds? {
   require numbers.size >= 4
+  claim if result is some(step) { has_even_times(numbers, step) }
 
   count = numbers.size / 2
   start = numbers[0]
   step = try Seconds.of((numbers[2 * count - 2] - start) / F64(count - 1))
   var uneven = 0
   for i in 1..count {
+    invariant uneven >= 0
+    invariant if uneven == 0 {
+      every j in 1..i {
+        formats.is_on_time(j, numbers[2 * j], numbers[2 * j - 2], start, step)
+      }
+    }
+
     time = numbers[2 * i]
     uneven += Int((time - numbers[2 * i - 2] - step).abs() > 0.3 * step)
     uneven += Int((time - start - F64(i) * step).abs() > 0.3 * step)
@@ -89,7 +106,21 @@ simd fn even_step(numbers: [F64]) -> Seconds? {
   if uneven == 0 { step } else { none }
 }
 
+simd fn are_in_range(values: [F64]) -> Bool {
+  claim result == are_accelerations(values)
+
+  values.count(value => Acceleration.of(value) is none) == 0
+}
+
 fn finish(form: Form, take numbers: List<F64>, defaults: Defaults) -> Samples? {
+  claim if result is some(found) {
+    found.are_valid() and match form {
+      :peer(count, step) => found.values.size == count and found.step == step
+      :one_column => found.step == defaults.step
+      :two_columns => has_even_times(numbers, found.step)
+    }
+  }
+
   var samples = numbers
   step = match form {
     :peer(count, step) => if samples.size == count { step } else { return none }
@@ -109,7 +140,7 @@ fn finish(form: Form, take numbers: List<F64>, defaults: Defaults) -> Samples? {
     for edit sample in samples { sample /= per_g }
   }
 
-  if samples.size < 2 or Acceleration.of(rows.peak(samples)) is none { return none }
+  if samples.size < 2 or not are_in_range(samples) { return none }
   Samples { step, values: samples }
 }
 
@@ -123,6 +154,8 @@ pub fn read<E>(
   read_at: fn(Size, edit [u8]) -> Int fails E,
   piece: Size = 65536,
 ) -> Samples? {
+  claim if succeeds and result is some(found) { found.are_valid() }
+
   buffer.grow_to(lead + min(piece, size) + 1 + trail, 0)
   var numbers = List<F64>(), form: Form? = none, layout: Layout? = none, offset: Size = 0
   while offset < size {
@@ -169,4 +202,18 @@ pub fn read<E>(
   }
 
   finish(try form, numbers, defaults)
+}
+
+// Reads a file that's in memory, to say how `read` compares with the plain version.
+pub fn read_text(text: [u8], defaults: Defaults, piece: Size) -> Recording? {
+  require piece > 0
+  tested claim if result is some(quick) { identical(quick, formats.read_recording(text, defaults)) }
+
+  var buffer = List<u8>()
+  samples = try read(text.size, defaults, edit buffer, (at, edit into) => {
+    into.copy_from(text[at..at + into.size])
+    into.size
+  }, piece)
+
+  Recording(samples.step, take samples.values)
 }

@@ -1,16 +1,9 @@
 import printf
 import random
 import sim
-import ./recording { Recording }
 
 fn quickly(text: [u8], defaults: Defaults = Defaults {}, piece: Size = 65536) -> Recording? {
-  var buffer = List<u8>()
-  samples = try read(text.size, defaults, edit buffer, (at, edit into) => {
-    into.copy_from(text[at..at + into.size])
-    into.size
-  }, piece)
-
-  Recording(samples.step, samples.values)
+  read_text(text, defaults, piece)
 }
 
 fn bits(recording: Recording) -> List<u64> {
@@ -135,4 +128,11 @@ test "a file that turns out shorter than its size isn't taken" {
     into[..8].copy_from("0 1\n1 2\n")
     8
   }) is none
+}
+
+test "a sample that's out of range or isn't a number is noticed, wherever it is" {
+  var values = List.filled(70, each(-1e9, 1e9))
+  expect are_in_range(values)
+  values[each(0, 33, 69)] = each(1e9.nextafter(2e9), -2e9, F64.infinity(), F64.nan())
+  expect not are_in_range(values)
 }

@@ -11,6 +11,10 @@ pub type Damping = F64 where 0.0 <= it < 1.0, "has to be at least 0 and under 1,
 
 pub type Acceleration = F64 where -1e9 <= it <= 1e9
 
+pub spec fn are_accelerations(values: [F64]) -> Bool {
+  every value in values { Acceleration.of(value) is not none }
+}
+
 pub table Units | per_g: F64 {
   g             | 1.0
   mps2          | gravity

@@ -1,4 +1,4 @@
-import ./quantities { Acceleration, Seconds }
+import ./quantities { Acceleration, Seconds, are_accelerations }
 
 // The ground's acceleration in g, with `step` between samples and with its offset removed.
 pub type Recording {
@@ -11,9 +11,11 @@ pub spec fn Recording.is_silent(self) -> Bool {
   every a in @ground { a == 0.0 }
 }
 
-// The offset is the mean of the samples, which are Accelerations.
+// The offset is the mean of the samples.
 pub fn Recording.new(step: Seconds, take samples: List<F64>) -> Recording {
-  require samples.size > 0, Acceleration.of(samples[0]) is not none
+  require samples.size > 0
+  proved require are_accelerations(samples)
+  claim identical(result.step, step) and result.ground.size == samples.size
 
   // A silent recording becomes exactly zero, whatever its offset.
   claim if samples.all(sample => sample == samples[0]) { result.is_silent() }
