@@ -12,6 +12,9 @@ pub data Candidate { name: Text, fit: Fit, short_periods: Int }
 pub data Ranking { selected: List<Candidate>, refused: List<Candidate> }
 
 pub fn assess(name: Str, recording: Recording, goals: Target, damping: Damping) -> Candidate {
+  claim result.name == name
+  claim result.short_periods == goals.count(goal => recording.is_too_short(goal.period))
+
   points = spectrum.elastic_points(recording, goals.map(goal => goal.period), damping)
   Candidate {
     name,
