@@ -45,10 +45,6 @@ fn even_step(rows: [Row]) -> Seconds {
   }
 
   for i, row in rows {
-    invariant every j in 0..i {
-      not ((rows[j].first - start - F64(j) * step).abs() > 0.3 * step)
-    }
-
     if (row.first - start - F64(i) * step).abs() > 0.3 * step {
       fail BadFile { problem: :uneven_times, line: row.line }
     }
@@ -127,8 +123,6 @@ fn read_peer(lines: [[u8]]) -> Recording {
     invariant quantities.are_accelerations(samples)
 
     for word in lines[i].words() {
-      invariant quantities.are_accelerations(samples)
-
       samples.push(acceleration(columns.number(word, i + 1), :g, i + 1))
     }
   }

@@ -91,7 +91,6 @@ simd fn even_step(numbers: [F64]) -> Seconds? {
   step = try Seconds.of((numbers[2 * count - 2] - start) / F64(count - 1))
   var uneven = 0
   for i in 1..count {
-    invariant uneven >= 0
     invariant if uneven == 0 {
       every j in 1..i {
         formats.is_on_time(j, numbers[2 * j], numbers[2 * j - 2], start, step)

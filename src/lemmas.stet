@@ -22,6 +22,4 @@ pub proof fn passing_come_first<T: Exact>(items: [T], n: Int, passes: fn(T) -> B
   }
 
   claim (items.count(passes) >= n) == (items.size >= n and every i in 0..n { passes(items[i]) })
-
-  if n <= items.size { count_join(items[..n], items[n..], passes) }
 }

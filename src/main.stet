@@ -128,7 +128,6 @@ fn judge_all(
   var found = List<Verdict>()
   for i, file in files {
     invariant found.size == i and identical(screen.max_scale, max_scale)
-    invariant every verdict in found { verdict.is_within(max_scale, cutoff) }
 
     // With no cutoff, too few would be spared to pay for their estimates.
     if cutoff.is_finite()
@@ -168,9 +167,6 @@ fn tally_files(
   // Each round doubles the files that are done, and its best set the bar for the next.
   var tally = Tally(max_scale, count), done: Size = 0
   while done < files.size {
-    invariant tally.verdicts.size == done <= files.size
-    invariant identical(tally.max_scale, max_scale) and tally.count == count
-
     tally.lower_cutoff()
     cutoff = tally.cutoff
     round = files[done..].first_items(max(done, first_round))
@@ -182,13 +178,9 @@ fn tally_files(
 
     for i, batch in take found {
       invariant tally.verdicts.size == done + min(i * size, round.size)
-      invariant identical((tally.max_scale, tally.count, tally.cutoff), (max_scale, count, cutoff))
 
       proof lemmas.chunk_size(round, size, i)
       prove if batch is :judged(more) { more.size == batches[i].size }
-      prove batches[i].size == min(size, round.size - i * size)
-      prove i * size < round.size
-      prove (i + 1) * size == i * size + size
       match take batch {
         :judged(more) => tally.add(more)
         :stopped(failure) => fail failure

@@ -87,7 +87,6 @@ pub proof fn strong_enough(ground: [F64], strong: Building, strength: Strength, 
   if 0 < i < ground.size {
     peak_is_first_largest_stretch(ground, strong, i)
     strong_enough(ground, strong, strength, i - 1)
-    prove not (motion_at(ground, strong, i).stretch.abs() > strength)
   }
 }
 

@@ -40,8 +40,6 @@ inline fn Rows.of(batch: [Building]) -> Rows {
 
   var rows = Rows {}
   for k, building in batch {
-    invariant every done in 0..k { rows.has(done, batch[done]) }
-
     rows.strength[k] = building.strength
     rows.stretch_from_velocity[k] = building.stretch_from_velocity
     rows.stretch_from_net[k] = building.stretch_from_net
@@ -184,11 +182,6 @@ pub fn shake(ground: [F64], buildings: [Building]) -> List<Response> {
 
   var responses = List<Response>()
   while responses.size < buildings.size {
-    invariant responses.size <= buildings.size
-    invariant every k, response in responses {
-      identical(response, motion_at(ground, buildings[k], ground.size - 1).response)
-    }
-
     batch = buildings[responses.size..].first_items(lanes)
     motions = shake_lanes(ground, batch, 0, last_sample(ground), Motions {})
     responses.append(List.filled_by(batch.size, k => motions.response(k)))
@@ -293,13 +286,6 @@ inline fn swing(
   spec is_true = start.is_at(ground, batch, first)
   var stretch = copy start.stretch, velocity = copy start.velocity, peak = [0.0; lanes], at = first
   while at < last {
-    invariant first <= at <= last
-    invariant if is_true {
-      every m, building in batch {
-        has_swung(ground, building, first, at, stretch[m], velocity[m], peak[m])
-      }
-    }
-
     count = loads.set(ground[..last + 1], at)
     for j in 0..count {
       invariant if is_true {
@@ -377,7 +363,6 @@ simd fn mark_legs(ground: [F64], batch: [Building]) -> List<Mark> {
   marks.reserve(ground.size.ceil_div(leg_size))
   while marks.size * leg_size + 1 < ground.size {
     invariant now.is_at(ground, batch, leg_start(ground, marks.size))
-    invariant every k, building in batch { are_marks(marks, k, ground, building) }
 
     first = marks.size * leg_size
     next =
@@ -464,7 +449,6 @@ fn Survey.first_yield(
   // If none does, this takes the last leg.
   var leg: Size = 0
   while leg + 1 < @marks.size {
-    invariant leg == 0 or leg < @marks.size
     invariant every k, building in strong {
       motion_at(ground, building, leg * leg_size).response.peak <= weak[k].strength
     }
@@ -478,8 +462,6 @@ fn Survey.first_yield(
   first = leg * leg_size
   var start = Motions { stretch: @marks[leg].stretch, velocity: @marks[leg].velocity }
   for k, building in strong {
-    invariant identical(start.stretch, @marks[leg].stretch)
-    invariant identical(start.velocity, @marks[leg].velocity)
     invariant every m in 0..k { start.has(m, motion_at(ground, weak[m], first)) }
 
     response = response_in_lane(ground, building, @marks[..leg], k)

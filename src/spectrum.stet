@@ -56,8 +56,6 @@ pub fn elastic_points(recording: Recording, periods: [Seconds], damping: Damping
     invariant points.size == min(done * shaker.lanes, periods.size)
     invariant every i, point in points { point.is_for(periods[i], recording, damping) }
 
-    prove identical(found, survey_batch(recording, batches[done], damping))
-    prove found.size == batches[done].size
     proof chunk_size(periods, shaker.lanes, done)
     points.extend(found)
   }

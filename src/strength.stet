@@ -64,8 +64,6 @@ fn descend(
 
   var held = start
   loop {
-    invariant held.is_sound(ground, strong, ductility)
-
     var trials = List<Building>(), strength = held.strength
     for _ in 0..lanes {
       invariant identical(strength, trials.last()?.strength else held.strength)
@@ -83,7 +81,6 @@ fn descend(
 
     spec first = held.strength
     for i, response in shaker.shake(ground, trials) {
-      invariant held.is_sound(ground, strong, ductility)
       invariant identical(held.strength, if i == 0 { first } else { trials[i - 1].strength })
 
       trial = Design { strength: trials[i].strength, response }
