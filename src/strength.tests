@@ -1,6 +1,7 @@
 import sim
-import ./helpers { any_ground, any_period, is_within, quake }
+import ./helpers { Shaking, any_ground, any_period, is_within, quake }
 import ./plain
+import ./quantities { Seconds }
 
 // Makes both searches, which have to agree.
 fn design_for(ground: [F64], strong: Building, damping: Damping, ductility: Ductility) -> Design {
@@ -105,4 +106,10 @@ test "a proposal that doesn't hold is never returned" {
   strength = elastic.peak / 50.0
   weak = Design { strength, response: plain.shake(ground, strong.with_strength(strength)) }
   expect confirm(ground, strong, elastic, 2.0, weak) == search(ground, strong, elastic, 2.0)
+}
+
+test "the quick search gives the plain one's design on a long recording with no damping" {
+  set_time_limit(120s)
+  period = Seconds(each(0.1, 5.0))
+  _ = design_for(each(Shaking.all).long(period), building.elastic(period, 0.0, 0.01), 0.0, 1.2)
 }
