@@ -1,6 +1,11 @@
 # Notes
 
 ## Open questions
+- **How closely must a strength hold for a building that moves between samples?** Rule 4 is kept for
+  the building as it's stepped here, once a sample. At 10 samples a cycle, a model with finer steps
+  has yielded up to 31% more than was chosen, and at 50 up to 2% more (README.md has the table).
+  Smaller steps for those periods would mend that, but would change their results and slow the search.
+  The other way is to give no strength below about 50 samples a cycle. Neither is done.
 - **Does the allowed scaling limit shrinking too?** SPEC.md doesn't say. Here it does, since that
   never selects a recording that the other reading forbids: a limit of 4 allows factors from 1/4 to 4.
 - **When is a period too short?** Here, when a cycle has fewer than 10 samples, as is usual in the

@@ -39,6 +39,21 @@ that holds its peak sway to N times the sway at which it yields. A flagged perio
 | `yielded_sway_m`, `yielded_sample` | The peak sway with that strength, and when it first occurs |
 | `drift_m` | The permanent sway that's left when the recording ends |
 
+**Strengths are approximate at short periods,** even where the flag is `ok`, because a spring only
+slips once a step. Given the printed strength, a model with far finer steps had a ductility this far
+from the chosen one:
+
+| Samples a cycle | Typically | Lowest | Highest |
+|-:|-:|-:|-:|
+| 10 | 2% | -23% | +31% |
+| 20 | 0.6% | -8.7% | +5.5% |
+| 50 | 0.1% | -1.6% | +1.9% |
+| 200 | 0.01% | -0.2% | +0.3% |
+
+That's on 400 made-up recordings, half of them white noise, with damping from 0 to 0.9 and ductilities
+from 2 to 8 (test/yielding.py). These aren't bounds, and another recording may be further off. If it
+matters, interpolate the recording to a finer step first. The elastic columns don't have this error.
+
 ## Ranking
 Each recording is scaled by the factor that brings it closest to the target. `misfit` is then the root
 mean square of ln(target / scaled spectrum) over the target's periods, and the lowest ranks first. One
@@ -54,8 +69,8 @@ and `demo/time_load.sh` times them. On four cores with AVX-512, with the files i
 | 60 runs of `curves` with the search, at 500 periods, on 8,000 to 60,000 samples | 1.2 s | 7 MB |
 | `rank --top 11` of 10,000 recordings (1.9 GB) against 100 periods | 0.65 s | 19 MB |
 
-Three shortcuts make that possible. Each leaves what it can't settle to exact code, so what's printed
-is what the plain versions would print.
+Three shortcuts make that possible. Each leaves what it can't settle to exact code, so as to print
+just what the plain versions would.
 - **The search** (src/trials.stet) steps a trial only while a spring may be yielding, and jumps over
   the rest. A trial that rounding could decide is run exactly, and so is the one that's printed.
 - **Ranking** (src/screening.stet) first estimates a spectrum, with a bound on its error. That's
@@ -65,23 +80,42 @@ is what the plain versions would print.
   with blank lines or comments below the top go to the slower, plain reader.
 
 ## What's proved
-- A recording whose fitted scale is outside the allowed range is never selected. Of the rest that
-  screening passes on, as many as were asked for are selected, best first, and none that's left out
-  has a lower misfit. That screening drops only outranked ones is only tested.
-- Every period of up to 9.999 time steps is flagged, and none of 10 or more.
-- A recording whose samples are all equal is exactly zero once its offset is removed.
-- The search returns either the elastic strength, or one whose trial stayed within the ductility. It
-  checks that on every call. The trial leaves out the parts of the recording before any spring yields
-  and after the last does, and that this changes nothing is only tested.
+The proofs go from a recording's samples to the numbers that are handed over for printing, and cover
+runs that finish. That src/main.stet gives each part the right file and options is only tested. "The
+plain version" is src/plain.stet, which shakes one building at a time.
+- **Peaks.** Each period gets the plain version's peak and sample for its own building, to the last
+  bit. That this is how a real spring and mass would move is only tested.
+- **Silence.** If a recording's samples are all equal, every peak, sample and drift is exactly zero,
+  with or without yielding.
+- **Flags.** Every period of up to 9.999 time steps is flagged, and none of 10 or more. Just the
+  flagged periods have no strength. `short_periods` counts them for each selected recording.
+- **Strengths.** The yielded sway, sample and drift are the plain version's for that building, with
+  that strength, on the whole recording, and the sway is within the chosen ductility. The quick search
+  is checked for that on every call. If it fails, the plain search takes over, which is proved to stop
+  only where a spring that's about 0.002% weaker yields too much, unless the strength is too near zero
+  to lower. That the quick search's strength is as low as the plain one's is only tested.
+- **Selection.** Each selected recording was assessed exactly, and its scale is within the allowed
+  range. As many are judged as were given. If an allowed one is left out, as many as were asked for
+  are selected, and none has a higher misfit than it. For one that's outranked or refused by an
+  estimate, that goes by the estimate's error bound, which is only tested.
+- **Order.** Of the fits that are ranked, the best come first, ties keep their order, and just those
+  outside the allowed range are refused. That they arrive in the command line's order is only tested.
+- **Reading.** Both readers give only samples of at most 1e9 g, and no NaN. Their last checks pass a
+  PEER file only with as many samples as its header was read to declare, and a column of times only if
+  it's even. Finding the numbers and the header in the text is only tested.
+
+## What's checked as it runs
+A building's coefficients have to be from -10 to 10, which the proof about silence relies on, and a
+strength can't be negative or NaN. The program would stop if one weren't. Tests find no coefficient
+much over 2.
 
 ## What's only tested
-- The vector code gives the same peaks, samples and drifts as the plain version in src/plain.stet, to
-  the last bit, and still ground gives exactly zero response.
-- The quick search finds the plain search's strengths, and the quick reader the plain reader's
-  samples, to the last bit. Screening changes nothing that's printed. The search and the screening
-  rely on bounds on rounding that were worked out by hand.
 - The motion agrees with textbook answers, with a fine-step model of Newton's law, and with a separate
   solution in Python. Elastic sway is exact at the samples, apart from rounding. A yielding spring's is
-  within 6% of the model's at 10 samples a cycle, and 0.5% at 50. The recordings are all made up.
-- A strength 0.002% below the one that's found yields too much.
-- Reading files, working out a recording's scale and misfit, and all that's printed.
+  as close as the table above says. The recordings are all made up.
+- The quick search finds the plain search's strengths, to the last bit, and screening changes nothing
+  that's printed. Both rely on error bounds that were worked out by hand. Those are tested on up to
+  60,000 samples, with no damping and with the shaking that's hardest on rounding.
+- The quick reader gives the plain reader's samples, to the last bit, and a bad number is refused.
+- The removal of an offset from a recording that isn't silent, a recording's scale and misfit, the
+  handling of options, and all that's printed.
