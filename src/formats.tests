@@ -82,6 +82,18 @@ test "a damaged PEER file is refused" {
   }
 }
 
+test "a PEER file of velocities is refused, though its header mentions g" {
+  text = peer_file.replace(peer_units, "VELOCITY IN UNITS OF CM/SEC,  PGA= .316 G, PGV= 39.6\r\n")
+  expect read_recording(text, Defaults {}) fails BadFile { problem: :not_in_g, line: 3 }
+}
+
+test "a PEER file's step in milliseconds isn't taken for seconds" {
+  expect read_recording(peer_file.replace(".0050 SEC", "5 MSEC"), Defaults {}) fails BadFile {
+    problem: :bad_header,
+    line: 4,
+  }
+}
+
 test "a PEER file that's cut off anywhere is refused" {
   size = each(0..peer_file.size)
   expect read_recording(peer_file.bytes[..size], Defaults { step: 0.01 }) fails BadFile { .. }
