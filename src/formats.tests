@@ -82,6 +82,40 @@ test "a damaged PEER file is refused" {
   }
 }
 
+// Returns the step of a PEER file with these third and fourth lines, or none if it's refused.
+fn peer_step(units: Str, sizes: Str) -> F64? {
+  F64(read_recording("{peer_top}{units}\r\n{sizes}\r\n1 2 3\r\n", Defaults {}).step) catch _ {
+    none
+  }
+}
+
+test "a PEER file is read just if its unit is g, whatever else the line says" {
+  lead = each("ACCELERATION TIME SERIES IN UNITS OF", "Acceleration in", "ARRAY G, IN UNITS OF")
+  unit = each("G", "g", "GAL", "CM/SEC", "0.001 G", "G/10", "G / 10", "G SEC", "PERCENT OF G", "")
+  notes =
+    each("", ".", "   ", ". FILTER POINTS: HP=0.1 Hz", ",  PGA= .316 G, PGV= 39.6", "  PGA IN G")
+  is_read = peer_step("{lead} {unit}{notes}", "NPTS= 3, DT= 5 SEC") is not none
+  expect is_read == (unit is "G" | "g")
+}
+
+test "a PEER file is read just if its step is in seconds" {
+  (unit, is_seconds) = each(
+    ("", true),
+    (" SEC", true),
+    (" SEC, 0 POLE @ 0.0 HZ", true),
+    (" s", true),
+    (" (seconds)", true),
+    (" MSEC", false),
+    (" ms", false),
+    (" (MILLISECONDS)", false),
+    (" HZ", false),
+    (" E-03 SEC", false),
+  )
+
+  sizes = each("NPTS= 3, DT= 5", "3 5 NPTS, DT")
+  expect peer_step("IN UNITS OF G", "{sizes}{unit}") == if is_seconds { some(5.0) } else { none }
+}
+
 test "a PEER file of velocities is refused, though its header mentions g" {
   text = peer_file.replace(peer_units, "VELOCITY IN UNITS OF CM/SEC,  PGA= .316 G, PGV= 39.6\r\n")
   expect read_recording(text, Defaults {}) fails BadFile { problem: :not_in_g, line: 3 }
