@@ -36,7 +36,9 @@
 - `rank` prints nothing if any file can't be used. If it selects none, it still exits with 0.
 - A file's own time step and units win over `--step` and `--units`. `-T` wins over the range.
 - A time may be off the even grid by up to 0.3 of a step, to allow for rounding in the file.
-- A PEER file has to name G as its unit on line 3, hold as many samples as it declares, and end with
-  a space or a line break. Plain columns that are cut short can't be told from a shorter recording.
+- A PEER file's line 3 has to say `UNITS OF G` or `IN G`. Notes may follow, after a comma, a period or
+  two spaces. If a word follows the step on line 4, it has to mean seconds, as `SEC` does.
+- A PEER file has to hold as many samples as it declares, and end with a space or a line break. Plain
+  columns that are cut short can't be told from a shorter recording.
 - To keep the arithmetic finite, periods and steps are from 1e-9 to 1e9 s, and accelerations,
   ductilities and `--max-scale` are at most 1e9. So a target can't have a period of 0.

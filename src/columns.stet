@@ -8,8 +8,8 @@ pub table Problem   | message: LogLine {
   no_step           | "there's no column of times, so give the time step with --step"
   bad_step          | "the time step has to be from 1e-9 to 1e9 seconds"
   uneven_times      | "the times aren't evenly spaced"
-  bad_header        | "expected the number of samples (NPTS) and the time step (DT)"
-  not_in_g          | "this PEER file doesn't hold accelerations in g"
+  bad_header        | "expected the number of samples (NPTS) and the time step (DT) in seconds"
+  not_in_g          | "expected accelerations IN UNITS OF G"
   wrong_count       | "the number of samples isn't what the header says"
   cut_short         | "the last number has no line break after it, so it may be cut short"
   bad_target        | "expected a period from 1e-9 to 1e9 seconds, and a positive acceleration in g"

@@ -78,6 +78,10 @@ fn read_columns(text: [u8], defaults: Defaults) -> Recording {
 
 const header_separators = ascii_set(" \t\r,=")
 
+fn is_seconds(unit: Str) -> Bool {
+  unit.upper_ascii().trim_chars(ascii_set("().")) is "S" | "SEC" | "SECS" | "SECOND" | "SECONDS"
+}
+
 // Reads a PEER file's fourth line, which is "NPTS= 5590, DT= .0050 SEC", or in older files
 // "5590 0.0050 NPTS, DT".
 fn read_count_and_step(line: [u8]) -> (Int, Seconds)? {
@@ -87,7 +91,20 @@ fn read_count_and_step(line: [u8]) -> (Int, Seconds)? {
     else => return none
   }
 
+  if not step.ends_with("SEC") and words.get(4) is some(unit) and not is_seconds(unit) {
+    return none
+  }
+
   (try count.to_int(), try Seconds.of(try step.trim_suffix("SEC").to_float()))
+}
+
+// Reads a PEER file's third line, such as "ACCELERATION TIME SERIES IN UNITS OF G". Notes may
+// follow the unit, after a comma, a period or a wide gap, and a G among those doesn't count.
+fn is_in_g(line: [u8]) -> Bool {
+  upper = concat([" ", line.upper_ascii()])
+  rest = upper.cut_bytes(" UNITS OF ").1 else upper.cut_bytes(" IN ").1 else return false
+  unit = rest.trim().cut(',').0.cut_bytes(". ").0.cut_bytes("  ").0.trim()
+  unit == "G" or unit == "G."
 }
 
 // `lines` has at least the first four of a file, if it has that many.
@@ -100,9 +117,7 @@ pub fn read_peer_header(lines: [[u8]]) -> (Int, Seconds) {
   require lines.size >= 4
 
   // The database's velocity and displacement files look just the same, apart from this line.
-  if not lines[2].upper_ascii().words().any(word => word == "G" or word == "G." or word == "G,") {
-    fail BadFile { problem: :not_in_g, line: 3 }
-  }
+  if not is_in_g(lines[2]) { fail BadFile { problem: :not_in_g, line: 3 } }
 
   read_count_and_step(lines[3]) else fail BadFile { problem: :bad_header, line: 4 }
 }

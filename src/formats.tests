@@ -55,7 +55,12 @@ const peer_file =
   "{peer_top}{peer_units}NPTS=  3, DT=   .0050 SEC\r\n  .1E+00  -.25E-01\r\n  .5E-02\n"
 
 test "a PEER file has its own step and units, in either style of header" {
-  header = each("NPTS=  3, DT=   .0050 SEC", "NPTS=3,DT=.005SEC,", "   3    0.00500    NPTS, DT")
+  header = each(
+    "NPTS=  3, DT=   .0050 SEC",
+    "NPTS=3,DT=.005SEC,",
+    "NPTS=3,DT=.005SEC, 0 POLE",
+    "   3    0.00500    NPTS, DT",
+  )
   text = "{peer_top}{peer_units}{header}\r\n  .1E+00  -.25E-01\r\n  .5E-02   "
   expect read_recording(text, Defaults { step: 1.0, units: :gal })
     == Recording(0.005, [0.1, -0.025, 0.005])

@@ -101,7 +101,7 @@ test "a damaged file is left to the plain version, or read as it reads it" (seed
 }
 
 test "what the plain version refuses isn't taken" {
-  peer = "\n\nG\nNPTS= 2, DT= 1\n"
+  peer = "\n\nIN UNITS OF G\nNPTS= 2, DT= 1\n"
   expect quickly(
     each(
       "",
