@@ -19,6 +19,11 @@ test "times that were rounded to milliseconds are still even" {
   expect read_recording(text, Defaults {}).step == 1.0 / 256.0
 }
 
+test "400 samples a second are even, though the last time was rounded up" {
+  text = "0 0\n0.003 0\n0.005 0\n0.007 0\n0.010 0\n0.013 0\n"
+  expect read_recording(text, Defaults {}).step.is_near(0.0026, 1e-15)
+}
+
 test "a lost or repeated line is noticed, wherever it is" {
   var lines = List.filled_by(20, i => "{F64(i) / 100.0} 0")
   at = each(1..19)
