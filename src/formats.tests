@@ -1,4 +1,5 @@
 import ./columns { Problem }
+import ./intake
 
 test "one column takes its step from the defaults" {
   expect read_recording("1\n2\n6\n", Defaults { step: 0.02 }) == Recording(0.02, [1.0, 2.0, 6.0])
@@ -22,6 +23,30 @@ test "times that were rounded to milliseconds are still even" {
 test "400 samples a second are even, though the last time was rounded up" {
   text = "0 0\n0.003 0\n0.005 0\n0.007 0\n0.010 0\n0.013 0\n"
   expect read_recording(text, Defaults {}).step.is_near(0.0026, 1e-15)
+}
+
+const usual_rates = [20, 50, 60, 80, 100, 120, 128, 150, 200, 250, 256, 300, 320, 360, 400]
+
+// Returns the lines of a silent recording, with `places` digits after each time's point.
+fn timed_lines(rate: Int, start: F64, count: Size, places: Int) -> List<Text> {
+  List.filled_by(count, i => "{(start + F64(i) / F64(rate)).to_fixed(places)} 0")
+}
+
+test "even times in milliseconds are read, wherever they start and end" (micros: u16, more: u8) {
+  (rate, count) = (each(usual_rates), 40 + Int(more))
+  text = timed_lines(rate, F64(micros) * 1e-6, count, 3).join("\n")
+  step = read_recording(text, Defaults {}).step
+  expect (step - 1.0 / F64(rate)).abs() * F64(count - 1) < 0.00101
+  expect intake.read_text(text, Defaults {}, 65536)?.step == step
+}
+
+test "rounded times don't hide a lost or repeated line" (micros: u16, more: u8, position: u16) {
+  var lines = timed_lines(each(usual_rates), F64(micros) * 1e-6, 40 + Int(more), 3)
+  at = 1 + Int(position) % (lines.size - 2)
+  if each(true, false) { _ = lines.remove(at) } else { lines.insert(at, lines[at]) }
+  text = lines.join("\n")
+  expect read_recording(text, Defaults {}) fails BadFile { problem: :uneven_times, .. }
+  expect intake.read_text(text, Defaults {}, 65536) is none
 }
 
 test "a lost or repeated line is noticed, wherever it is" {
