@@ -35,7 +35,9 @@
 - Recordings that match equally well keep their order on the command line.
 - `rank` prints nothing if any file can't be used. If it selects none, it still exits with 0.
 - A file's own time step and units win over `--step` and `--units`. `-T` wins over the range.
-- A time may be off the even grid by up to 0.3 of a step, to allow for rounding in the file.
+- A file's step is the mean gap between its times. To allow for rounding, a gap may be 0.3 of a step
+  off, and a time half a step off the even grid from the first to the last. Rounding to a quarter of a
+  step always passes. Milliseconds at 512 samples a second don't, as they look like lost lines.
 - A PEER file's line 3 has to say `UNITS OF G` or `IN G`. Notes may follow, after a comma, a period or
   two spaces. If a word follows the step on line 4, it has to mean seconds, as `SEC` does.
 - A PEER file has to hold as many samples as it declares, and end with a space or a line break. Plain

@@ -11,10 +11,11 @@ fn acceleration(value: F64, units: Units, line: Int) -> F64 {
   Acceleration.of(value / units.per_g) else fail BadFile { problem: :huge_acceleration, line }
 }
 
-// The time of sample `i` is within 0.3 of a step of where the even grid and the one before put it.
+// The time of sample `i` is within 0.3 of a step of where the one before puts it, and within half a
+// step of where the even grid does.
 pub spec fn is_on_time(i: Size, time: F64, before: F64, start: F64, step: Seconds) -> Bool {
   not ((time - before - step).abs() > 0.3 * step
-    or (time - start - F64(i) * step).abs() > 0.3 * step)
+    or (time - start - F64(i) * step).abs() > 0.5 * step)
 }
 
 spec fn has_even_times(rows: [Row], step: Seconds) -> Bool {
@@ -24,7 +25,7 @@ spec fn has_even_times(rows: [Row], step: Seconds) -> Bool {
 }
 
 // Returns the step between the times in the first column. They're often printed with few digits, so
-// each may be a little off, but not by the half a step or so that a lost line causes.
+// each may be a little off, but not by the whole step that a lost line adds to a gap.
 fn even_step(rows: [Row]) -> Seconds {
   require rows.size >= 2
   claim if succeeds { has_even_times(rows, result) }
@@ -44,8 +45,9 @@ fn even_step(rows: [Row]) -> Seconds {
     }
   }
 
+  // The grid goes through the first and last times, so their rounding adds to each other one's.
   for i, row in rows {
-    if (row.first - start - F64(i) * step).abs() > 0.3 * step {
+    if (row.first - start - F64(i) * step).abs() > 0.5 * step {
       fail BadFile { problem: :uneven_times, line: row.line }
     }
   }

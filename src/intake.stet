@@ -99,7 +99,7 @@ simd fn even_step(numbers: [F64]) -> Seconds? {
 
     time = numbers[2 * i]
     uneven += Int((time - numbers[2 * i - 2] - step).abs() > 0.3 * step)
-    uneven += Int((time - start - F64(i) * step).abs() > 0.3 * step)
+    uneven += Int((time - start - F64(i) * step).abs() > 0.5 * step)
   }
 
   if uneven == 0 { step } else { none }
