@@ -59,6 +59,11 @@ test "a lost or repeated line is noticed, wherever it is" {
   }
 }
 
+test "ten samples a cycle aren't flagged when the times count from 1970" {
+  text = timed_lines(200, 1700000000.123, 2000, 3).join("\n")
+  expect not read_recording(text, Defaults {}).is_too_short(0.05)
+}
+
 test "a rate that changes a little partway is noticed" {
   text = List.filled_by(40, i => "{10 * i + max(i - 20, 0)} 0").join("\n")
   expect read_recording(text, Defaults {}) fails BadFile { problem: :uneven_times, .. }
