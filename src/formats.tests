@@ -1,3 +1,4 @@
+import sim
 import ./columns { Problem }
 import ./intake
 
@@ -57,6 +58,15 @@ test "a lost or repeated line is noticed, wherever it is" {
     problem: :uneven_times,
     line: at + 1,
   }
+}
+
+test "the flags go by the true rate, however the times were rounded" (micros: u16, more: u8) {
+  (rate, places) = (sim.one_of(usual_rates), sim.one_of([3, 4, 6, 12]))
+  start = sim.one_of([0.0, -30.0, 86400.0, 1.7e9]) + F64(micros) * 1e-6
+  text = timed_lines(rate, start, 5000 + Int(more), places).join("\n")
+  shaking = read_recording(text, Defaults {})
+  expect not shaking.is_too_short(10.0 / F64(rate))
+  expect shaking.is_too_short(9.998 / F64(rate))
 }
 
 test "ten samples a cycle aren't flagged when the times count from 1970" {
