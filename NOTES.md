@@ -38,6 +38,8 @@
 - A file's step is the mean gap between its times. To allow for rounding, a gap may be 0.3 of a step
   off, and a time half a step off the even grid from the first to the last. Rounding to a quarter of a
   step always passes. Milliseconds at 512 samples a second don't, as they look like lost lines.
+- A period is flagged at 9.999 steps or fewer, so that rounded times don't flag one of just 10. They
+  still may in a file of under 5,000 samples, if they're rounded to a large part of a step.
 - A PEER file's line 3 has to say `UNITS OF G` or `IN G`. Notes may follow, after a comma, a period or
   two spaces. If a word follows the step on line 4, it has to mean seconds, as `SEC` does.
 - A PEER file has to hold as many samples as it declares, and end with a space or a line break. Plain

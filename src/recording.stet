@@ -37,15 +37,16 @@ pub fn Recording.new(step: Seconds, take samples: List<F64>) -> Recording {
   Recording { step, ground, offset: first + mean }
 }
 
-const min_samples_per_cycle = 10.0
+// A cycle needs 10 samples. This is a little under, because a step that comes from rounded times
+// may be a little long.
+const too_few_samples_per_cycle = 9.999
 
 // Returns whether a cycle has too few samples to trust: a peak may fall well between two of them.
 pub fn Recording.is_too_short(self, period: Seconds) -> Bool {
   claim if period <= 9.999 * @step { result }
   claim if period >= 10.0 * @step { not result }
 
-  // The slack keeps rounding from flagging a period of exactly ten steps, such as 0.7 s at 0.07 s.
-  period < min_samples_per_cycle * (1.0 - 1e-9) * @step
+  period <= too_few_samples_per_cycle * @step
 }
 
 expect Recording(0.01, [1.0, 2.0, 6.0]).ground == [-2.0, -1.0, 3.0]
@@ -59,5 +60,5 @@ test "ten samples a cycle are enough, and fewer aren't" {
   ms = each(1..100)
   recording = Recording(F64(ms) / 1000.0, [0.0])
   expect not recording.is_too_short(F64(ms) / 100.0)
-  expect recording.is_too_short(F64(ms) / 100.0 - 1e-6)
+  expect recording.is_too_short(F64(ms) / 100.0 * 0.99989)
 }
