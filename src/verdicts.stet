@@ -82,6 +82,13 @@ pub fn Tally.rank(self) -> Ranking {
     @verdicts.has(:exact(chosen)) and 1.0 / @max_scale <= chosen.fit.scale <= @max_scale
   }
 
+  // The best come first, and none that's listed as refused is allowed.
+  claim every i in 1..result.selected.size {
+    result.selected[i - 1].fit.misfit <= result.selected[i].fit.misfit
+  }
+
+  claim every other in result.refused { not (1.0 / @max_scale <= other.fit.scale <= @max_scale) }
+
   // If an allowed one isn't selected, the selection is full, and has none that's worse.
   claim every verdict in @verdicts {
     match verdict {
