@@ -5,14 +5,29 @@
   the building as it's stepped here, once a sample. At 10 samples a cycle, a model with finer steps
   has yielded up to 31% more than was chosen, and at 50 up to 2% more (README.md has the table).
   Smaller steps for those periods would mend that, but would change their results and slow the search.
-  The other way is to give no strength below about 50 samples a cycle. Neither is done.
+  The other way is to give no strength below about 50 samples a cycle. Neither is done. On the demo's
+  earthquakes with 5% damping, it was at most 2% more at 10 samples a cycle, and the strength was from
+  0.5% too low to 2.3% too high.
+- **Should a file of columns have to end with a line break?** Here it needn't, as many don't. But one
+  that's cut inside its last number then gives a curve with no warning: -3.09E-04 cut to -3.09 made a
+  peak ground acceleration of 3.09 g out of 0.32. Asking for the line break, as for a PEER file, would
+  catch most cuts, and would refuse some good files.
+- **Should buildings swing on after the last sample?** Here they stop. On a recording that was trimmed
+  to its first 10 s, the peak at a period of 5 s was 19% lower than with still ground added after it.
+- **Should a strength be rounded up for printing?** Here it's rounded to the nearest, like the rest. So
+  with the printed digits, a building has yielded up to 0.04% more than was chosen.
+- **Should `rank` select a file twice if it's named twice?** Here it does, so an overlap between two
+  patterns can fill two places of `--top` with one recording.
+- **Should `--count` have a limit?** It has none. A period takes about 600 bytes, so a count of
+  billions runs out of memory.
 - **Does the allowed scaling limit shrinking too?** SPEC.md doesn't say. Here it does, since that
   never selects a recording that the other reading forbids: a limit of 4 allows factors from 1/4 to 4.
 - **When is a period too short?** Here, when a cycle has fewer than 10 samples, as is usual in the
   field. Its elastic response is still given, with the flag. Its strength isn't, because trials
   against a finer time step put a yielding spring's sway up to 40% off at 4 samples a cycle.
 - **May a recording be selected if it's too coarse for some of the target's periods?** Here it may,
-  since targets often start at 0.01 s. Those periods count toward its match, and it's flagged.
+  since targets often start at 0.01 s. Those periods count toward its match, and it's flagged. A
+  copy of a recording with only every tenth sample has ranked above the original that way.
 
 ## Rules that must always hold
 1. The peak sway that I'm given is what a damped spring and mass would do on my recording.
@@ -43,6 +58,6 @@
 - A PEER file's line 3 has to say `UNITS OF G` or `IN G`. Notes may follow, after a comma, a period or
   two spaces. If a word follows the step on line 4, it has to mean seconds, as `SEC` does.
 - A PEER file has to hold as many samples as it declares, and end with a space or a line break. Plain
-  columns that are cut short can't be told from a shorter recording.
+  columns that are cut short are read as far as they go, even to part of a number.
 - To keep the arithmetic finite, periods and steps are from 1e-9 to 1e9 s, and accelerations,
   ductilities and `--max-scale` are at most 1e9. So a target can't have a period of 0.

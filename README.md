@@ -52,7 +52,9 @@ from the chosen one:
 
 That's on 400 made-up recordings, half of them white noise, with damping from 0 to 0.9 and ductilities
 from 2 to 8 (test/yielding.py). These aren't bounds, and another recording may be further off. If it
-matters, interpolate the recording to a finer step first. The elastic columns don't have this error.
+matters, interpolate the recording to a finer step first. The elastic columns don't have this error,
+but **peaks are only taken at samples.** At 10 samples a cycle, one between two may be 5% higher. And
+a building may sway further after a recording that ends while the ground is still shaking.
 
 ## Ranking
 Each recording is scaled by the factor that brings it closest to the target. `misfit` is then the root
@@ -81,8 +83,9 @@ just what the plain versions would.
 
 ## What's proved
 The proofs go from a recording's samples to the numbers that are handed over for printing, and cover
-runs that finish. That src/main.stet gives each part the right file and options is only tested. "The
-plain version" is src/plain.stet, which shakes one building at a time.
+runs that finish. Printing rounds them to five digits. That src/main.stet gives each part the right
+file and options is only tested. "The plain version" is src/plain.stet, which shakes one building at
+a time.
 - **Peaks.** Each period gets the plain version's peak and sample for its own building, to the last
   bit. That this is how a real spring and mass would move is only tested.
 - **Silence.** If a recording's samples are all equal, every peak, sample and drift is exactly zero,
@@ -91,18 +94,21 @@ plain version" is src/plain.stet, which shakes one building at a time.
   flagged periods have no strength. `short_periods` counts them for each selected recording.
 - **Strengths.** The yielded sway, sample and drift are the plain version's for that building, with
   that strength, on the whole recording, and the sway is within the chosen ductility. The quick search
-  is checked for that on every call. If it fails, the plain search takes over, which is proved to stop
-  only where a spring that's about 0.002% weaker yields too much, unless the strength is too near zero
-  to lower. That the quick search's strength is as low as the plain one's is only tested.
+  is checked for that on every call, and the plain search takes over if it fails. That the strength is
+  no higher than it needs to be is only tested, except in the plain search: there, a spring that's
+  about 0.002% weaker yields too much, unless the strength is too near zero to lower. Nothing proves
+  that every stronger spring stays within the ductility too.
 - **Selection.** Each selected recording was assessed exactly, and its scale is within the allowed
   range. As many are judged as were given. If an allowed one is left out, as many as were asked for
   are selected, and none has a higher misfit than it. For one that's outranked or refused by an
-  estimate, that goes by the estimate's error bound, which is only tested.
-- **Order.** Of the fits that are ranked, the best come first, ties keep their order, and just those
-  outside the allowed range are refused. That they arrive in the command line's order is only tested.
+  estimate, that goes by the estimate's error bound. That bound, and working out a recording's scale
+  and misfit, are only tested.
+- **Order.** The best come first, and each that's listed as refused has a scale outside the allowed
+  range. That all of those are listed, and that ties keep the command line's order, is only tested.
 - **Reading.** Both readers give only samples of at most 1e9 g, and no NaN. Their last checks pass a
   PEER file only with as many samples as its header was read to declare, and a column of times only if
-  it's even. Finding the numbers and the header in the text is only tested.
+  it's even, to within the rounding that NOTES.md allows. Finding the numbers, the step and the units
+  in the text is only tested, and so is that a good file is accepted.
 
 ## What's checked as it runs
 A building's coefficients have to be from -10 to 10, which the proof about silence relies on, and a
@@ -117,5 +123,5 @@ much over 2.
   that's printed. Both rely on error bounds that were worked out by hand. Those are tested on up to
   60,000 samples, with no damping and with the shaking that's hardest on rounding.
 - The quick reader gives the plain reader's samples, to the last bit, and a bad number is refused.
-- The removal of an offset from a recording that isn't silent, a recording's scale and misfit, the
-  handling of options, and all that's printed.
+- The removal of an offset from a recording that isn't silent, the handling of options, and all that's
+  printed.
