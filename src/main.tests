@@ -1,5 +1,8 @@
 // These tests run the real main on a simulated machine.
 import server/scenarios { CommandResult, run_command, start_command, write_file }
+import ./helpers { is_within }
+
+const wave = "0\n0.25\n0.5\n0.25\n0\n-0.5\n-0.75\n-0.25\n0\n0.25\n0.5\n0.25\n-0.25\n-0.25\n0\n"
 
 // Runs a test's commands on a machine with some recordings. `push` has 0.5 g for half a second, and
 // then the opposite for as long, at 0.01 s a sample.
@@ -10,6 +13,9 @@ fn with_tool(scene: fn()) {
     write_file("damaged", "0 0.1\n0.01 oops\n")
     write_file("gentle", "0.05\n".repeat(51) + "-0.05\n".repeat(51))
     write_file("coarse", "0 0\n0.1 1\n0.2 -1\n0.3 0\n")
+
+    write_file("jagged", "0\n-0.2\n0.3\n0\n-0.4\n0.4\n0.2\n-0.3\n0\n")
+    write_file("a.txt", wave)
 
     // This is twice the spectrum of `push`.
     write_file("target", "0.05 2.567\n0.5 2.085\n")
@@ -63,6 +69,48 @@ test "a ductility adds the strength, and what the building does with it" with sc
       period_s  psa_g  psv_m/s  sway_m  sample  time_s  strength_g  reduction  yielded_sway_m  yielded_sample  drift_m  flag
              1      0        0       0       0       0           0          -               0               0        0  ok
       """)
+  })
+}
+
+test "a stiff building gets the strength that it really needs" with scenarios {
+  with_tool(() => {
+    table = run_command("curves jagged --step 0.01 -T 0.1 --ductility 4").stdout
+    cells = table.lines()[3].words().list()
+    numbers = cells[..11].map(cell => cell.to_float() else panic("it's a number"))
+    expect is_within(numbers[6], 0.02444, 0.005)
+    expect is_within(numbers[7], numbers[1] / numbers[6], 1e-4)
+    expect is_within(numbers[8], 0.0002429, 0.005)
+    expect is_within(numbers[10], -0.000182, 0.005)
+    expect cells[9] == "8" and cells[11] == "ok"
+  })
+}
+
+test "a flagged period has no strength, and one of 50 samples is followed once a sample"
+    with scenarios {
+  with_tool(() => {
+    expect run_command("curves a.txt --step 0.01 -T 0.09 -T 0.5 -T 1 --ductility 4") == printed("""
+      # 15 samples, 0.01 s apart, damping 0.05
+      # offset removed 0 g, peak ground acceleration 0.75 g
+      period_s     psa_g   psv_m/s     sway_m  sample  time_s  strength_g  reduction  yielded_sway_m  yielded_sample     drift_m  flag
+          0.09     1.442   0.20256  0.0029015      12    0.12           -          -               -               -           -  short
+           0.5  0.048904  0.038164   0.003037       6    0.06    0.012556      3.895       0.0031189               6   -0.002282  ok
+             1  0.012945  0.020205  0.0032157       6    0.06   0.0032572     3.9744       0.0032365               6  -0.0024273  ok
+      """)
+  })
+}
+
+test "a silent recording doesn't move a stiff building" with scenarios {
+  with_tool(() => {
+    write_file("level", "0.1\n".repeat(7))
+    expect run_command("curves level --step 0.01 -T 0.1 -T 0.13 -T 0.3 --ductility 4")
+      == printed("""
+        # 7 samples, 0.01 s apart, damping 0.05
+        # offset removed 0.1 g, peak ground acceleration 0 g
+        period_s  psa_g  psv_m/s  sway_m  sample  time_s  strength_g  reduction  yielded_sway_m  yielded_sample  drift_m  flag
+             0.1      0        0       0       0       0           0          -               0               0        0  ok
+            0.13      0        0       0       0       0           0          -               0               0        0  ok
+             0.3      0        0       0       0       0           0          -               0               0        0  ok
+        """)
   })
 }
 
