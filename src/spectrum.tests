@@ -1,4 +1,6 @@
-import ./helpers { is_within, quake }
+import math { tau }
+import sim
+import ./helpers { any_ground, is_within, quake }
 import ./plain
 import ./quantities { Acceleration }
 
@@ -68,4 +70,42 @@ test "each period gets the plain search's design beside its elastic point, in or
     strong = building.elastic(point.period, 0.05, 0.01)
     some(strength.search(shaking.ground, strong, point.elastic, 1.1))
   })
+}
+
+// An independent model: Newton's law, by central differences over very small steps, with time in
+// radians. Returns the largest sway within half a step of each sample, and the drift at the end.
+fn true_motion(ground: [F64], per_cycle: F64, damping: F64, strength: F64) -> (List<F64>, F64) {
+  parts = 200
+  dt = tau / per_cycle / F64(parts)
+  drag = damping * dt
+  var sway = 0.0, previous = -ground[0] * dt * dt / 2.0, force = 0.0
+  var peaks = List.filled(ground.size, 0.0)
+  for i in 1..ground.size {
+    for part in 0..parts {
+      shaking = ground[i - 1] + (ground[i] - ground[i - 1]) * F64(part) / F64(parts)
+      next = (2.0 * sway - (1.0 - drag) * previous - (shaking + force) * dt * dt) / (1.0 + drag)
+      force = (force + next - sway).clamp(-strength, strength)
+      (previous, sway) = (sway, next)
+      edit peak = peaks[if part < parts / 2 { i - 1 } else { i }]
+      peak = max(peak, sway.abs())
+    }
+  }
+
+  (peaks, sway - force)
+}
+
+test "under 50 samples a cycle, a design is what the building really does" (seed: u8) {
+  shaking = recorded(any_ground(seed, sim.one_of([4, 12, 100])))
+  per_cycle = 10.0 * 4.999.pow(F64(Sim.below(21)) / 20.0)
+  damping = Damping(sim.one_of([0.0, 0.05, 0.9]))
+  ductility = Ductility(sim.one_of([1.0, 1.5, 4.0, 8.0]))
+  found = with_designs(shaking, [0.01 * per_cycle], damping, ductility)
+  Design { strength, response } = (found.designs else [])[0] else panic("it isn't too short")
+
+  (peaks, drift) = true_motion(shaking.ground, per_cycle, damping, strength)
+  peak = peaks.max() else panic("there are samples")
+  expect is_within(peak, ductility * strength, 0.02)
+  expect is_within(response.peak, peak, 0.02)
+  expect is_within(peaks[response.sample], peak, 0.02)
+  expect (response.drift - drift).abs() <= 0.02 * peak
 }

@@ -12,8 +12,8 @@ import sys
 
 STEP = 0.01
 
-# For each number of samples a cycle, in percent: README.md's range, and a limit on the median size.
-LIMITS = {10: (-24, 31, 3), 20: (-9, 6, 0.8), 50: (-1.6, 2, 0.12), 200: (-0.2, 0.3, 0.01)}
+# For each number of samples a cycle, in percent: the allowed range, and a limit on the median size.
+LIMITS = {10: (-2, 2, 0.12), 20: (-2, 2, 0.12), 49: (-2, 2, 0.12), 50: (-1.6, 2, 0.12), 200: (-0.2, 0.3, 0.01)}
 
 
 def quake(seed, size, memory):
@@ -28,16 +28,19 @@ def quake(seed, size, memory):
 
 
 def ductility_of(ground, samples_per_cycle, damping, strength):
-    """Follows Newton's law by central differences, with 1,000 steps a cycle and time in radians."""
-    parts, dt = 1000 // samples_per_cycle, 2 * math.pi / 1000
+    """Follows Newton's law by central differences, with 1,000 or more steps a cycle, in radians."""
+    parts = math.ceil(1000 / samples_per_cycle)
+    dt = 2 * math.pi / samples_per_cycle / parts
     drag = damping * dt
+    counts_between_samples = samples_per_cycle < 50
     sway, previous, force, peak = 0, -ground[0] * dt * dt / 2, 0, 0
     for before, after in zip(ground, ground[1:]):
         for part in range(parts):
             load = before + (after - before) * part / parts + force
             previous, sway = sway, (2 * sway - (1 - drag) * previous - load * dt * dt) / (1 + drag)
             force = max(-strength, min(force + sway - previous, strength))
-        peak = max(peak, abs(sway))
+            if counts_between_samples or part == parts - 1:
+                peak = max(peak, abs(sway))
     return peak / strength
 
 
