@@ -52,8 +52,10 @@ pub fn draw(points: [Point], designs: List<Design?>?) -> Text {
     longest: periods.max() else panic("there are points"),
   }
 
-  // No strength is above its elastic peak.
-  top = points.map(point => point.elastic.peak).max() else panic("there are points")
+  // A strength that allows for sway between samples may be above its elastic peak.
+  strengths = (designs else []).filter_map(design => design.map(found => F64(found.strength)))
+  levels = points.map(point => point.elastic.peak) + strengths
+  top = levels.max() else panic("there are points")
 
   var canvas = [[u8(' '); width]; height]
   for i, point in points {

@@ -26,6 +26,15 @@ test "a flag isn't hidden by a mark in the same place" {
   expect draw(points, [none, design, none]).lines()[1] == "       1 |?"
 }
 
+test "the axis reaches a strength that's above every peak" {
+  lines = draw([point(0.1, 1.0)], [some(Design { strength: 2.0, response: response(2.0) })])
+    .lines()
+    .map(line => Text(line))
+
+  expect lines[1] == "       2 |o"
+  expect lines[11] == "       1 |*"
+}
+
 test "any spectrum can be drawn" (first: Seconds, others: List<(Seconds, u16)>) {
   points = [point(first, 0.0)] + others.map(((period, peak)) => point(period, F64(peak)))
   expect draw(points, none).lines()[21].contains("*")
