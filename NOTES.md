@@ -1,13 +1,6 @@
 # Notes
 
 ## Open questions
-- **How closely must a strength hold for a building that moves between samples?** Rule 4 is kept for
-  the building as it's stepped here, once a sample. At 10 samples a cycle, a model with finer steps
-  has yielded up to 31% more than was chosen, and at 50 up to 2% more (README.md has the table).
-  Smaller steps for those periods would mend that, but would change their results and slow the search.
-  The other way is to give no strength below about 50 samples a cycle. Neither is done. On the demo's
-  earthquakes with 5% damping, it was at most 2% more at 10 samples a cycle, and the strength was from
-  0.5% too low to 2.3% too high.
 - **Should a file of columns have to end with a line break?** Here it needn't, as many don't. But one
   that's cut inside its last number then gives a curve with no warning: -3.09E-04 cut to -3.09 made a
   peak ground acceleration of 3.09 g out of 0.32. Asking for the line break, as for a PEER file, would
@@ -34,15 +27,17 @@
 2. Each peak, and the sample at which it occurs, matches a plain version that shakes one building at
    a time.
 3. A silent recording gives exactly zero response, whatever its offset.
-4. A building with the strength that I'm given yields no more than I chose, and one that's a little
-   weaker yields more.
+4. At every period that has a strength, a building that strong yields no more than I chose, to within
+   2%, and one that's a little weaker yields more.
 5. Every period that's too short for the sampling rate is flagged, and no other.
 6. A recording that needs more than the allowed scaling is never selected, and no better match is
    passed over for a worse one.
 7. A file with a bad number, uneven times or fewer samples than it declares never gives a curve.
 
 ## Other rules
-- Buildings are at rest at the first sample, and stop at the last. Peaks are taken only at samples.
+- Buildings are at rest at the first sample, and stop at the last.
+- Sway between samples counts for a yielding building at 49.995 steps a cycle or fewer. That's 50, with
+  the same allowance for rounded times as the flag has. Every other peak is taken only at samples.
 - Where several strengths give the ductility, the search takes the greatest. It comes down from the
   elastic strength in steps of 1%, so it can miss a failing range that's narrower than that.
 - Results are printed to five digits, rounded to the nearest. Decisions use the unrounded numbers.

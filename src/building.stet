@@ -12,7 +12,7 @@
 // A spring that would end a step beyond its strength slips by enough to end exactly at it. The slip
 // is spread evenly over the step, so it acts on the mass as a further rise in the load would.
 import math { tau }
-import ./quantities { Damping, Seconds }
+import ./quantities { Damping, Seconds, Step }
 
 // The force at which a spring yields, as a fraction of the building's weight.
 pub type Strength = F64 where it >= 0.0
@@ -80,7 +80,7 @@ fn kick_in_closed_form(phase: F64, damping: F64) -> Kick {
 }
 
 // Returns a building that never yields, for a recording with `step` between its samples.
-pub fn elastic(period: Seconds, damping: Damping, step: Seconds) -> Building {
+pub fn elastic(period: Seconds, damping: Damping, step: Step) -> Building {
   claim result.is_elastic()
   claim if period >= 7.0 * step { result.can_yield() }
 

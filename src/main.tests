@@ -119,6 +119,8 @@ test "--plot draws the curves" with scenarios {
     drawn = run_command("curves push --step 0.01 --from 0.05 --count 5 --ductility 2 --plot").stdout
     expect drawn.lines()[0] == "* pseudo-acceleration in g   o strength in g   ? period too short"
     expect drawn.lines().size == 24
+    above = run_command("curves jagged --step 0.01 -T 0.1 --ductility 1 --plot")
+    expect above.stdout.lines()[1].ends_with("|o")
   })
 }
 

@@ -6,6 +6,9 @@ pub const gravity = 9.80665
 
 pub type Seconds = F64 where 1e-9 <= it <= 1e9, "has to be from 1e-9 to 1e9 seconds"
 
+// The seconds between two samples, or a part of that.
+pub type Step = F64 where 1e-11 <= it <= 1e9
+
 // A fraction of critical damping.
 pub type Damping = F64 where 0.0 <= it < 1.0, "has to be at least 0 and under 1, such as 0.05"
 

@@ -1,8 +1,8 @@
-import ./quantities { Acceleration, Seconds, are_accelerations }
+import ./quantities { Acceleration, Seconds, Step, are_accelerations }
 
 // The ground's acceleration in g, with `step` between samples and with its offset removed.
 pub type Recording {
-  pub readonly step: Seconds,
+  pub readonly step: Step,
   pub readonly ground: List<F64>,
   pub readonly offset: F64,
 }
@@ -49,6 +49,43 @@ pub fn Recording.is_too_short(self, period: Seconds) -> Bool {
   period <= too_few_samples_per_cycle * @step
 }
 
+// Returns whether a cycle has under 50 samples, with the same allowance for rounded times. A spring
+// only slips once a step, so its yielding then has to be followed in shorter steps.
+pub fn Recording.needs_substeps(self, period: Seconds) -> Bool {
+  claim if period <= 49.995 * @step { result }
+  claim if period >= 50.0 * @step { not result }
+
+  period <= 49.995 * @step
+}
+
+// How many substeps a step is cut into. It's odd, so that none ends halfway between two samples,
+// where it would hide which of them a peak is nearer to.
+pub const substeps = 11
+
+// Returns the same shaking with a sample at each substep, on straight lines between its own.
+pub fn Recording.subdivided(self) -> Recording {
+  claim result.step == @step / F64(substeps)
+  claim result.ground.size == (@ground.size - 1) * substeps + 1
+  claim every i, sample in @ground { identical(result.ground[i * substeps], sample) }
+  claim if @is_silent() { result.is_silent() }
+
+  ground = List.filled_by((@ground.size - 1) * substeps + 1, i => {
+    (sample, part) = (i / substeps, i % substeps)
+    before = @ground[sample]
+    if part == 0 { return before }
+    before + (@ground[sample + 1] - before) * F64(part) / F64(substeps)
+  })
+
+  Recording { step: @step / F64(substeps), ground, offset: @offset }
+}
+
+// Returns the recording's sample that's nearest to one of the subdivided recording's.
+pub fn nearest_sample(substep: Int) -> Int {
+  claim if substep >= 0 { 2 * (result * substeps - substep).abs() < substeps }
+
+  (substep + substeps / 2) / substeps
+}
+
 expect Recording(0.01, [1.0, 2.0, 6.0]).ground == [-2.0, -1.0, 3.0]
 expect Recording(0.01, [1.0, 2.0, 6.0]).offset == 3.0
 
@@ -61,4 +98,16 @@ test "ten samples a cycle are enough, and fewer aren't" {
   recording = Recording(F64(ms) / 1000.0, [0.0])
   expect not recording.is_too_short(F64(ms) / 100.0)
   expect recording.is_too_short(F64(ms) / 100.0 * 0.99989)
+}
+
+test "fifty samples a cycle need no substeps, and fewer do" {
+  ms = each(1..100)
+  recording = Recording(F64(ms) / 1000.0, [0.0])
+  expect not recording.needs_substeps(F64(ms) / 20.0)
+  expect recording.needs_substeps(F64(ms) / 20.0 * 0.99989)
+}
+
+test "substeps are on straight lines between the samples" {
+  expect Recording(0.01, [0.0, 11.0, -11.0]).subdivided().ground
+    == List.filled_by(23, i => F64(min(i, 33 - 2 * i)))
 }

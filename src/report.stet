@@ -3,7 +3,7 @@ import math { tau }
 import parallel
 import printf
 import unicode
-import ./quantities { Damping, MaxScale, Seconds, gravity }
+import ./quantities { Damping, MaxScale, Seconds, Step, gravity }
 import ./ranking { Ranking }
 import ./recording { Recording }
 import ./rows as vectors
@@ -31,7 +31,7 @@ fn summary(recording: Recording, damping: Damping) -> Text {
     + "# offset removed {number(recording.offset)} g, peak ground acceleration {number(peak)} g\n"
 }
 
-fn elastic_cells(point: Point, step: Seconds) -> List<Text> {
+fn elastic_cells(point: Point, step: Step) -> List<Text> {
   sway = meters(point.elastic.peak, point.period)
   [
     number(point.period),

@@ -4,7 +4,7 @@ import ./building { Response }
 import ./lemmas { chunk_size }
 import ./plain { motion_at }
 import ./quantities { Damping, Ductility, Seconds }
-import ./recording { Recording }
+import ./recording { Recording, nearest_sample }
 import ./shaker
 import ./strength { Design }
 
@@ -63,8 +63,29 @@ pub fn elastic_points(recording: Recording, periods: [Seconds], damping: Damping
   points
 }
 
-// A period's point, and its design if it has one.
-data Finding { point: Point, design: Design? }
+data Finding { point: Point, design: Design }
+
+// The design is sound for a building that takes one step from each sample to the next.
+spec fn is_sound_on(
+  design: Design,
+  period: Seconds,
+  recording: Recording,
+  damping: Damping,
+  ductility: Ductility,
+) -> Bool {
+  opaque
+
+  design.is_sound(recording.ground, building.elastic(period, damping, recording.step), ductility)
+    and (not recording.is_silent() or design.response.is_zero())
+}
+
+// Turns a design on a subdivided recording into one on the recording itself.
+fn at_nearest_sample(fine: Design) -> Design {
+  Design {
+    ..fine,
+    response: Response { ..fine.response, sample: nearest_sample(fine.response.sample) },
+  }
+}
 
 pub spec fn is_design_for(
   design: Design?,
@@ -76,10 +97,16 @@ pub spec fn is_design_for(
   opaque
 
   found = design else return recording.is_too_short(period)
-  strong = building.elastic(period, damping, recording.step)
   not recording.is_too_short(period)
-    and found.is_sound(recording.ground, strong, ductility)
     and (not recording.is_silent() or found.response.is_zero())
+    and if recording.needs_substeps(period) {
+      any fine: Design {
+        is_sound_on(fine, period, recording.subdivided(), damping, ductility)
+          and identical(found, at_nearest_sample(fine))
+      }
+    } else {
+      is_sound_on(found, period, recording, damping, ductility)
+    }
 }
 
 spec fn Finding.is_for(
@@ -90,7 +117,7 @@ spec fn Finding.is_for(
   ductility: Ductility,
 ) -> Bool {
   @point.is_for(period, recording, damping)
-    and is_design_for(@design, period, recording, damping, ductility)
+    and is_sound_on(@design, period, recording, damping, ductility)
 }
 
 fn search_batch(
@@ -148,11 +175,36 @@ fn search_periods(
   findings
 }
 
+// A stiff building's period isn't flagged, but its yielding has to be followed in substeps.
+fn is_stiff(recording: Recording, period: Seconds) -> Bool {
+  recording.needs_substeps(period) and not recording.is_too_short(period)
+}
+
+fn search_in_substeps(
+  recording: Recording,
+  periods: [Seconds],
+  damping: Damping,
+  ductility: Ductility,
+) -> List<Design> {
+  proved require every period in periods { is_stiff(recording, period) }
+
+  claim result.size == periods.size
+  claim every i, period in periods {
+    is_design_for(result[i], period, recording, damping, ductility)
+  }
+
+  // Subdividing a long recording takes time and memory.
+  if periods.is_empty() { return [] }
+
+  search_periods(recording.subdivided(), periods, damping, ductility)
+    .map(fine => at_nearest_sample(fine.design))
+}
+
 // `designs` has an item for each point, if a ductility was chosen.
 pub data Spectrum { points: List<Point>, designs: List<Design?>? = none }
 
 // Returns the elastic points and their designs. One whose period is too short has no design, since
-// a spring's yielding can't be followed in so few steps.
+// so few samples a cycle don't say how the ground shook it.
 pub fn with_designs(
   recording: Recording,
   periods: [Seconds],
@@ -174,27 +226,39 @@ pub fn with_designs(
       and every design in result.designs else [] { design?.response.is_zero() else true }
   }
 
-  // The longest periods take the most time, and usually come last. So the cores start from there.
-  short_periods = periods.filter(period => recording.is_too_short(period))
-  long_periods = periods.filter(period => not recording.is_too_short(period))
+  // The elastic points always come from the recording's own samples.
+  short_periods = periods.filter(period => recording.needs_substeps(period))
+  stiff_periods = periods.filter(period => is_stiff(recording, period))
   short = elastic_points(recording, short_periods, damping)
+  stiff = search_in_substeps(recording, stiff_periods, damping, ductility)
+
+  // The longest periods take the most time, and usually come last. So the cores start from there.
+  long_periods = periods.filter(period => not recording.needs_substeps(period))
   long = search_periods(recording, long_periods.reversed(), damping, ductility).reversed()
 
-  var points = List<Point>(), designs = List<Design?>(), shorts: Size = 0, longs: Size = 0
+  var points = List<Point>(), designs = List<Design?>()
+  var shorts: Size = 0, stiffs: Size = 0, longs: Size = 0
   for at, period in periods {
-    invariant shorts == periods[..at].filter(other => recording.is_too_short(other)).size
-    invariant longs == periods[..at].filter(other => not recording.is_too_short(other)).size
+    invariant shorts == periods[..at].filter(other => recording.needs_substeps(other)).size
+    invariant stiffs == periods[..at].filter(other => is_stiff(recording, other)).size
+    invariant longs == periods[..at].filter(other => not recording.needs_substeps(other)).size
     invariant points.size == at and designs.size == at
     invariant every i, point in points { point.is_for(periods[i], recording, damping) }
     invariant every i, design in designs {
       is_design_for(design, periods[i], recording, damping, ductility)
     }
 
-    if recording.is_too_short(period) {
+    if recording.needs_substeps(period) {
       prove identical(short_periods[shorts], period)
       points.push(short[shorts])
-      designs.push(none)
       shorts += 1
+      if recording.is_too_short(period) {
+        designs.push(none)
+      } else {
+        prove identical(stiff_periods[stiffs], period)
+        designs.push(stiff[stiffs])
+        stiffs += 1
+      }
     } else {
       prove identical(long_periods[longs], period)
       prove long[longs].is_for(period, recording, damping, ductility)

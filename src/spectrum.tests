@@ -53,23 +53,43 @@ test "each period has a design for its own building, unless it's too short" {
   shaking = recorded(quake(3, 100))
   found = with_designs(shaking, [0.1, 0.099, 1.0], 0.02, 2.0).designs else panic("it has them")
   expect found.map(design => design is none) == [false, true, false]
-  for (at, period) in [(0, 0.1), (2, 1.0)] {
+  for (at, period, steps) in [(0, 0.1, shaking.subdivided()), (2, 1.0, shaking)] {
     design = found[at] else panic("it's there")
-    weak = building.elastic(period, 0.02, 0.01).with_strength(design.strength)
-    expect is_within(plain.shake(shaking.ground, weak).peak, 2.0 * design.strength, 1e-3)
+    weak = building.elastic(period, 0.02, steps.step).with_strength(design.strength)
+    expect is_within(plain.shake(steps.ground, weak).peak, 2.0 * design.strength, 1e-3)
   }
 }
 
 test "each period gets the plain search's design beside its elastic point, in order" {
   shaking = recorded(quake(3, 20))
-  periods = List.filled_by(40, i => Seconds(0.02 * F64(1 + i * 7 % 13)))
+  periods = List.filled_by(40, i => Seconds(0.02 * F64(1 + i * 7 % 37)))
   found = with_designs(shaking, periods, 0.05, 1.1)
   expect found.points == elastic_points(shaking, periods, 0.05)
   expect found.designs == found.points.map(point => {
     if point.is_too_short { return none }
-    strong = building.elastic(point.period, 0.05, 0.01)
-    some(strength.search(shaking.ground, strong, point.elastic, 1.1))
+    steps = if point.period < 0.5 { shaking.subdivided() } else { shaking }
+    strong = building.elastic(point.period, 0.05, steps.step)
+    design = strength.search(steps.ground, strong, plain.shake(steps.ground, strong), 1.1)
+    some(if point.period < 0.5 { at_nearest_sample(design) } else { design })
   })
+}
+
+test "a peak between two samples is given to the nearer, and needs more than the elastic strength" {
+  // After a sudden steady load, the first peak is at half a cycle. The rest only cancels the mean.
+  shaking = recorded(List.filled(12, 1.0) + List.filled_by(400, i => 1.0 - F64(i) / 193.56))
+  (half_cycle, sample) = each((5.3, 5), (5.49, 5), (5.51, 6), (5.7, 6))
+  period = 0.02 * half_cycle * (1.0 - 0.05 * 0.05).sqrt()
+  found = with_designs(shaking, [period], 0.05, 1.0)
+  design = (found.designs else [])[0] else panic("it isn't too short")
+  expect design.response.sample == sample
+  expect design.strength > found.points[0].elastic.peak
+}
+
+test "the shortest and longest steps can be subdivided" {
+  (step, period) = each((1e-9, 1e-8), (1e8, 1e9))
+  shaking = Recording(step, [1e9, -1e9, 1e9, 0.0, -1e9])
+  found = with_designs(shaking, [period], 0.05, each(1.0, 1e9))
+  expect (found.designs else [])[0] is some(design) and 0.0 < design.strength < 1e11
 }
 
 // An independent model: Newton's law, by central differences over very small steps, with time in
