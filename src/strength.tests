@@ -2,6 +2,7 @@ import sim
 import ./helpers { Shaking, any_ground, any_period, is_within, quake }
 import ./plain
 import ./quantities { Seconds }
+import ./recording { Recording }
 
 // Makes both searches, which have to agree.
 fn design_for(ground: [F64], strong: Building, damping: Damping, ductility: Ductility) -> Design {
@@ -112,4 +113,10 @@ test "the quick search gives the plain one's design on a long recording with no 
   set_time_limit(120s)
   period = Seconds(each(0.1, 5.0))
   _ = design_for(each(Shaking.all).long(period), building.elastic(period, 0.0, 0.01), 0.0, 1.2)
+}
+
+test "the quick search gives the plain one's design on a long recording in substeps" {
+  set_time_limit(120s)
+  fine = Recording(0.01, each(Shaking.all).long(0.2)).subdivided()
+  _ = design_for(fine.ground, building.elastic(0.2, 0.02, fine.step), 0.02, 1.2)
 }

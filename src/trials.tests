@@ -2,6 +2,7 @@ import sim
 import ./helpers { Shaking, any_ground, any_period, quake }
 import ./plain
 import ./quantities { Seconds }
+import ./recording { Recording }
 
 // Runs strengths that come down from `fraction` of the elastic peak, and compares each lane with
 // the plain version. It has to be well inside the margin that a search allows for rounding.
@@ -50,4 +51,11 @@ test "the margin for rounding holds on a long recording" {
 
   strong = building.elastic(Seconds(period), Damping(damping), 0.01)
   compare(each(Shaking.all).long(period), strong, Damping(damping), fraction, 0.99)
+}
+
+test "the margin for rounding holds on a long recording in substeps" {
+  set_time_limit(120s)
+  (period, damping, fraction) = each((0.1, 0.0, 0.9999), (0.49, 0.05, 0.3))
+  fine = Recording(0.01, each(Shaking.all).long(period)).subdivided()
+  compare(fine.ground, building.elastic(period, damping, fine.step), damping, fraction, 0.99)
 }
