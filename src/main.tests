@@ -19,6 +19,9 @@ fn with_tool(scene: fn()) {
 
     // This is twice the spectrum of `push`.
     write_file("target", "0.05 2.567\n0.5 2.085\n")
+
+    // A target is typed by hand, and needs no line break at its end.
+    write_file("t.txt", "0.1 1.5\n0.2 0.5\n0.5 0.1")
     scene()
   })
 }
@@ -136,6 +139,31 @@ test "a file that can't be used is named, and gives no curve" with scenarios {
     expect run_command("curves damaged") == refused("damaged: line 2: expected a number")
     expect run_command("curves push")
       == refused("push: there's no column of times, so give the time step with --step")
+  })
+}
+
+test "columns that are cut inside their last number are refused by both commands" with scenarios {
+  with_tool(() => {
+    message = "cut.txt: line 4: the last number has no line break after it, so it may be cut short"
+    write_file("cut.txt", "0 0\n0.01 0.3\n0.02 -0.2\n0.03 -3.09")
+    expect run_command("curves cut.txt -T 1") == refused(message)
+
+    write_file("cut.txt", "0\n0.3\n-0.2\n-3.09")
+    expect run_command("rank a.txt cut.txt --step 0.01 --target t.txt") == refused(message)
+  })
+}
+
+test "a line break, a space or a comment after the last number is enough" with scenarios {
+  ending = each(" # the end", "#", "\n", "\r\n", " ", "\t", "\n# the end")
+  with_tool(() => {
+    write_file("whole", "0 0\n0.01 0.3\n0.02 -0.2\n0.03 -3.09E-04{ending}")
+    expect run_command("curves whole -T 0.1 -T 1") == printed("""
+      # 4 samples, 0.01 s apart, damping 0.05
+      # offset removed 0.024923 g, peak ground acceleration 0.27508 g
+      period_s      psa_g    psv_m/s      sway_m  sample  time_s  flag
+           0.1   0.074198   0.011581  0.00018431       2    0.02  ok
+             1  0.0011215  0.0017504  0.00027859       3    0.03  ok
+      """)
   })
 }
 

@@ -26,5 +26,8 @@ awk 'END { exit !($2 > 0.999 && $2 < 1.001) }' out
 expect_exit 2 "$PROGRAM" curves missing
 expect_text err 'no such file or folder'
 
+printf '0 0\n0.01 0.3\n0.02 -3.09' | expect_exit 2 "$PROGRAM" curves /dev/stdin
+expect_text err '/dev/stdin: line 3: the last number has no line break after it'
+
 expect_exit 0 "$PROGRAM" --help
 expect_text out usage
