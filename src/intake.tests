@@ -100,6 +100,18 @@ test "a damaged file is left to the plain version, or read as it reads it" (seed
   }
 }
 
+test "a file that's cut anywhere is refused, or gives only samples that it really had" (seed: u16) {
+  (text, defaults) = (any_file(seed, 4).bytes, Defaults { step: 0.01 })
+  for size in 0..text.size {
+    _ = is_taken(text[..size], defaults)
+    found = formats.read_recording(text[..size], defaults) catch _ { continue }
+
+    last = text[..size].trim_end().size
+    whole_lines = concat([text[..last + text[last..].find_or_end('\n')], "\n"])
+    expect bits(found) == bits(formats.read_recording(whole_lines, defaults))
+  }
+}
+
 test "what the plain version refuses isn't taken" {
   peer = "\n\nIN UNITS OF G\nNPTS= 2, DT= 1\n"
   expect quickly(
