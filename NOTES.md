@@ -1,10 +1,6 @@
 # Notes
 
 ## Open questions
-- **Should a file of columns have to end with a line break?** Here it needn't, as many don't. But one
-  that's cut inside its last number then gives a curve with no warning: -3.09E-04 cut to -3.09 made a
-  peak ground acceleration of 3.09 g out of 0.32. Asking for the line break, as for a PEER file, would
-  catch most cuts, and would refuse some good files.
 - **Should buildings swing on after the last sample?** Here they stop. On a recording that was trimmed
   to its first 10 s, the peak at a period of 5 s was 19% lower than with still ground added after it.
 - **Should a strength be rounded up for printing?** Here it's rounded to the nearest, like the rest. So
@@ -32,7 +28,8 @@
 5. Every period that's too short for the sampling rate is flagged, and no other.
 6. A recording that needs more than the allowed scaling is never selected, and no better match is
    passed over for a worse one.
-7. A file with a bad number, uneven times or fewer samples than it declares never gives a curve.
+7. A file with a bad number, uneven times, fewer samples than it declares or nothing after its last
+   number never gives a curve.
 
 ## Other rules
 - Buildings are at rest at the first sample, and stop at the last.
@@ -52,7 +49,7 @@
   still may in a file of under 5,000 samples, if they're rounded to a large part of a step.
 - A PEER file's line 3 has to say `UNITS OF G` or `IN G`. Notes may follow, after a comma, a period or
   two spaces. If a word follows the step on line 4, it has to mean seconds, as `SEC` does.
-- A PEER file has to hold as many samples as it declares, and end with a space or a line break. Plain
-  columns that are cut short are read as far as they go, even to part of a number.
+- A PEER file has to hold as many samples as it declares.
+- If a file with nothing after its last number has another fault too, the message names that one.
 - To keep the arithmetic finite, periods and steps are from 1e-9 to 1e9 s, and accelerations,
   ductilities and `--max-scale` are at most 1e9. So a target can't have a period of 0.

@@ -18,6 +18,10 @@ acceleration and `--step SECONDS`. Text is in g, unless you give `--units mps2` 
 (cm/s²). A target has a period and a pseudo-acceleration in g on each line. Columns are separated by
 spaces or a comma, and `#` begins a comment. The recording's mean is removed as its offset.
 
+A recording with nothing at all after its last number is refused, since that number may be cut short.
+A line break or a space is enough, or in columns a comment. A target needs none. **Columns that are cut
+at the end of a line can't be noticed,** and are read as a shorter recording.
+
 ## Curves
 Each building is a mass on a damper and a spring. By default there are 200, with periods from 0.05 to
 10 s and 5% damping.

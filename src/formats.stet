@@ -147,16 +147,19 @@ fn read_peer(lines: [[u8]]) -> Recording {
   if samples.size != count { fail BadFile { problem: :wrong_count } }
   if count < 2 { fail BadFile { problem: :too_few_samples } }
 
-  // Without its exponent, a last sample such as .1234E-04 would be a violent jolt.
-  if lines[lines.size - 1].last() is some(end) and not end.is_space() {
-    fail BadFile { problem: :cut_short, line: lines.size }
-  }
-
   Recording(step, samples)
 }
 
 // Reads a file in either format.
 pub fn read_recording(text: [u8], defaults: Defaults) -> Recording {
   lines = text.split('\n').list()
-  if is_peer(lines) { read_peer(lines) } else { read_columns(text, defaults) }
+  found = if is_peer(lines) { read_peer(lines) } else { read_columns(text, defaults) }
+
+  // Without its exponent, a last sample such as .1234E-04 would be a violent jolt.
+  last_line = lines[lines.size - 1]
+  if last_line.last() is some(end) and not end.is_space() and not last_line.has('#') {
+    fail BadFile { problem: :cut_short, line: lines.size }
+  }
+
+  found
 }

@@ -7,17 +7,18 @@ test "one column takes its step from the defaults" {
 }
 
 test "a column of times gives the step, wherever it starts" {
-  expect read_recording("5 1\n5.5 2\n6 6", Defaults { step: 0.02 })
+  expect read_recording("5 1\n5.5 2\n6 6\n", Defaults { step: 0.02 })
     == Recording(0.5, [1.0, 2.0, 6.0])
 }
 
 test "other units are converted to g" {
-  (units, text) = each((Units.mps2, "0 9.80665\n1 -9.80665"), (Units.gal, "0 980.665\n1 -980.665"))
+  (units, text) =
+    each((Units.mps2, "0 9.80665\n1 -9.80665\n"), (Units.gal, "0 980.665\n1 -980.665\n"))
   expect read_recording(text, Defaults { units }).ground[0].is_near(1.0, 1e-15)
 }
 
 test "times that were rounded to milliseconds are still even" {
-  text = List.filled_by(257, i => "{(F64(i) / 256.0).to_fixed(3)} 0").join("\n")
+  text = List.filled_by(257, i => "{(F64(i) / 256.0).to_fixed(3)} 0\n").join("")
   expect read_recording(text, Defaults {}).step == 1.0 / 256.0
 }
 
@@ -30,12 +31,12 @@ const usual_rates = [20, 50, 60, 80, 100, 120, 128, 150, 200, 250, 256, 300, 320
 
 // Returns the lines of a silent recording, with `places` digits after each time's point.
 fn timed_lines(rate: Int, start: F64, count: Size, places: Int) -> List<Text> {
-  List.filled_by(count, i => "{(start + F64(i) / F64(rate)).to_fixed(places)} 0")
+  List.filled_by(count, i => "{(start + F64(i) / F64(rate)).to_fixed(places)} 0\n")
 }
 
 test "even times in milliseconds are read, wherever they start and end" (micros: u16, more: u8) {
   (rate, count) = (each(usual_rates), 40 + Int(more))
-  text = timed_lines(rate, F64(micros) * 1e-6, count, 3).join("\n")
+  text = timed_lines(rate, F64(micros) * 1e-6, count, 3).join("")
   step = read_recording(text, Defaults {}).step
   expect (step - 1.0 / F64(rate)).abs() * F64(count - 1) < 0.00101
   expect intake.read_text(text, Defaults {}, 65536)?.step == step
@@ -45,7 +46,7 @@ test "rounded times don't hide a lost or repeated line" (micros: u16, more: u8, 
   var lines = timed_lines(each(usual_rates), F64(micros) * 1e-6, 40 + Int(more), 3)
   at = 1 + Int(position) % (lines.size - 2)
   if each(true, false) { _ = lines.remove(at) } else { lines.insert(at, lines[at]) }
-  text = lines.join("\n")
+  text = lines.join("")
   expect read_recording(text, Defaults {}) fails BadFile { problem: :uneven_times, .. }
   expect intake.read_text(text, Defaults {}, 65536) is none
 }
@@ -63,14 +64,14 @@ test "a lost or repeated line is noticed, wherever it is" {
 test "the flags go by the true rate, however the times were rounded" (micros: u16, more: u8) {
   (rate, places) = (sim.one_of(usual_rates), sim.one_of([3, 4, 6, 12]))
   start = sim.one_of([0.0, -30.0, 86400.0, 1.7e9]) + F64(micros) * 1e-6
-  text = timed_lines(rate, start, 5000 + Int(more), places).join("\n")
+  text = timed_lines(rate, start, 5000 + Int(more), places).join("")
   shaking = read_recording(text, Defaults {})
   expect not shaking.is_too_short(10.0 / F64(rate))
   expect shaking.is_too_short(9.998 / F64(rate))
 }
 
 test "ten samples a cycle aren't flagged when the times count from 1970" {
-  text = timed_lines(200, 1700000000.123, 2000, 3).join("\n")
+  text = timed_lines(200, 1700000000.123, 2000, 3).join("")
   expect not read_recording(text, Defaults {}).is_too_short(0.05)
 }
 
@@ -112,7 +113,7 @@ test "a PEER file has its own step and units, in either style of header" {
 }
 
 test "a PEER header in a comment is only a comment" {
-  expect read_recording("#\n#\n#\n# NPTS= 2, DT= 1\n0 1\n2 3", Defaults {}).step == 2.0
+  expect read_recording("#\n#\n#\n# NPTS= 2, DT= 1\n0 1\n2 3\n", Defaults {}).step == 2.0
 }
 
 test "a damaged PEER file is refused" {

@@ -162,7 +162,9 @@ pub fn read<E>(
     is_last = offset + wanted == size
     if read_at(offset, edit buffer[lead..lead + wanted]) != wanted { return none }
 
-    last_byte = buffer[lead + wanted - 1]
+    // The last number may be cut short.
+    if is_last and not buffer[lead + wanted - 1].is_space() { return none }
+
     buffer[lead + wanted] = '\n'
     var start: Size = lead
     end = lead
@@ -186,9 +188,7 @@ pub fn read<E>(
     is_read = match try form {
       :one_column => read_columns(buffer, start, end, :one_column, edit numbers)
       :two_columns => read_columns(buffer, start, end, :two_columns, edit numbers)
-      :peer(_, _) => if is_last and not last_byte.is_space() {
-        false
-      } else if edit layout is some(fixed) {
+      :peer(_, _) => if edit layout is some(fixed) {
         stop = try read_fields(buffer, start, end, is_last, edit fixed, edit numbers)
         true
       } else {

@@ -66,7 +66,7 @@ fn any_columns_file(edit rng: random.Rng, count: Size) -> Text {
     text.add(printf.format_double(any_value(edit rng), style, places))
   }
 
-  text + sim.one_of(["", "\n", "\r\n\r\n"])
+  text + sim.one_of([" ", "\n", "\r\n\r\n"])
 }
 
 fn any_file(seed: Int, most: Size) -> Text {
@@ -117,12 +117,13 @@ test "what the plain version refuses isn't taken" {
   expect quickly(
     each(
       "",
-      "0 1",
-      "1\n2",
-      "0 1\n0 2",
-      "0 1\n1 1e10",
-      "0 1\n1 2\n3 3\n4 4\n5 5\n6 6",
-      "0 1\n1\n2 3 4\n3 5",
+      "0 1\n",
+      "1\n2\n",
+      "0 1\n1 2",
+      "0 1\n0 2\n",
+      "0 1\n1 1e10\n",
+      "0 1\n1 2\n3 3\n4 4\n5 5\n6 6\n",
+      "0 1\n1\n2 3 4\n3 5\n",
       "0 1\n1\r2\n",
       "0,1\n1,,2\n",
       "0 1\n,1 2\n",
