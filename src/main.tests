@@ -220,6 +220,35 @@ test "rank takes a limit on scaling, and on how many it selects" with scenarios 
   })
 }
 
+test "a name that's given twice counts once, among the selected and the refused" with scenarios {
+  with_tool(() => {
+    write_file("b.txt", "0\n0.5\n-0.25\n0.5\n0.25\n-0.5\n-0.25\n-0.25\n0\n")
+    write_file("c.txt", "0.0\n0.01\n-0.005\n0.01\n0.005\n-0.01\n-0.005\n-0.005\n0.0\n")
+    names = "a.txt c.txt b.txt a.txt b.txt c.txt"
+    expect run_command("rank {names} --top 2 --step 0.01 --target t.txt") == printed("""
+      # allowed scale 0.25 to 4
+      rank   scale  misfit  short_periods  recording
+         1  2.5199  0.0785              0  b.txt
+         2  1.7197  0.2522              0  a.txt
+      # refused: c.txt needs a scale of 126
+      """)
+  })
+}
+
+test "a copy or another spelling is another recording" with scenarios {
+  with_tool(() => {
+    write_file("copy.txt", wave)
+    names = "copy.txt a.txt ./a.txt copy.txt"
+    expect run_command("rank {names} --step 0.01 --target t.txt") == printed("""
+      # allowed scale 0.25 to 4
+      rank   scale  misfit  short_periods  recording
+         1  1.7197  0.2522              0  copy.txt
+         2  1.7197  0.2522              0  a.txt
+         3  1.7197  0.2522              0  ./a.txt
+      """)
+  })
+}
+
 test "rank gives no ranking if any file can't be used" with scenarios {
   with_tool(() => {
     expect run_command("{rank_all} damaged") == refused("damaged: line 2: expected a number")
