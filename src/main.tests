@@ -249,6 +249,21 @@ test "a copy or another spelling is another recording" with scenarios {
   })
 }
 
+test "repeating names, anywhere on the command line, changes no ranking" (picks: List<u8>, top: u8)
+    with scenarios {
+  with_tool(() => {
+    known = ["push", "./push", "coarse", "gentle", "silent", "a.txt", "jagged"]
+    names = (picks + [0]).map(pick => Text(known[pick % known.size]))
+    var once = List<Text>()
+    for name in names { once.push_unique(name) }
+
+    options = "--target target --step 0.01 --top {1 + top % 8}"
+    expected = run_command("rank {once.join(" ")} {options}")
+    expect expected.exit_code == 0
+    expect run_command("rank {"{names.join(" ")} ".repeat(each(1, 40))}{options}") == expected
+  })
+}
+
 test "rank gives no ranking if any file can't be used" with scenarios {
   with_tool(() => {
     expect run_command("{rank_all} damaged") == refused("damaged: line 2: expected a number")
