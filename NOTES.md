@@ -5,8 +5,6 @@
   to its first 10 s, the peak at a period of 5 s was 19% lower than with still ground added after it.
 - **Should a strength be rounded up for printing?** Here it's rounded to the nearest, like the rest. So
   with the printed digits, a building has yielded up to 0.04% more than was chosen.
-- **Should `rank` select a file twice if it's named twice?** Here it does, so an overlap between two
-  patterns can fill two places of `--top` with one recording.
 - **Should `--count` have a limit?** It has none. A period takes about 600 bytes, so a count of
   billions runs out of memory.
 - **Does the allowed scaling limit shrinking too?** SPEC.md doesn't say. Here it does, since that
@@ -30,6 +28,7 @@
    passed over for a worse one.
 7. A file with a bad number, uneven times, fewer samples than it declares or nothing after its last
    number never gives a curve.
+8. No name is listed twice in a ranking.
 
 ## Other rules
 - Buildings are at rest at the first sample, and stop at the last.

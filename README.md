@@ -66,6 +66,9 @@ mean square of ln(target / scaled spectrum) over the target's periods, and the l
 whose factor is above `--max-scale`, or below its inverse, is listed as refused. `short_periods` counts
 the target's periods that are too short for the recording.
 
+A name that's given more than once counts once, at its first place. Only names that are spelled alike
+are the same: a copy of `a.txt`, or `./a.txt`, is another recording.
+
 ## Speed
 Buildings run in SIMD lanes of 64-bit floats, on all cores. `demo/make_load.py` writes two heavy jobs,
 and `demo/time_load.sh` times them. On four cores with AVX-512, with the files in the system's cache:

@@ -193,7 +193,32 @@ fn tally_files(
   tally
 }
 
-fn run_rank(options: Options, files: [cli.File], rank: Rank) -> Text {
+// Keeps each name at its first place. Only names that are spelled alike are the same.
+fn without_repeats(files: [cli.File]) -> List<cli.File> {
+  claim every j, later in result {
+    every earlier in result[..j] { earlier.text() != later.text() }
+  }
+
+  claim every file in files {
+    any kept in result { kept.text() == file.text() }
+  }
+
+  var seen = Set<Text>(), firsts = List<cli.File>()
+  for at, file in files {
+    invariant every name: Text {
+      seen.has(name) == any kept in firsts { kept.text() == name }
+    }
+
+    invariant every earlier in files[..at] { seen.has(earlier.text()) }
+
+    if seen.add(file.text()) { firsts.push(file) }
+  }
+
+  firsts
+}
+
+fn run_rank(options: Options, named: [cli.File], rank: Rank) -> Text {
+  files = without_repeats(named)
   goals = read_file(rank.target, text => target.read_target(text))
   count = if rank.top is some(top) { min(top, files.size) } else { files.size }
   report.ranked(tally_files(options, files, goals, rank.max_scale, count).rank(), rank.max_scale)

@@ -278,13 +278,18 @@ test "rank gives no ranking if any file can't be used" with scenarios {
 test "the best of a library that takes several rounds are selected, wherever they are"
     with scenarios {
   with_tool(() => {
-    library = "{"coarse ".repeat(70)}push gentle {"coarse ".repeat(70)}push"
+    copies = List.filled_by(140, i => "coarse{i}")
+    for name in copies {
+      write_file(name, scenarios.read_file("coarse") else panic("it's there"))
+    }
+
+    library = "{copies[..70].join(" ")} push gentle {copies[70..].join(" ")} ./push"
     expect run_command("rank {library} --target target --step 0.01 --top 3") == printed("""
       # allowed scale 0.25 to 4
       rank   scale  misfit  short_periods  recording
          1       2  0.0000              1  push
-         2       2  0.0000              1  push
-         3  2.6875  0.0428              2  coarse
+         2       2  0.0000              1  ./push
+         3  2.6875  0.0428              2  coarse0
       # refused: gentle needs a scale of 20
       """)
     expect run_command("rank {library} x damaged --target target --step 0.01")

@@ -31,7 +31,8 @@ test "$(awk '{ $1 = $1; print }' best)" = "$(awk 'NR <= 7 || $1 == "#" { $1 = $1
 # The same for long recordings with no damping, where rounding grows most. Each has copies, which
 # only rounding tells from the cutoff.
 python3 "$demo/make_quakes.py" longer 8 60000
-library=$(for _ in 1 2 3 4 5 6; do ls longer/*; done)
+for copy in 1 2 3 4 5 6; do cp -R longer copy$copy; done
+library=$(ls copy*/*)
 "$PROGRAM" rank $library --target target --damping 0 > ranking
 "$PROGRAM" rank $library --target target --damping 0 --top 8 > best
 test "$(awk '{ $1 = $1; print }' best)" = "$(awk 'NR <= 10 || $1 == "#" { $1 = $1; print }' ranking)"
@@ -44,6 +45,6 @@ done
 
 # Of several files that can't be used, the first is named, whichever core meets one first.
 code=0
-"$PROGRAM" rank many/* many/* many/* $(ls many/* | head -1) first second many/* --target target --top 5 2> err || code=$?
+"$PROGRAM" rank many/* ./many/* ././many/* long/* first second ./././many/* --target target --top 5 2> err || code=$?
 test $code = 2
 grep -qx 'spectra: first: no such file or folder' err
