@@ -185,6 +185,21 @@ test "an option out of range is refused" with scenarios {
   })
 }
 
+// The options are checked before the file is opened, so no test of a count has to work any out.
+fn try_count(count: Str) -> CommandResult { run_command("curves x --count {count}") }
+
+fn is_refused_count(result: CommandResult) -> Bool {
+  result.exit_code == 2
+    and result.stderr.contains("--count")
+    and result.stderr.contains("2 to 100000")
+}
+
+test "a mistyped count is refused, with the limit" with scenarios {
+  with_tool(() => {
+    expect is_refused_count(try_count(each("2000000000", "100001", "9".repeat(20), "1e6", "2.5")))
+  })
+}
+
 const rank_all = "rank coarse gentle silent push --target target --step 0.01"
 
 test "rank lists the best first, and says why it refused the others" with scenarios {
