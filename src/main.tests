@@ -200,6 +200,17 @@ test "a mistyped count is refused, with the limit" with scenarios {
   })
 }
 
+test "just the counts from 2 to 100000 are allowed" (far: Int, near: i8) with scenarios {
+  count = each(far, 2 + Int(near), 100_000 + Int(near), 1, 2, 100_000, 100_001)
+  with_tool(() => {
+    if 2 <= count <= 100_000 {
+      expect try_count("{count}") == refused("x: no such file or folder")
+    } else {
+      expect is_refused_count(try_count("{count}"))
+    }
+  })
+}
+
 const rank_all = "rank coarse gentle silent push --target target --step 0.01"
 
 test "rank lists the best first, and says why it refused the others" with scenarios {
