@@ -5,8 +5,6 @@
   to its first 10 s, the peak at a period of 5 s was 19% lower than with still ground added after it.
 - **Should a strength be rounded up for printing?** Here it's rounded to the nearest, like the rest. So
   with the printed digits, a building has yielded up to 0.04% more than was chosen.
-- **Should `--count` have a limit?** It has none. A period takes about 600 bytes, so a count of
-  billions runs out of memory.
 - **Does the allowed scaling limit shrinking too?** SPEC.md doesn't say. Here it does, since that
   never selects a recording that the other reading forbids: a limit of 4 allows factors from 1/4 to 4.
 - **When is a period too short?** Here, when a cycle has fewer than 10 samples, as is usual in the

@@ -24,7 +24,7 @@ at the end of a line can't be noticed,** and are read as a shorter recording.
 
 ## Curves
 Each building is a mass on a damper and a spring. By default there are 200, with periods from 0.05 to
-10 s and 5% damping.
+10 s and 5% damping. `--count` may be from 2 to 100000.
 
 | Column | Meaning |
 |-|-|

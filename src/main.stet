@@ -30,7 +30,10 @@ type Command =
 
 type Files = List<cli.File> where it.size > 0
 type Top = Int where it >= 1, "has to be at least 1"
-type PeriodCount = Int where it >= 2, "has to be at least 2"
+
+const max_count = 100_000
+
+type PeriodCount = Int where 2 <= it <= max_count
 
 data Curves {
   from: Seconds = 0.05,  // the shortest period, in seconds
@@ -231,8 +234,14 @@ fn run(options: Options) -> Text {
   }
 }
 
+// For a count that isn't an Int at all, such as one of 20 digits, cli wouldn't give the limit.
+fn report_bad_options(e: cli.Error) -> u8 {
+  if "{e.name}" != "--count" or e.reason is not :invalid | :bad_number { return cli.report(e) }
+  cli.report(cli.invalid("spectra", "--count has to be an integer from 2 to {max_count}"))
+}
+
 fn main() -> u8 {
-  options = cli.read<Options>("spectra") catch e { return cli.report(e) }
+  options = cli.read<Options>("spectra") catch e { return report_bad_options(e) }
   output = run(options) catch e {
     return io.report(2, "spectra: {system.unquoted_line(e.message)}")
   }

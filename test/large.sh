@@ -17,6 +17,10 @@ awk 'NR > 3 {
 "$PROGRAM" curves long/quake1.AT2 -T 10 --ductility 4 > alone
 test "$(awk 'END { $1 = $1; print }' alone)" = "$(awk 'END { $1 = $1; print }' curves)"
 
+# The most periods that may be asked for.
+python3 "$demo/make_quakes.py" brief 1 1000
+test "$("$PROGRAM" curves brief/quake1.AT2 --count 100000 --ductility 4 | grep -c ' ok$')" = 100000
+
 # Of 200 recordings, the one whose doubled spectrum is the target comes first.
 python3 "$demo/make_quakes.py" many 200 4000
 "$PROGRAM" curves many/quake77.AT2 | awk 'NR > 3 { print $1, 2 * $2 }' > target
