@@ -1,18 +1,11 @@
 # Notes
 
 ## Open questions
-- **Should buildings swing on after the last sample?** Here they stop. On a recording that was trimmed
-  to its first 10 s, the peak at a period of 5 s was 19% lower than with still ground added after it.
-- **Should a strength be rounded up for printing?** Here it's rounded to the nearest, like the rest. So
-  with the printed digits, a building has yielded up to 0.04% more than was chosen.
-- **Does the allowed scaling limit shrinking too?** SPEC.md doesn't say. Here it does, since that
-  never selects a recording that the other reading forbids: a limit of 4 allows factors from 1/4 to 4.
-- **When is a period too short?** Here, when a cycle has fewer than 10 samples, as is usual in the
-  field. Its elastic response is still given, with the flag. Its strength isn't, because trials
-  against a finer time step put a yielding spring's sway up to 40% off at 4 samples a cycle.
-- **May a recording be selected if it's too coarse for some of the target's periods?** Here it may,
-  since targets often start at 0.01 s. Those periods count toward its match, and it's flagged. A
-  copy of a recording with only every tenth sample has ranked above the original that way.
+- **Should substeps be used at 50 samples a cycle or more too?** Here they aren't, as those results
+  have to stay exactly as they are. Rule 4 holds there on the recordings behind README.md's table, but
+  a brief, jagged one can break it if sway between samples counts. The samples 0, -0.2, 0.3, 0, -0.4,
+  0.4, 0.2, -0.3, 0 with `--step 0.01 -T 0.5 --ductility 4` give a strength that really reaches 4.2.
+  The worst of 1,500 such recordings was 25% over, and under 50 samples a cycle it was 0.8% over.
 
 ## Rules that must always hold
 1. The peak sway that I'm given is what a damped spring and mass would do on my recording.
@@ -34,7 +27,11 @@
   the same allowance for rounded times as the flag has. Every other peak is taken only at samples.
 - Where several strengths give the ductility, the search takes the greatest. It comes down from the
   elastic strength in steps of 1%, so it can miss a failing range that's narrower than that.
-- Results are printed to five digits, rounded to the nearest. Decisions use the unrounded numbers.
+- Results are printed to five digits, rounded to the nearest, and so are strengths. Decisions use the
+  unrounded numbers.
+- The allowed scaling limits shrinking too: a limit of 4 allows factors from 1/4 to 4.
+- A recording may be selected though it's too coarse for some of the target's periods. Those count
+  toward its match, and are counted in `short_periods`.
 - A silent recording needs a strength of 0, has no reduction, and is refused by `rank`.
 - Recordings that match equally well keep their order on the command line.
 - `rank` prints nothing if any file can't be used. If it selects none, it still exits with 0.
@@ -42,8 +39,9 @@
 - A file's step is the mean gap between its times. To allow for rounding, a gap may be 0.3 of a step
   off, and a time half a step off the even grid from the first to the last. Rounding to a quarter of a
   step always passes. Milliseconds at 512 samples a second don't, as they look like lost lines.
-- A period is flagged at 9.999 steps or fewer, so that rounded times don't flag one of just 10. They
-  still may in a file of under 5,000 samples, if they're rounded to a large part of a step.
+- A period is too short under 10 samples a cycle. It's flagged at 9.999 steps or fewer, so that rounded
+  times don't flag one of just 10. They still may in a file of under 5,000 samples, if they're rounded
+  to a large part of a step.
 - A PEER file's line 3 has to say `UNITS OF G` or `IN G`. Notes may follow, after a comma, a period or
   two spaces. If a word follows the step on line 4, it has to mean seconds, as `SEC` does.
 - A PEER file has to hold as many samples as it declares.
