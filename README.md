@@ -43,22 +43,27 @@ that holds its peak sway to N times the sway at which it yields. A flagged perio
 | `yielded_sway_m`, `yielded_sample` | The peak sway with that strength, and when it first occurs |
 | `drift_m` | The permanent sway that's left when the recording ends |
 
-**Strengths are approximate at short periods,** even where the flag is `ok`, because a spring only
-slips once a step. Given the printed strength, a model with far finer steps had a ductility this far
-from the chosen one:
+Under 50 samples a cycle, the search cuts each step into 11 substeps, with the ground's acceleration as
+a straight line between samples. Sway between samples then counts toward the ductility and
+`yielded_sway_m`, so `reduction` may be under 1. `yielded_sample` is the sample nearest to that peak.
 
-| Samples a cycle | Typically | Lowest | Highest |
-|-:|-:|-:|-:|
-| 10 | 2% | -23% | +31% |
-| 20 | 0.6% | -8.7% | +5.5% |
-| 50 | 0.1% | -1.6% | +1.9% |
-| 200 | 0.01% | -0.2% | +0.3% |
+**Strengths are approximate,** because a spring only slips once a step or substep. Given the printed
+strength, a model with far finer steps had a ductility this far from the chosen one:
+
+| Samples a cycle | Sway is taken | Typically | Lowest | Highest |
+|-:|-|-:|-:|-:|
+| 10 | between samples too | 0.02% | -0.20% | +0.19% |
+| 20 | between samples too | 0.007% | -0.06% | +0.05% |
+| 49 | between samples too | 0.002% | -0.03% | +0.03% |
+| 50 | at samples | 0.1% | -1.6% | +1.9% |
+| 200 | at samples | 0.01% | -0.2% | +0.3% |
 
 That's on 400 made-up recordings, half of them white noise, with damping from 0 to 0.9 and ductilities
-from 2 to 8 (test/yielding.py). These aren't bounds, and another recording may be further off. If it
-matters, interpolate the recording to a finer step first. The elastic columns don't have this error,
-but **peaks are only taken at samples.** At 10 samples a cycle, one between two may be 5% higher. And
-a building may sway further after a recording that ends while the ground is still shaking.
+from 2 to 8 (test/yielding.py). These aren't bounds. At 50 samples a cycle or more, a brief, jagged
+recording has swayed a building up to 25% further than was chosen, counting sway between samples. If
+it matters, interpolate the recording to a finer step first. The elastic columns are exact at the
+samples, but **their peaks are only taken there.** At 10 samples a cycle, one between two may be 5%
+higher. And a building may sway further after a recording that ends while the ground is still shaking.
 
 ## Ranking
 Each recording is scaled by the factor that brings it closest to the target. `misfit` is then the root
@@ -75,8 +80,12 @@ and `demo/time_load.sh` times them. On four cores with AVX-512, with the files i
 
 | Job | Time | Memory |
 |-|-|-|
-| 60 runs of `curves` with the search, at 500 periods, on 8,000 to 60,000 samples | 1.2 s | 7 MB |
-| `rank --top 11` of 10,000 recordings (1.9 GB) against 100 periods | 0.65 s | 19 MB |
+| 60 runs of `curves` with the search, at 500 periods, on 8,000 to 60,000 samples | 3.9 s | 30 MB |
+| The same with `--from 0.25`, so that no period needs substeps | 1.5 s | 7 MB |
+| `rank --top 11` of 10,000 recordings (1.9 GB) against 100 periods | 0.63 s | 20 MB |
+
+Substeps are costly on a very long recording. With 2 million samples and the default periods, the search
+takes 7 s and 650 MB, or with no damping 3 minutes and 1.6 GB.
 
 Three shortcuts make that possible. Each leaves what it can't settle to exact code, so as to print
 just what the plain versions would.
@@ -105,17 +114,22 @@ a time.
   no higher than it needs to be is only tested, except in the plain search: there, a spring that's
   about 0.002% weaker yields too much, unless the strength is too near zero to lower. Nothing proves
   that every stronger spring stays within the ductility too.
+- **Substeps.** Every unflagged period of up to 49.995 time steps uses them, and none of 50 or more.
+  For those, the plain version shakes the subdivided recording, which goes through every sample, and
+  the yielded sample is the nearest to its peak. That it's straight in between is only tested.
 - **Selection.** Each selected recording was assessed exactly, and its scale is within the allowed
   range. As many are judged as were given. If an allowed one is left out, as many as were asked for
   are selected, and none has a higher misfit than it. For one that's outranked or refused by an
   estimate, that goes by the estimate's error bound. That bound, and working out a recording's scale
   and misfit, are only tested.
+- **Repeated names.** The list of files to judge has every name that was given, and none twice. That
+  each keeps its first place, and is then listed no more than once, is only tested.
 - **Order.** The best come first, and each that's listed as refused has a scale outside the allowed
   range. That all of those are listed, and that ties keep the command line's order, is only tested.
 - **Reading.** Both readers give only samples of at most 1e9 g, and no NaN. Their last checks pass a
   PEER file only with as many samples as its header was read to declare, and a column of times only if
   it's even, to within the rounding that NOTES.md allows. Finding the numbers, the step and the units
-  in the text is only tested, and so is that a good file is accepted.
+  in the text is only tested, and so is that a good file is accepted, and a cut one refused.
 
 ## What's checked as it runs
 A building's coefficients have to be from -10 to 10, which the proof about silence relies on, and a
@@ -128,7 +142,7 @@ much over 2.
   as close as the table above says. The recordings are all made up.
 - The quick search finds the plain search's strengths, to the last bit, and screening changes nothing
   that's printed. Both rely on error bounds that were worked out by hand. Those are tested on up to
-  60,000 samples, with no damping and with the shaking that's hardest on rounding.
+  60,000 samples, or 660,000 substeps, with no damping and with the shaking that's hardest on rounding.
 - The quick reader gives the plain reader's samples, to the last bit, and a bad number is refused.
 - The removal of an offset from a recording that isn't silent, the handling of options, and all that's
   printed.

@@ -1,7 +1,7 @@
 #!/usr/bin/env python3
 """Gives each printed strength to a fine-step model, and compares its ductility with the chosen one.
 
-README.md's table comes from `PROGRAM=tmp/spectra test/yielding.py 100`, which takes eight minutes.
+README.md's table comes from `PROGRAM=tmp/spectra test/yielding.py 100`, which takes a quarter of an hour.
 """
 import math
 import os
@@ -12,8 +12,14 @@ import sys
 
 STEP = 0.01
 
-# For each number of samples a cycle, in percent: the allowed range, and a limit on the median size.
-LIMITS = {10: (-2, 2, 0.12), 20: (-2, 2, 0.12), 49: (-2, 2, 0.12), 50: (-1.6, 2, 0.12), 200: (-0.2, 0.3, 0.01)}
+# For each number of samples a cycle, in percent: README.md's range, and a limit on the median size.
+LIMITS = {
+    10: (-0.21, 0.2, 0.03),
+    20: (-0.07, 0.06, 0.01),
+    49: (-0.04, 0.04, 0.003),
+    50: (-1.6, 2, 0.12),
+    200: (-0.2, 0.3, 0.01),
+}
 
 
 def quake(seed, size, memory):
