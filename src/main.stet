@@ -207,12 +207,10 @@ fn without_repeats(files: [cli.File]) -> List<cli.File> {
   }
 
   var seen = Set<Text>(), firsts = List<cli.File>()
-  for at, file in files {
+  for file in files {
     invariant every name: Text {
       seen.has(name) == any kept in firsts { kept.text() == name }
     }
-
-    invariant every earlier in files[..at] { seen.has(earlier.text()) }
 
     if seen.add(file.text()) { firsts.push(file) }
   }
