@@ -1,11 +1,17 @@
 # Notes
 
 ## Open questions
+Rule 4's 2% is met on the recordings behind README.md's table, but not on every input:
 - **Should substeps be used at 50 samples a cycle or more too?** Here they aren't, as those results
-  have to stay exactly as they are. Rule 4 holds there on the recordings behind README.md's table, but
-  a brief, jagged one can break it if sway between samples counts. The samples 0, -0.2, 0.3, 0, -0.4,
-  0.4, 0.2, -0.3, 0 with `--step 0.01 -T 0.5 --ductility 4` give a strength that really reaches 4.2.
-  The worst of 1,500 such recordings was 25% over, and under 50 samples a cycle it was 0.8% over.
+  have to stay exactly as they are. But a brief, jagged recording can sway a building further between
+  samples. The samples 0, -0.2, 0.3, 0, -0.4, 0.4, 0.2, -0.3, 0 with `--step 0.01 -T 0.5 --ductility 4`
+  give a strength that really reaches 4.2. The worst of 1,500 such recordings was 25% over, and under
+  50 samples a cycle it was 0.8% over.
+- **Does a steady, high tone need right strengths?** Each slip's small error then repeats, and adds up
+  for as long as the tone lasts. With tones of 2 to 6 samples a cycle and up to 400 samples, buildings
+  under 50 samples a cycle yielded up to 36% more than was chosen, and those of 50 and 60 up to 3.2
+  times as much. With a tone of 10, it was 0.9% and 9%. No fixed number of substeps mends that. It
+  would take finding the instant at which each slip starts and ends, which the quick search can't do.
 
 ## Rules that must always hold
 1. The peak sway that I'm given is what a damped spring and mass would do on my recording.

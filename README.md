@@ -59,11 +59,13 @@ strength, a model with far finer steps had a ductility this far from the chosen 
 | 200 | at samples | 0.01% | -0.2% | +0.3% |
 
 That's on 400 made-up recordings, half of them white noise, with damping from 0 to 0.9 and ductilities
-from 2 to 8 (test/yielding.py). These aren't bounds. At 50 samples a cycle or more, a brief, jagged
-recording has swayed a building up to 25% further than was chosen, counting sway between samples. If
-it matters, interpolate the recording to a finer step first. The elastic columns are exact at the
-samples, but **their peaks are only taken there.** At 10 samples a cycle, one between two may be 5%
-higher. And a building may sway further after a recording that ends while the ground is still shaking.
+from 2 to 8 (test/yielding.py). **These aren't bounds.** A steady, high tone can be much further off at
+any period, and so can a brief, jagged recording at 50 samples a cycle or more (NOTES.md has figures).
+If it matters, interpolate the recording to a far finer step first, such as a hundredth of its own.
+
+The elastic columns are exact at the samples, but **their peaks are only taken there.** At 10 samples a
+cycle, one between two may be 5% higher. And a building may sway further after a recording that ends
+while the ground is still shaking.
 
 ## Ranking
 Each recording is scaled by the factor that brings it closest to the target. `misfit` is then the root
