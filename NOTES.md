@@ -1,31 +1,32 @@
 # Notes
 
 ## Open questions
-Rule 4's 2% is met on the recordings behind README.md's table, but not on every input:
-- **Should substeps be used at 50 samples a cycle or more too?** Here they aren't, as those results
-  have to stay exactly as they are. But a brief, jagged recording can sway a building further between
-  samples. The samples 0, -0.2, 0.3, 0, -0.4, 0.4, 0.2, -0.3, 0 with `--step 0.01 -T 0.5 --ductility 4`
-  give a strength that really reaches 4.2. The worst of 1,500 such recordings was 25% over, and under
-  50 samples a cycle it was 0.8% over.
-- **Does a steady, high tone need right strengths?** Each slip's small error then repeats, and adds up
-  for as long as the tone lasts. With tones of 2 to 6 samples a cycle and up to 400 samples, buildings
-  under 50 samples a cycle yielded up to 36% more than was chosen, and those of 50 and 60 up to 3.2
-  times as much. With a tone of 10, it was 0.9% and 9%. No fixed number of substeps mends that. It
-  would take finding the instant at which each slip starts and ends, which the quick search can't do.
+None.
 
 ## Rules that must always hold
 1. The peak sway that I'm given is what a damped spring and mass would do on my recording.
 2. Each peak, and the sample at which it occurs, matches a plain version that shakes one building at
    a time.
 3. A silent recording gives exactly zero response, whatever its offset.
-4. At every period that has a strength, a building that strong yields no more than I chose, to within
-   2%, and one that's a little weaker yields more.
+4. On an earthquake-like recording, at every period that has a strength, a building that strong yields
+   no more than I chose, to within 2%, and one that's a little weaker yields more. The known limits are:
+   - **Steady, high tones,** in which each slip's small error adds up. With tones of 2 to 6 samples a
+     cycle and up to 400 samples, buildings under 50 samples a cycle yielded up to 36% more than was
+     chosen, and those of 50 and 60 up to 3.2 times as much. With a tone of 10, it was 0.9% and 9%.
+   - **Brief, jagged recordings,** which sway a building further between samples. The worst of 1,500 was
+     25% over at 50 samples a cycle or more, and 0.8% over under 50.
 5. Every period that's too short for the sampling rate is flagged, and no other.
-6. A recording that needs more than the allowed scaling is never selected, and no better match is
-   passed over for a worse one.
+6. A recording or a pair that needs more than the allowed scaling is never selected, and no better match
+   is passed over for a worse one.
 7. A file with a bad number, uneven times, fewer samples than it declares or nothing after its last
    number never gives a curve.
 8. No name is listed twice in a ranking.
+9. RotD100 is never under RotD50, or under either component's peak.
+10. A pair's peaks, angle and sample match a plain version that shakes one building at a time and tries
+    every angle at every sample. Two silent files give exactly zero, whatever their offsets and lengths.
+11. A pair with a silent file is never selected.
+12. A pair whose steps are more than 0.1% apart never gives a curve. Nor is there a ranking of pairs from
+    an odd number of names, a name that's paired with itself, or one that has two partners.
 
 ## Other rules
 - Buildings are at rest at the first sample, and stop at the last.
@@ -54,3 +55,11 @@ Rule 4's 2% is met on the recordings behind README.md's table, but not on every 
 - If a file with nothing after its last number has another fault too, the message names that one.
 - To keep the arithmetic finite, periods and steps are from 1e-9 to 1e9 s, and accelerations,
   ductilities and `--max-scale` are at most 1e9. So a target can't have a period of 0.
+- A pair's steps may be exactly 0.1% apart, as 0.01 and 0.01001 are. To allow for rounding, the limit on
+  their ratio is 1.001000001. A pair that's over it stops `rank` even if one of its files is silent.
+- `psa1_g` and `psa2_g` are for the files as the pair has them, with the longer step and any still ground
+  that was added. So they may differ from `psa_g` for a file alone.
+- `curves` takes a file `--with` itself. Only `rank` refuses that.
+- `rank` checks how the names are paired before it reads any file.
+- A pair is also refused as having a silent component if it's so faint that its curve rounds to 0.
+- In a plot of a pair, both marks of a period that's too short are `?`.
