@@ -37,6 +37,16 @@ pub fn Recording.new(step: Seconds, take samples: List<F64>) -> Recording {
   Recording { step, ground, offset: first + mean }
 }
 
+// Returns the same samples with `step` between them, and then still ground until there are `size`.
+pub fn Recording.continued(take self, step: Step, size: Size) -> Recording {
+  require size >= @ground.size
+
+  var longer = self
+  longer.step = step
+  longer.ground.grow_to(size, 0.0)
+  longer
+}
+
 // A cycle needs 10 samples. This is a little under, because a step that comes from rounded times
 // may be a little long.
 const too_few_samples_per_cycle = 9.999
