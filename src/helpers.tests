@@ -1,7 +1,9 @@
 import math { pi, tau }
 import random
 import sim
+import ./pair { Pair }
 import ./quantities { Seconds }
+import ./recording { Recording }
 
 // Returns a made-up earthquake in g: smoothed noise that swells and fades.
 pub fn quake(seed: Int, samples: Size) -> List<F64> {
@@ -36,6 +38,11 @@ pub fn any_ground(seed: Int, most: Size) -> List<F64> {
 
   scale = sim.one_of([1.0, 1.0, 1e-80, 1e6])
   ground.map(a => a * scale)
+}
+
+// Returns the pair of two components that have 0.01 s between samples.
+pub fn paired(first: [F64], second: [F64]) -> Pair {
+  Pair.of(Recording(0.01, first), Recording(0.01, second)) else panic("the steps are the same")
 }
 
 // Returns a period that isn't too short for a step of 0.01 s.

@@ -10,7 +10,7 @@ pub data Motion {
 }
 
 // Takes the step to sample `i`, in which the ground's acceleration goes from `before` to `after`.
-inline fn Motion.step(self, building: Building, before: F64, after: F64, i: Int) -> Motion {
+pub inline fn Motion.step(self, building: Building, before: F64, after: F64, i: Int) -> Motion {
   net = -before - @stretch
   rise = before - after
 
