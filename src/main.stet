@@ -6,6 +6,8 @@ import ./columns { BadFile }
 import ./formats
 import ./intake
 import ./lemmas
+import ./pair { Pair }
+import ./pair_spectrum
 import ./plot
 import ./quantities { Damping, Ductility, MaxScale, Seconds, Units }
 import ./ranking
@@ -41,8 +43,11 @@ data Curves {
   count: PeriodCount = 200,  // how many periods
   periods: List<Seconds>,  // use this period instead of the range
   ductility: Ductility?,  // also find the strength that holds the sway to N times the yield point
+  second: cli.File?,  // the station's other horizontal component, for RotD50 and RotD100
   plot: Bool,  // draw the curves instead of printing a table
-} where from <= to, "--from is above --to"
+}
+  where from <= to, "--from is above --to",
+    ductility is none or second is none, "--ductility can't be used with --with"
 
 data Rank {
   target: cli.File,           // lines of a period in seconds and a pseudo-acceleration in g
@@ -55,7 +60,7 @@ Options is cli.Cli {
 }
 
 Curves is cli.Cli {
-  periods as "-T --period SECONDS", ductility as "--ductility N"
+  periods as "-T --period SECONDS", ductility as "--ductility N", second as "--with SECOND"
 }
 
 Rank is cli.Cli
@@ -96,15 +101,31 @@ fn Options.read_recording(self, file: cli.File, edit buffer: List<u8>) -> Record
   read_file(file, text => formats.read_recording(text, @defaults()))
 }
 
+fn Options.read_pair(self, first: cli.File, second: cli.File, edit buffer: List<u8>) -> Pair {
+  a = @read_recording(first, edit buffer)
+  b = @read_recording(second, edit buffer)
+  (a_step, b_step) = (a.step, b.step)
+  Pair.of(a, b) else fail BadInput {
+    message: "{first.text()} and {second.text()} have time steps that are more than 0.1% apart: "
+      + "{report.number(a_step)} and {report.number(b_step)} s",
+  }
+}
+
 fn run_curves(options: Options, file: cli.File, curves: Curves) -> Text {
   var buffer = List<u8>()
-  shaking = options.read_recording(file, edit buffer)
   periods = if curves.periods.is_empty() {
     spectrum.periods_between(curves.from, curves.to, curves.count)
   } else {
     curves.periods
   }
 
+  if curves.second is some(second) {
+    both = options.read_pair(file, second, edit buffer)
+    points = pair_spectrum.points(both, periods, options.damping)
+    return report.pair_curves(both, options.damping, points)
+  }
+
+  shaking = options.read_recording(file, edit buffer)
   spectrum.Spectrum { points, designs } = if curves.ductility is some(ductility) {
     spectrum.with_designs(shaking, periods, options.damping, ductility)
   } else {

@@ -211,6 +211,84 @@ test "just the counts from 2 to 100000 are allowed" (far: Int, near: i8) with sc
   })
 }
 
+const jolts = "0.125\n0.625\n-0.125\n0.625\n0.375\n-0.375\n-0.125\n-0.125\n0.125\n"
+const swell = "0\n-0.25\n-0.5\n0.25\n0.5\n0.75\n0\n-0.5\n-0.5\n0\n0.25\n0\n"
+const ripple = "0\n0.5\n0.25\n0\n-0.25\n0.25\n-0.5\n-0.5\n0\n0.25\n0\n0\n"
+
+// Puts a column of times before a column of samples.
+fn timed(samples: Str, step: F64, start: F64 = 0.0) -> Text {
+  lines = samples.lines()
+  List.filled_by(lines.size, i => "{(start + F64(i) * step).to_fixed(6)} {lines[i]}\n").join("")
+}
+
+test "--with prints a pair's peaks, and the shorter file goes on with still ground" with scenarios {
+  with_tool(() => {
+    write_file("n.txt", wave)
+    write_file("e.txt", jolts)
+    expect run_command("curves n.txt --with e.txt --step 0.01 -T 0.09 -T 0.2 -T 1") == printed("""
+      # 15 samples, 0.01 s apart, damping 0.05
+      # first: 15 samples, offset removed 0 g, peak ground acceleration 0.75 g
+      # second: 9 samples, offset removed 0.125 g, peak ground acceleration 0.5 g
+      period_s    psa1_g    psa2_g  rotd50_g  rotd100_g  angle_deg  sample  time_s  flag
+          0.09     1.442   0.70554    1.1393     1.5506         24      13    0.13  short
+           0.2   0.24203    0.2441   0.24307    0.30524         52      13    0.13  ok
+             1  0.012945  0.012138  0.012546   0.017218         41       6    0.06  ok
+      """)
+  })
+}
+
+test "a pair has the longer step, which decides its flags, whenever its files start"
+    with scenarios {
+  with_tool(() => {
+    write_file("dead.txt", timed("0.1\n".repeat(5), 0.01, each(0.0, 7.0)))
+    write_file("e.txt", timed(swell, 0.010005))
+    expect run_command("curves dead.txt --with e.txt --damping 0.02 -T 0.1 -T 0.5") == printed("""
+      # 12 samples, 0.010005 s apart, damping 0.02
+      # first: 5 samples, offset removed 0.1 g, peak ground acceleration 0 g
+      # second: 12 samples, offset removed 0 g, peak ground acceleration 0.75 g
+      period_s  psa1_g    psa2_g  rotd50_g  rotd100_g  angle_deg  sample    time_s  flag
+           0.1       0   0.84548   0.59785    0.84548         90      11  0.110055  short
+           0.5       0  0.021773  0.015396   0.021773         90       4   0.04002  ok
+      """)
+  })
+}
+
+test "two silent files print zeros" with scenarios {
+  with_tool(() => {
+    write_file("n.txt", "0.1\n".repeat(7))
+    write_file("e.txt", "-0.3\n".repeat(3))
+    expect run_command("curves n.txt --with e.txt --step 0.01 -T 0.05 -T 1") == printed("""
+      # 7 samples, 0.01 s apart, damping 0.05
+      # first: 7 samples, offset removed 0.1 g, peak ground acceleration 0 g
+      # second: 3 samples, offset removed -0.3 g, peak ground acceleration 0 g
+      period_s  psa1_g  psa2_g  rotd50_g  rotd100_g  angle_deg  sample  time_s  flag
+          0.05       0       0         0          0          0       0       0  short
+             1       0       0         0          0          0       0       0  ok
+      """)
+  })
+}
+
+test "a pair that can't be used gives no curve" with scenarios {
+  with_tool(() => {
+    write_file("n.txt", timed(swell, 0.01))
+    write_file("e.txt", timed(ripple, 0.01002))
+    expect run_command("curves n.txt --with e.txt -T 1") == refused(
+      "n.txt and e.txt have time steps that are more than 0.1% apart: 0.01 and 0.01002 s"
+    )
+    expect run_command("curves n.txt --with damaged")
+      == refused("damaged: line 2: expected a number")
+    expect run_command("curves x --with damaged") == refused("x: no such file or folder")
+  })
+}
+
+test "a pair has no strengths" with scenarios {
+  with_tool(() => {
+    result = run_command("curves silent --with silent --ductility 2")
+    expect result.exit_code == 2 and result.stdout == ""
+    expect result.stderr.contains("--ductility can't be used with --with")
+  })
+}
+
 const rank_all = "rank coarse gentle silent push --target target --step 0.01"
 
 test "rank lists the best first, and says why it refused the others" with scenarios {

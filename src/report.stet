@@ -3,6 +3,8 @@ import math { tau }
 import parallel
 import printf
 import unicode
+import ./pair { Pair }
+import ./pair_spectrum { PairPoint }
 import ./quantities { Damping, MaxScale, Seconds, Step, gravity }
 import ./ranking { Ranking }
 import ./recording { Recording }
@@ -25,11 +27,16 @@ fn flag(is_too_short: Bool) -> Text {
   if is_too_short { "short" } else { "ok" }
 }
 
-fn summary(recording: Recording, damping: Damping) -> Text {
-  peak = vectors.peak(recording.ground)
+fn heading(recording: Recording, damping: Damping) -> Text {
   "# {recording.ground.size} samples, {number(recording.step)} s apart, damping {damping}\n"
-    + "# offset removed {number(recording.offset)} g, peak ground acceleration {number(peak)} g\n"
 }
+
+fn levels(recording: Recording) -> Text {
+  peak = vectors.peak(recording.ground)
+  "offset removed {number(recording.offset)} g, peak ground acceleration {number(peak)} g"
+}
+
+fn time_at(sample: Int, step: Step) -> Text { printf.format_double(F64(sample) * step, 'g', 9) }
 
 fn elastic_cells(point: Point, step: Step) -> List<Text> {
   sway = meters(point.elastic.peak, point.period)
@@ -39,7 +46,7 @@ fn elastic_cells(point: Point, step: Step) -> List<Text> {
     number(sway * tau / point.period),
     number(sway),
     "{point.elastic.sample}",
-    printf.format_double(F64(point.elastic.sample) * step, 'g', 9),
+    time_at(point.elastic.sample, step),
   ]
 }
 
@@ -78,7 +85,34 @@ pub fn curves(
   })
 
   rows.insert(0, titles + ["flag"])
-  summary(recording, damping) + aligned(rows)
+  heading(recording, damping) + "# {levels(recording)}\n" + aligned(rows)
+}
+
+const pair_titles: List<Text> = [
+  "period_s", "psa1_g", "psa2_g", "rotd50_g", "rotd100_g", "angle_deg", "sample", "time_s", "flag",
+]
+
+fn pair_cells(point: PairPoint, step: Step) -> List<Text> {
+  [
+    number(point.period),
+    number(point.peaks.first),
+    number(point.peaks.second),
+    number(point.peaks.rotd50),
+    number(point.peaks.rotd100),
+    "{point.peaks.angle}",
+    "{point.peaks.sample}",
+    time_at(point.peaks.sample, step),
+    flag(point.is_too_short),
+  ]
+}
+
+pub fn pair_curves(pair: Pair, damping: Damping, points: [PairPoint]) -> Text {
+  var rows = parallel.map(points, point => pair_cells(point, pair.first.step))
+  rows.insert(0, pair_titles)
+  heading(pair.first, damping)
+    + "# first: {pair.own_sizes.0} samples, {levels(pair.first)}\n"
+    + "# second: {pair.own_sizes.1} samples, {levels(pair.second)}\n"
+    + aligned(rows)
 }
 
 pub fn ranked(ranking: Ranking, max_scale: MaxScale) -> Text {
