@@ -122,6 +122,7 @@ fn run_curves(options: Options, file: cli.File, curves: Curves) -> Text {
   if curves.second is some(second) {
     both = options.read_pair(file, second, edit buffer)
     points = pair_spectrum.points(both, periods, options.damping)
+    if curves.plot { return plot.draw_pair(points) }
     return report.pair_curves(both, options.damping, points)
   }
 

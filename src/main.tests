@@ -281,6 +281,15 @@ test "a pair that can't be used gives no curve" with scenarios {
   })
 }
 
+test "--plot draws a pair's curves, even if it's silent" with scenarios {
+  with_tool(() => {
+    drawn = run_command("curves push --with silent --step 0.01 -T 1 --plot").stdout
+    expect drawn.lines()[0] == "* RotD100 in g   o RotD50 in g"
+    expect drawn.lines()[1].ends_with("|*") and drawn.lines()[7].ends_with("|o")
+    expect run_command("curves silent --with silent -T 1 --plot").stdout.lines()[21].ends_with("|*")
+  })
+}
+
 test "a pair has no strengths" with scenarios {
   with_tool(() => {
     result = run_command("curves silent --with silent --ductility 2")

@@ -1,5 +1,6 @@
 // Draws a spectrum in text, with the periods on a logarithmic scale.
 import printf
+import ./pair_spectrum { PairPoint }
 import ./spectrum { Point }
 import ./strength { Design }
 
@@ -42,36 +43,36 @@ fn Axis.labels(self) -> Text {
   line.pad_end(width - end.size) + end
 }
 
-// `designs` has an item for each point, if a ductility was chosen.
-pub fn draw(points: [Point], designs: List<Design?>?) -> Text {
+// One period's values on the main curve and on any other.
+data Levels { period: F64, is_too_short: Bool, main: F64, other: F64? }
+
+fn draw_levels(points: [Levels], legend: Str) -> Text {
   require points.size > 0
 
-  periods = points.map(point => F64(point.period))
+  periods = points.map(point => point.period)
   axis = Axis {
     shortest: periods.min() else panic("there are points"),
     longest: periods.max() else panic("there are points"),
   }
 
   // A strength that allows for sway between samples may be above its elastic peak.
-  strengths = (designs else []).filter_map(design => design.map(found => F64(found.strength)))
-  levels = points.map(point => point.elastic.peak) + strengths
+  levels = points.map(point => point.main) + points.filter_map(point => point.other)
   top = levels.max() else panic("there are points")
 
+  // Where marks fall together, a flag is never hidden.
   var canvas = [[u8(' '); width]; height]
-  for i, point in points {
+  for point in points {
     column = axis.column(point.period)
-    if designs is some(found) and found[i] is some(design) {
-      edit under = canvas[cell_of(design.strength, 0.0, top, height)][column]
-      if under == ' ' { under = 'o' }
+    if point.other is some(other) {
+      edit under = canvas[cell_of(other, 0.0, top, height)][column]
+      if point.is_too_short { under = '?' } else if under == ' ' { under = 'o' }
     }
 
-    // Where marks fall together, a flag is never hidden.
-    edit cell = canvas[cell_of(point.elastic.peak, 0.0, top, height)][column]
+    edit cell = canvas[cell_of(point.main, 0.0, top, height)][column]
     if point.is_too_short { cell = '?' } else if cell != '?' { cell = '*' }
   }
 
-  var text = "* pseudo-acceleration in g"
-  if designs is not none { text.add("   o strength in g") }
+  var text = Text(legend)
   if points.any(point => point.is_too_short) { text.add("   ? period too short") }
   text.add("\n")
 
@@ -82,4 +83,26 @@ pub fn draw(points: [Point], designs: List<Design?>?) -> Text {
 
   margin = " ".repeat(label_width)
   text + "{margin} +{"-".repeat(width)}\n{margin}  {axis.labels()} s\n"
+}
+
+// `designs` has an item for each point, if a ductility was chosen.
+pub fn draw(points: [Point], designs: List<Design?>?) -> Text {
+  levels = List.filled_by(points.size, i => {
+    Point { period, is_too_short, elastic } = points[i]
+    design = if designs is some(found) { found[i] } else { none }
+    Levels { period, is_too_short, main: elastic.peak, other: design.map(d => F64(d.strength)) }
+  })
+
+  var legend = "* pseudo-acceleration in g"
+  if designs is not none { legend.add("   o strength in g") }
+  draw_levels(levels, legend)
+}
+
+pub fn draw_pair(points: [PairPoint]) -> Text {
+  levels = points.map(point => {
+    PairPoint { period, is_too_short, peaks } = point
+    Levels { period, is_too_short, main: peaks.rotd100, other: peaks.rotd50 }
+  })
+
+  draw_levels(levels, "* RotD100 in g   o RotD50 in g")
 }

@@ -1,3 +1,4 @@
+import ./angles { Rotated }
 import ./building { Response }
 import ./quantities { Seconds }
 
@@ -33,6 +34,23 @@ test "the axis reaches a strength that's above every peak" {
 
   expect lines[1] == "       2 |o"
   expect lines[11] == "       1 |*"
+}
+
+fn pair_point(period: Seconds, rotd50: F64, rotd100: F64, is_too_short: Bool) -> PairPoint {
+  peaks = Rotated { first: 0.0, second: 0.0, rotd50, rotd100, angle: 0, sample: 0 }
+  PairPoint { period, is_too_short, peaks }
+}
+
+test "a pair has both its curves drawn, and both flagged" {
+  lines = draw_pair([pair_point(0.01, 1.5, 2.0, true), pair_point(10.0, 0.5, 1.0, false)])
+    .lines()
+    .map(line => Text(line))
+
+  expect lines[0] == "* RotD100 in g   o RotD50 in g   ? period too short"
+  expect lines[1] == "       2 |?"
+  expect lines[6] == "     1.5 |?"
+  expect lines[11] == "       1 |{" ".repeat(69)}*"
+  expect lines[16] == "     0.5 |{" ".repeat(69)}o"
 }
 
 test "any spectrum can be drawn" (first: Seconds, others: List<(Seconds, u16)>) {
