@@ -33,6 +33,16 @@ pub data Rotated {
   sample: Int,   // The first sample at which that angle peaks.
 }
 
+// Which of a pair's curves is matched to a target.
+pub type Measure = rotd50 | rotd100
+
+pub fn Rotated.peak(self, measure: Measure) -> F64 {
+  match measure {
+    :rotd50 => @rotd50
+    :rotd100 => @rotd100
+  }
+}
+
 test "each angle has its sine and cosine, and 0 and 90 are exactly the components" {
   for angle in 0..count {
     expect (sines[angle] - F64(angle).to_radians().sin()).abs() < 1e-15

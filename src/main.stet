@@ -2,12 +2,14 @@ import cli
 import cores
 import io
 import system
+import ./angles { Measure }
 import ./columns { BadFile }
 import ./formats
 import ./intake
 import ./lemmas
 import ./pair { Pair }
 import ./pair_spectrum
+import ./pairing { Partners }
 import ./plot
 import ./quantities { Damping, Ductility, MaxScale, Seconds, Units }
 import ./ranking
@@ -53,6 +55,7 @@ data Rank {
   target: cli.File,           // lines of a period in seconds and a pseudo-acceleration in g
   max_scale: MaxScale = 4.0,  // refuse a recording that needs scaling up or down by more
   top: Top?,                  // select only this many
+  pairs: Measure?,            // take the files two at a time, and match this curve of each pair
 }
 
 Options is cli.Cli {
@@ -63,7 +66,7 @@ Curves is cli.Cli {
   periods as "-T --period SECONDS", ductility as "--ductility N", second as "--with SECOND"
 }
 
-Rank is cli.Cli
+Rank is cli.Cli { pairs as "--pairs" }
 
 // An input that can't be used, with the message for the user.
 type BadInput { message: Text }
@@ -137,38 +140,48 @@ fn run_curves(options: Options, file: cli.File, curves: Curves) -> Text {
   report.curves(shaking, options.damping, points, designs)
 }
 
-// Returns a verdict on each file.
+// What has one scale and one place in a ranking.
+type Entry = single(cli.File) | pair(Partners, Measure)
+
+// Returns a verdict on each entry.
 fn judge_all(
   options: Options,
-  files: [cli.File],
+  entries: [Entry],
   goals: target.Target,
   max_scale: MaxScale,
   cutoff: F64,
 ) -> List<Verdict> {
   claim if succeeds {
-    result.size == files.size and every verdict in result { verdict.is_within(max_scale, cutoff) }
+    result.size == entries.size and every verdict in result { verdict.is_within(max_scale, cutoff) }
   }
 
   var screen = screening.Screen(goals, options.damping, max_scale), buffer = List<u8>()
   var found = List<Verdict>()
-  for i, file in files {
+  for i, entry in entries {
     invariant found.size == i and identical(screen.max_scale, max_scale)
 
-    // With no cutoff, too few would be spared to pay for their estimates.
-    if cutoff.is_finite()
-        and take options.read_quickly(file, edit buffer) is some(samples)
-        and take screen.judge(file.text(), samples, cutoff) is some(verdict) {
-      found.push(verdict)
-    } else {
-      shaking = options.read_recording(file, edit buffer)
-      found.push(:exact(ranking.assess(file.text(), shaking, goals, options.damping)))
+    match entry {
+      // With no cutoff, too few would be spared to pay for their estimates.
+      :single(file) => if cutoff.is_finite()
+          and take options.read_quickly(file, edit buffer) is some(samples)
+          and take screen.judge(file.text(), samples, cutoff) is some(verdict) {
+        found.push(verdict)
+      } else {
+        shaking = options.read_recording(file, edit buffer)
+        found.push(:exact(ranking.assess(file.text(), shaking, goals, options.damping)))
+      }
+      :pair(Partners { first, second }, measure) => {
+        both = options.read_pair(first, second, edit buffer)
+        name = "{first.text()} + {second.text()}"
+        found.push(:exact(ranking.assess_pair(name, both, measure, goals, options.damping)))
+      }
     }
   }
 
   found
 }
 
-// How many files the first round has, and the most that a core takes at a time.
+// How many entries the first round has, and the most that a core takes at a time.
 const first_round = 32
 const largest_batch = 32
 
@@ -178,23 +191,23 @@ type Batch = judged(List<Verdict>) | stopped(BadInput)
 // A file that can't be used stops the run, since a ranking without it could pass over the best.
 fn tally_files(
   options: Options,
-  files: [cli.File],
+  entries: [Entry],
   goals: target.Target,
   max_scale: MaxScale,
   count: Size,
 ) -> Tally {
   claim if succeeds {
-    result.verdicts.size == files.size
+    result.verdicts.size == entries.size
       and identical(result.max_scale, max_scale)
       and result.count == count
   }
 
-  // Each round doubles the files that are done, and its best set the bar for the next.
+  // Each round doubles the entries that are done, and its best set the bar for the next.
   var tally = Tally(max_scale, count), done: Size = 0
-  while done < files.size {
+  while done < entries.size {
     tally.lower_cutoff()
     cutoff = tally.cutoff
-    round = files[done..].first_items(max(done, first_round))
+    round = entries[done..].first_items(max(done, first_round))
     size = min(round.size.ceil_div(first_round), largest_batch)
     batches = round.chunks(size).list()
     found = cores.map(batches, batch => {
@@ -241,10 +254,17 @@ fn without_repeats(files: [cli.File]) -> List<cli.File> {
 }
 
 fn run_rank(options: Options, named: [cli.File], rank: Rank) -> Text {
-  files = without_repeats(named)
+  entries = if rank.pairs is some(measure) {
+    pairs = pairing.pair_up(named) catch e { fail BadInput { message: e.message() } }
+    pairs.map(partners => Entry.pair(partners, measure))
+  } else {
+    without_repeats(named).map(file => Entry.single(file))
+  }
+
   goals = read_file(rank.target, text => target.read_target(text))
-  count = if rank.top is some(top) { min(top, files.size) } else { files.size }
-  report.ranked(tally_files(options, files, goals, rank.max_scale, count).rank(), rank.max_scale)
+  count = if rank.top is some(top) { min(top, entries.size) } else { entries.size }
+  tally = tally_files(options, entries, goals, rank.max_scale, count)
+  report.ranked(tally.rank(), rank.max_scale, are_pairs: rank.pairs is not none)
 }
 
 fn run(options: Options) -> Text {

@@ -410,6 +410,107 @@ test "the best of a library that takes several rounds are selected, wherever the
   })
 }
 
+fn with_pairs(scene: fn()) {
+  with_tool(() => {
+    for (name, samples) in [
+      ("a1", wave),
+      ("a2", jolts),
+      ("b1", swell),
+      ("b2", ripple),
+      ("live", wave),
+    ] {
+      write_file(name, samples)
+    }
+
+    write_file(
+      "weak1",
+      "0.0\n-0.005\n-0.01\n0.005\n0.01\n0.015\n0.0\n-0.01\n-0.01\n0.0\n0.005\n0.0\n",
+    )
+    write_file(
+      "weak2",
+      "0.0\n0.01\n0.005\n0.0\n-0.005\n0.005\n-0.01\n-0.01\n0.0\n0.005\n0.0\n0.0\n",
+    )
+    write_file("dead", "0.1\n".repeat(15))
+    write_file("t.txt", "0.08 1.2\n0.2 0.9\n0.5 0.12\n")
+    scene()
+  })
+}
+
+fn rank_pairs(names: Str, measure: Str = "rotd50") -> CommandResult {
+  run_command("rank {names} --pairs {measure} --step 0.01 --target t.txt")
+}
+
+test "--pairs ranks each pair once, and refuses one with a dead channel" with scenarios {
+  with_pairs(() => {
+    expect rank_pairs("a1 a2 weak1 weak2 live dead b1 b2 a2 a1 dead live") == printed("""
+      # allowed scale 0.25 to 4
+      rank   scale  misfit  short_periods  recording
+         1  2.0501  0.5983              1  a1 + a2
+         2   2.585  0.6619              1  b1 + b2
+      # refused: weak1 + weak2 needs a scale of 129.25
+      # refused: live + dead has a silent component
+      """)
+    expect rank_pairs("dead live").stdout
+      .ends_with("recording\n# refused: dead + live has a silent component\n")
+  })
+}
+
+test "pairs can be matched by RotD100, with a limit on scaling and on how many" with scenarios {
+  with_pairs(() => {
+    expect rank_pairs("b2 b1 weak1 weak2 a1 a2 --top 1 --max-scale 2", "rotd100") == printed("""
+      # allowed scale 0.5 to 2
+      rank   scale  misfit  short_periods  recording
+         1  1.5144  0.6399              1  a1 + a2
+      # refused: b2 + b1 needs a scale of 2.0965
+      # refused: weak1 + weak2 needs a scale of 104.83
+      """)
+  })
+}
+
+test "pairs that match equally well keep their order, whichever component is first" with scenarios {
+  (early, late) = each(("a1 a2", "./a2 ./a1"), ("./a2 ./a1", "a1 a2"))
+  with_pairs(() => {
+    lines = rank_pairs("{early} {late}", each("rotd50", "rotd100")).stdout
+    expect lines.lines()[2].ends_with("  {early.replace(" ", " + ")}")
+    expect lines.lines()[3].ends_with("  {late.replace(" ", " + ")}")
+  })
+}
+
+test "a sign of a missing file stops a ranking of pairs" with scenarios {
+  with_pairs(() => {
+    expect rank_pairs("a1 a2 b1", "rotd100")
+      == refused("--pairs needs an even number of files, but got 3")
+    expect rank_pairs("a1 a2 b1 b1") == refused("b1 is paired with itself")
+    expect rank_pairs("a1 a2 b1 a2") == refused("a2 is paired with both a1 and b1")
+    expect rank_pairs("a1 a2 b1 b2 a1 b1") == refused("a1 is paired with both a2 and b1")
+  })
+}
+
+test "a file or a pair that can't be used stops a ranking of pairs" with scenarios {
+  with_pairs(() => {
+    expect rank_pairs("a1 a2 dead damaged") == refused("damaged: line 2: expected a number")
+    expect rank_pairs("a1 a2 dead coarse")
+      == refused("dead and coarse have time steps that are more than 0.1% apart: 0.01 and 0.1 s")
+    expect rank_pairs("a1 a2", "rotd0").exit_code == 2
+  })
+}
+
+test "repeating pairs, in either order, changes no ranking" (picks: List<u8>) with scenarios {
+  with_pairs(() => {
+    known = ["a1", "a2", "b1", "b2", "weak1", "weak2", "live", "dead"]
+    var all = "", once = "", seen = Set<Int>()
+    for pick in picks + [0] {
+      both = "{known[pick % 8]} {known[(pick % 8) ^ 1]} "
+      all.add(both)
+      if seen.add(pick % 8 / 2) { once.add(both) }
+    }
+
+    expected = rank_pairs(once)
+    expect expected.stdout.lines().size == 2 + seen.size
+    expect rank_pairs(all) == expected
+  })
+}
+
 test "a reader that goes away ends the tool with 141" with scenarios {
   with_tool(() => {
     process = start_command("curves silent")

@@ -21,3 +21,7 @@ pub fn Pair.of(take first: Recording, take second: Recording) -> Pair? {
   size = max(own_sizes.0, own_sizes.1)
   Pair { first: first.continued(longer, size), second: second.continued(longer, size), own_sizes }
 }
+
+pub fn Pair.has_silent_component(self) -> Bool {
+  @first.ground.all(a => a == 0.0) or @second.ground.all(a => a == 0.0)
+}

@@ -1,5 +1,8 @@
 // Chooses the recordings that match a target best.
+import ./angles { Measure }
 import ./lemmas
+import ./pair { Pair }
+import ./pair_spectrum
 import ./quantities { Damping, MaxScale }
 import ./recording { Recording }
 import ./spectrum
@@ -21,6 +24,24 @@ pub fn assess(name: Str, recording: Recording, goals: Target, damping: Damping) 
     fit: target.fit(goals, points.map(point => point.elastic.peak)),
     short_periods: points.count(point => point.is_too_short),
   }
+}
+
+// A dead channel leaves a pair with a curve, which mustn't be matched.
+pub fn assess_pair(
+  name: Str,
+  pair: Pair,
+  measure: Measure,
+  goals: Target,
+  damping: Damping,
+) -> Candidate {
+  fit = if pair.has_silent_component() {
+    target.silent
+  } else {
+    points = pair_spectrum.points(pair, goals.map(goal => goal.period), damping)
+    target.fit(goals, points.map(point => point.peaks.peak(measure)))
+  }
+
+  Candidate { name, fit, short_periods: goals.count(goal => pair.first.is_too_short(goal.period)) }
 }
 
 pub fn Candidate.is_allowed(self, max_scale: MaxScale) -> Bool {

@@ -115,7 +115,7 @@ pub fn pair_curves(pair: Pair, damping: Damping, points: [PairPoint]) -> Text {
     + aligned(rows)
 }
 
-pub fn ranked(ranking: Ranking, max_scale: MaxScale) -> Text {
+pub fn ranked(ranking: Ranking, max_scale: MaxScale, are_pairs: Bool = false) -> Text {
   var rows: List<List<Text>> = [["rank", "scale", "misfit", "short_periods", "recording"]]
   for i, chosen in ranking.selected {
     rows.push([
@@ -130,7 +130,7 @@ pub fn ranked(ranking: Ranking, max_scale: MaxScale) -> Text {
   var text = "# allowed scale {number(1.0 / max_scale)} to {number(max_scale)}\n" + aligned(rows)
   for refused in ranking.refused {
     reason = if refused.fit == target.silent {
-      "is silent"
+      if are_pairs { "has a silent component" } else { "is silent" }
     } else {
       "needs a scale of {number(refused.fit.scale)}"
     }
