@@ -23,6 +23,9 @@ pub inline fn Sway.along(self, angle: Angle) -> F64 {
   (@x * cosines[angle] + @y * sines[angle]).abs()
 }
 
+// The square of its distance from rest.
+pub inline fn Sway.reach(self) -> F64 { @x * @x + @y * @y }
+
 // What a pair did to a building that never yields. Lengths are scaled as a Response's are.
 pub data Rotated {
   first: F64,    // The peak at angle 0.

@@ -1,6 +1,7 @@
 import math { pi, tau }
 import random
 import sim
+import ./building { Building }
 import ./pair { Pair }
 import ./quantities { Seconds }
 import ./recording { Recording }
@@ -43,6 +44,16 @@ pub fn any_ground(seed: Int, most: Size) -> List<F64> {
 // Returns the pair of two components that have 0.01 s between samples.
 pub fn paired(first: [F64], second: [F64]) -> Pair {
   Pair.of(Recording(0.01, first), Recording(0.01, second)) else panic("the steps are the same")
+}
+
+// Returns a building whose stretch is exactly the load.
+pub fn rigid() -> Building {
+  Building {
+    ..building.elastic(1.0, 0.0, 0.01),
+    stretch_from_velocity: 0.0,
+    stretch_from_net: 1.0,
+    stretch_from_rise: 1.0,
+  }
 }
 
 // Returns a period that isn't too short for a step of 0.01 s.

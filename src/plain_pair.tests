@@ -1,4 +1,4 @@
-import ./helpers { any_ground, any_period, is_within, paired, quake }
+import ./helpers { any_ground, any_period, is_within, paired, quake, rigid }
 
 fn turned(a: [F64], b: [F64], degrees: Int) -> List<F64> {
   radians = F64(degrees).to_radians()
@@ -40,14 +40,6 @@ test "angles 0 and 90 are the components, and their order and signs change neith
 }
 
 test "of equal peaks, the lowest angle is reported, with its own first sample" {
-  // This building's stretch is exactly the load.
-  rigid = Building {
-    ..building.elastic(1.0, 0.0, 0.01),
-    stretch_from_velocity: 0.0,
-    stretch_from_net: 1.0,
-    stretch_from_rise: 1.0,
-  }
-
-  found = shake(paired([0.0, 0.0, 0.0, 2.0, -2.0], [0.0, 2.0, -2.0]), rigid)
+  found = shake(paired([0.0, 0.0, 0.0, 2.0, -2.0], [0.0, 2.0, -2.0]), rigid())
   expect (found.rotd100, found.angle, found.sample) == (2.0, 0, 3)
 }
