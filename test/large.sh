@@ -41,6 +41,22 @@ library=$(ls copy*/*)
 "$PROGRAM" rank $library --target target --damping 0 --top 8 > best
 test "$(awk '{ $1 = $1; print }' best)" = "$(awk 'NR <= 10 || $1 == "#" { $1 = $1; print }' ranking)"
 
+# Of 100 pairs, the one whose doubled curve is the target comes first, and --top only cuts the list.
+pairs=$(seq -f many/quake%g.AT2 200)
+for measure in rotd50:4 rotd100:5; do
+  "$PROGRAM" curves many/quake78.AT2 --with many/quake77.AT2 |
+    awk -v column=${measure#*:} 'NR > 4 { print $1, 2 * $column }' > both
+  "$PROGRAM" rank $pairs --pairs ${measure%:*} --target both --max-scale 3 > ranking
+  awk 'NR == 3 { exit !($2 == 2 && $3 == 0 && $5 $6 $7 == "many/quake77.AT2+many/quake78.AT2") }' ranking
+  awk 'NR > 2 && $1 != "#" && ($2 > 3 || $2 < 1 / 3) { bad = 1 } END { exit bad || NR != 102 }' ranking
+  "$PROGRAM" rank $pairs --pairs ${measure%:*} --target both --max-scale 3 --top 5 > best
+  test "$(awk '{ $1 = $1; print }' best)" = "$(awk 'NR <= 7 || $1 == "#" { $1 = $1; print }' ranking)"
+done
+
+# The most periods, for a pair. RotD100 is never under RotD50 or a component.
+"$PROGRAM" curves brief/quake1.AT2 --with many/quake2.AT2 --count 100000 |
+  awk 'NR > 4 && ($5 < $2 || $5 < $3 || $5 < $4) { bad = 1 } END { exit bad || NR != 100004 }'
+
 # A pipe goes to the plain reader, and a file to the vector code.
 awk 'NR > 4 { for (i = 1; i <= NF; i++) printf "%.3f,%.6g\n", 0.005 * n++, $i }' long/quake1.AT2 > columns
 for file in long/quake1.AT2 columns; do
