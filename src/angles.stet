@@ -26,6 +26,13 @@ pub inline fn Sway.along(self, angle: Angle) -> F64 {
 // The square of its distance from rest.
 pub inline fn Sway.reach(self) -> F64 { @x * @x + @y * @y }
 
+pub proof fn is_a_direction(angle: Angle) {
+  spec c = cosines[angle]
+  spec s = sines[angle]
+  claim -1.0 <= c <= 1.0 and 0.0 <= s <= 1.0
+  claim c * c + s * s <= 1.00000000001
+}
+
 // What a pair did to a building that never yields. Lengths are scaled as a Response's are.
 pub data Rotated {
   first: F64,    // The peak at angle 0.

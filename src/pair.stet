@@ -14,6 +14,22 @@ const most_step_ratio = 1.001_000_001
 
 // Returns none if their steps are too far apart.
 pub fn Pair.of(take first: Recording, take second: Recording) -> Pair? {
+  spec a = old first
+  spec b = old second
+  claim if a.step <= 1.001 * b.step and b.step <= 1.001 * a.step { result is not none }
+  claim if a.step > 1.001_000_01 * b.step or b.step > 1.001_000_01 * a.step { result is none }
+
+  // The longer step serves both, and the shorter recording goes on with still ground.
+  claim if result is some(pair) {
+    pair.first.step == max(a.step, b.step)
+      and pair.first.continues(a, max(a.ground.size, b.ground.size))
+      and pair.second.continues(b, max(a.ground.size, b.ground.size))
+  }
+
+  claim if result is some(pair) {
+    pair.first.is_silent() == a.is_silent() and pair.second.is_silent() == b.is_silent()
+  }
+
   (shorter, longer) = (min(first.step, second.step), max(first.step, second.step))
   if longer > most_step_ratio * shorter { return none }
 
@@ -23,5 +39,7 @@ pub fn Pair.of(take first: Recording, take second: Recording) -> Pair? {
 }
 
 pub fn Pair.has_silent_component(self) -> Bool {
+  claim result == (@first.is_silent() or @second.is_silent())
+
   @first.ground.all(a => a == 0.0) or @second.ground.all(a => a == 0.0)
 }

@@ -1,23 +1,81 @@
 // The plain version for a pair, which shakes one building at a time, and tries every angle at every
 // sample. It says what the quick code has to give, so keep the two apart.
-import ./angles { Rotated, Sway }
+import ./angles { Angle, Rotated, Sway }
 import ./building { Building }
 import ./pair { Pair }
-import ./plain { Motion }
+import ./plain { Motion, motion_at }
+
+pub spec fn sway_at(pair: Pair, building: Building, i: Int) -> Sway {
+  Sway {
+    x: motion_at(pair.first.ground, building, i).stretch,
+    y: motion_at(pair.second.ground, building, i).stretch,
+  }
+}
+
+// The largest sway along one angle, and the first sample at which it was that large.
+pub data Peak { size: F64 = 0.0, sample: Int = 0 }
+
+// Where `shake` has got to at sample `i`.
+pub spec fn peak_at(pair: Pair, building: Building, angle: Angle, i: Int) -> Peak {
+  claim identical(result, Peak {})
+    or (result.size > 0.0
+      and 0 < result.sample <= i
+      and identical(result.size, sway_at(pair, building, result.sample).along(angle)))
+
+  claim if i < pair.first.ground.size {
+    every j in 1..=i { not (sway_at(pair, building, j).along(angle) > result.size) }
+  }
+
+  claim every j in 1..result.sample { sway_at(pair, building, j).along(angle) != result.size }
+
+  if not (0 < i < pair.first.ground.size) { return Peak {} }
+  (before, size) = (peak_at(pair, building, angle, i - 1), sway_at(pair, building, i).along(angle))
+  if size > before.size { Peak { size, sample: i } } else { before }
+}
+
+pub spec fn peak_of(pair: Pair, building: Building, angle: Angle) -> Peak {
+  peak_at(pair, building, angle, pair.first.ground.size - 1)
+}
+
+pub spec fn peaks_of(pair: Pair, building: Building) -> [F64] {
+  range_list(0, angles.count).map(angle => peak_of(pair, building, angle).size)
+}
+
+// What the ticket's words say of `found`.
+pub spec fn is_rotated(found: Rotated, pair: Pair, building: Building) -> Bool {
+  peaks = peaks_of(pair, building)
+  sorted = peaks.sorted()
+  identical((found.first, found.second), (peaks[0], peaks[90]))
+    and identical(found.rotd50, sorted[90] - (sorted[90] - sorted[89]) / 2.0)
+    and identical(found.rotd100, sorted[179])
+    and peaks.find(found.rotd100) == found.angle
+    and found.sample == peak_of(pair, building, found.angle).sample
+}
 
 pub fn shake(pair: Pair, building: Building) -> Rotated {
+  claim is_rotated(result, pair, building)
+
   (first, second) = (pair.first.ground[..], pair.second.ground[..])
-  var x = Motion {}, y = Motion {}
-  var peaks = List.filled(angles.count, 0.0), samples = List.filled(angles.count, 0)
+  var x = Motion {}, y = Motion {}, found = List.filled(angles.count, Peak {})
   for i in 1..first.size {
+    invariant identical(x, motion_at(first, building, i - 1))
+    invariant identical(y, motion_at(second, building, i - 1))
+    invariant every a in 0..angles.count { identical(found[a], peak_at(pair, building, a, i - 1)) }
+
     x = x.step(building, first[i - 1], first[i], i)
     y = y.step(building, second[i - 1], second[i], i)
     for angle in 0..angles.count {
+      invariant every a in 0..angles.count {
+        identical(found[a], peak_at(pair, building, a, if a < angle { i } else { i - 1 }))
+      }
+
       size = Sway { x: x.stretch, y: y.stretch }.along(angle)
-      if size > peaks[angle] { (peaks[angle], samples[angle]) = (size, i) }
+      if size > found[angle].size { found[angle] = Peak { size, sample: i } }
     }
   }
 
+  peaks = found.map(peak => peak.size)
+  prove identical(peaks, peaks_of(pair, building))
   sorted = peaks.sorted()
   angle = peaks.find(sorted[179]) else panic("it's one of them")
   Rotated {
@@ -26,6 +84,6 @@ pub fn shake(pair: Pair, building: Building) -> Rotated {
     rotd50: sorted[90] - (sorted[90] - sorted[89]) / 2.0,
     rotd100: sorted[179],
     angle,
-    sample: samples[angle],
+    sample: found[angle].sample,
   }
 }

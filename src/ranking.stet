@@ -34,6 +34,12 @@ pub fn assess_pair(
   goals: Target,
   damping: Damping,
 ) -> Candidate {
+  claim result.name == name
+  claim result.short_periods == goals.count(goal => pair.first.is_too_short(goal.period))
+  claim if pair.first.is_silent() or pair.second.is_silent() {
+    every max_scale: MaxScale { not result.is_allowed(max_scale) }
+  }
+
   fit = if pair.has_silent_component() {
     target.silent
   } else {

@@ -37,9 +37,18 @@ pub fn Recording.new(step: Seconds, take samples: List<F64>) -> Recording {
   Recording { step, ground, offset: first + mean }
 }
 
+pub spec fn Recording.continues(self, own: Recording, size: Int) -> Bool {
+  @ground.size == size >= own.ground.size
+    and identical(@offset, own.offset)
+    and every i, a in @ground {
+      identical(a, if i < own.ground.size { own.ground[i] } else { 0.0 })
+    }
+}
+
 // Returns the same samples with `step` between them, and then still ground until there are `size`.
 pub fn Recording.continued(take self, step: Step, size: Size) -> Recording {
   require size >= @ground.size
+  claim identical(result.step, step) and result.continues(old self, size)
 
   var longer = self
   longer.step = step
