@@ -45,5 +45,5 @@ test "a sway that's only just outside a circle of others counts, at any angle" {
 test "sways that are well inside the others are ignored" {
   var fans = Fans()
   fans.add([Sways { x: [1.0; width] }, Sways { y: [1.0; width] }])
-  expect fans.ignored.all(reach => 0.499 < reach < 0.5)
+  expect fans.least.all(peak => 0.499 < safe_reach(peak) < 0.5)
 }

@@ -4,7 +4,8 @@
 // stay too near to raise the peak at any angle, and only the others are gone over again.
 import ./angles { Angle, Rotated }
 import ./building { Building }
-import ./fan { Fans, Sways, safe_reach }
+import ./circle { safe_reach }
+import ./fan { Fans, Sways }
 import ./pair { Pair }
 import ./rows { Row, larger, width }
 
@@ -131,7 +132,7 @@ fn find_peaks(pair: Pair, town: Town, legs: [Leg]) -> Fans {
   var fans = Fans(), trail = [Sways {}; leg_size]
   fans.add(List.filled_by(4, i => furthest_start(legs, 45 * i)))
   for i, leg in legs {
-    if every k in 0..width { leg.reach[k] <= fans.ignored[k] } { continue }
+    if every k in 0..width { leg.reach[k] <= safe_reach(fans.least[k]) } { continue }
 
     count = retrace(pair, town, legs, i, edit trail)
     fans.add(trail[..count])

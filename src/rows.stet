@@ -38,8 +38,17 @@ pub inline fn spread(row: Row, at: Size) -> Row {
 
 // Returns a mask whose bit `k` is set if `test(k)` is true.
 pub inline fn mask(test: fn(Int) -> Bool) -> u8 {
+  claim if result == 255 {
+    every k in 0..width { test(k) }
+  }
+
   var bits: u8 = 0
   for k in 0..width {
+    invariant Int(bits) < 1 << k
+    invariant if Int(bits) == (1 << k) - 1 {
+      every m in 0..k { test(m) }
+    }
+
     bits |= if test(k) { u8(1) << k } else { 0 }
   }
 
