@@ -37,6 +37,21 @@ pub spec fn peak_of(pair: Pair, building: Building, angle: Angle) -> Peak {
   peak_at(pair, building, angle, pair.first.ground.size - 1)
 }
 
+// `sway` goes past none of the building's peaks.
+pub spec fn is_bounded(sway: Sway, pair: Pair, building: Building) -> Bool {
+  every angle in 0..angles.count {
+    not (sway.along(angle) > peak_of(pair, building, angle).size)
+  }
+}
+
+pub proof fn sways_are_bounded(pair: Pair, building: Building, i: Int) {
+  claim is_bounded(sway_at(pair, building, i), pair, building)
+
+  prove every angle in 0..angles.count { Sway {}.along(angle) == 0.0 } by {
+    angles.is_a_direction(angle)
+  }
+}
+
 pub spec fn peaks_of(pair: Pair, building: Building) -> [F64] {
   range_list(0, angles.count).map(angle => peak_of(pair, building, angle).size)
 }
