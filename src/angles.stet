@@ -33,6 +33,20 @@ pub proof fn is_a_direction(angle: Angle) {
   claim c * c + s * s <= 1.00000000001
 }
 
+pub proof fn axes_are_exact(sway: Sway) {
+  require sway.x.is_finite(), sway.y.is_finite()
+  claim sway.along(0) == sway.x.abs() and sway.along(90) == sway.y.abs()
+
+  prove cosines[0] == 1.0 and sines[0] == 0.0 and cosines[90] == 0.0 and sines[90] == 1.0
+}
+
+pub proof fn rest_is_zero(sway: Sway, angle: Angle) {
+  require sway.x == 0.0, sway.y == 0.0
+  claim sway.along(angle) == 0.0
+
+  is_a_direction(angle)
+}
+
 // What a pair did to a building that never yields. Lengths are scaled as a Response's are.
 pub data Rotated {
   first: F64,    // The peak at angle 0.
@@ -41,6 +55,15 @@ pub data Rotated {
   rotd100: F64,  // The greatest of them.
   angle: Angle,  // The lowest angle that has it.
   sample: Int,   // The first sample at which that angle peaks.
+}
+
+pub spec fn Rotated.is_zero(self) -> Bool {
+  @first == 0.0
+    and @second == 0.0
+    and @rotd50 == 0.0
+    and @rotd100 == 0.0
+    and @angle == 0
+    and @sample == 0
 }
 
 // Which of a pair's curves is matched to a target.

@@ -91,7 +91,7 @@ pub proof fn strong_enough(ground: [F64], strong: Building, strength: Strength, 
 }
 
 // On still ground, a building stays exactly at rest, whatever its strength.
-proof fn stays_at_rest(ground: [F64], building: Building, i: Int) {
+pub proof fn stays_at_rest(ground: [F64], building: Building, i: Int) {
   require every a in ground { a == 0.0 }
 
   spec motion = motion_at(ground, building, i)

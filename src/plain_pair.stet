@@ -48,7 +48,7 @@ pub proof fn sways_are_bounded(pair: Pair, building: Building, i: Int) {
   claim is_bounded(sway_at(pair, building, i), pair, building)
 
   prove every angle in 0..angles.count { Sway {}.along(angle) == 0.0 } by {
-    angles.is_a_direction(angle)
+    angles.rest_is_zero(Sway {}, angle)
   }
 }
 
@@ -65,6 +65,59 @@ pub spec fn is_rotated(found: Rotated, pair: Pair, building: Building) -> Bool {
     and identical(found.rotd100, sorted[179])
     and peaks.find(found.rotd100) == found.angle
     and found.sample == peak_of(pair, building, found.angle).sample
+}
+
+// RotD100 isn't under RotD50 or a component's peak, and no sway goes past it along any angle.
+pub proof fn rotd100_is_greatest(found: Rotated, pair: Pair, building: Building) {
+  require is_rotated(found, pair, building)
+  claim not (found.rotd100 < found.rotd50)
+  claim found.rotd100 >= found.first and found.rotd100 >= found.second
+  claim every angle in 0..angles.count {
+    every i in 1..pair.first.ground.size {
+      not (sway_at(pair, building, i).along(angle) > found.rotd100)
+    }
+  }
+
+  spec peaks = peaks_of(pair, building)
+  prove every peak in peaks { peak >= 0.0 }
+  prove every peak in peaks { peak <= found.rotd100 }
+  prove every angle in 0..angles.count { peak_of(pair, building, angle).size <= found.rotd100 } by {
+    prove identical(peaks[angle], peak_of(pair, building, angle).size)
+  }
+}
+
+// Unless a sway overflows, angles 0 and 90 have just the peaks of the components alone.
+pub proof fn axes_are_components(pair: Pair, building: Building, i: Int) {
+  require building.is_elastic(), 0 <= i < pair.first.ground.size
+  require every j in 1..=i {
+    sway_at(pair, building, j).x.is_finite() and sway_at(pair, building, j).y.is_finite()
+  }
+
+  claim peak_at(pair, building, 0, i).size
+    == motion_at(pair.first.ground, building, i).response.peak
+  claim peak_at(pair, building, 90, i).size
+    == motion_at(pair.second.ground, building, i).response.peak
+
+  if i > 0 {
+    axes_are_components(pair, building, i - 1)
+    angles.axes_are_exact(sway_at(pair, building, i))
+    plain.peak_is_first_largest_stretch(pair.first.ground, building, i)
+    plain.peak_is_first_largest_stretch(pair.second.ground, building, i)
+  }
+}
+
+pub proof fn silence_gives_zero(found: Rotated, pair: Pair, building: Building) {
+  require is_rotated(found, pair, building), pair.first.is_silent(), pair.second.is_silent()
+  claim found.is_zero()
+
+  prove every angle in 0..angles.count { identical(peak_of(pair, building, angle), Peak {}) } by {
+    spec sample = peak_of(pair, building, angle).sample
+    plain.stays_at_rest(pair.first.ground, building, sample)
+    plain.stays_at_rest(pair.second.ground, building, sample)
+    angles.rest_is_zero(sway_at(pair, building, sample), angle)
+  }
+
+  prove every peak in peaks_of(pair, building) { peak == 0.0 }
 }
 
 pub fn shake(pair: Pair, building: Building) -> Rotated {
