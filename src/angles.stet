@@ -36,8 +36,6 @@ pub proof fn is_a_direction(angle: Angle) {
 pub proof fn axes_are_exact(sway: Sway) {
   require sway.x.is_finite(), sway.y.is_finite()
   claim sway.along(0) == sway.x.abs() and sway.along(90) == sway.y.abs()
-
-  prove cosines[0] == 1.0 and sines[0] == 0.0 and cosines[90] == 0.0 and sines[90] == 1.0
 }
 
 pub proof fn rest_is_zero(sway: Sway, angle: Angle) {

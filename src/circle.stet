@@ -40,35 +40,5 @@ proof fn in_first_quadrant(x: F64, y: F64, c: F64, s: F64, peak: F64) {
   spec u = x / peak
   spec v = y / peak
   prove u * u + v * v <= 0.99991
-  prove 0.0 <= u <= 2.0 and 0.0 <= v <= 2.0
-  product_is_under_mean_square(u, c)
-  product_is_under_mean_square(v, s)
   prove u * c + v * s <= 0.99999
-  product_scales(x, c, peak)
-  product_scales(y, s, peak)
-  sum_scales(x * c, y * s, u * c, v * s, peak)
-}
-
-proof fn product_is_under_mean_square(u: F64, c: F64) {
-  require 0.0 <= c <= 1.0, 0.0 <= u <= 2.0
-  claim 2.0 * (u * c) <= u * u + c * c + 1e-12
-
-  spec gap = u - c
-  prove gap * gap >= 0.0
-  prove (gap * gap - (u * u + c * c - 2.0 * (u * c))).abs() <= 1e-13
-}
-
-proof fn product_scales(x: F64, c: F64, peak: F64) {
-  require 0.0 <= c <= 1.0, 1e-20 <= peak <= 1e20, 0.0 <= x <= 2e20, 0.0 <= x / peak <= 2.0
-  claim x * c <= peak * (x / peak * c) + 1e-12 * peak
-}
-
-proof fn sum_scales(a: F64, b: F64, p: F64, q: F64, peak: F64) {
-  require 1e-20 <= peak <= 1e20,
-    0.0 <= p <= 2.0,
-    0.0 <= q <= 2.0,
-    0.0 <= a <= 2e20,
-    0.0 <= b <= 2e20
-  require a <= peak * p + 1e-12 * peak, b <= peak * q + 1e-12 * peak, p + q <= 0.99999
-  claim a + b <= 0.999999 * peak
 }

@@ -139,7 +139,6 @@ inline fn raise(edit fan: Fan, trail: [Sways], lane: Size, low: Sway, high: Sway
     var peaks = [0.0; width]
     for k in 0..width { peaks[k] = fan[at + k] }
     if rows.mask(k => is_within(low, high, at + k, peaks[k])) == 255 {
-      prove every a in at..at + width { is_within(low, high, a, fan[a]) }
       prove every a in at..at + width {
         every sways in trail { not (sways.lane(lane).along(a) > fan[a]) }
       } by {

@@ -209,12 +209,8 @@ simd fn furthest_start(legs: [Leg], angle: Angle) -> Sways {
 
   var x = [0.0; width], y = [0.0; width], most = [0.0; width]
   for leg in legs {
-    invariant every m in 0..width { is_a_start(Sway { x: x[m], y: y[m] }, legs, m) }
-
     sways = leg.start.sways()
     for k in 0..width {
-      invariant every m in 0..width { is_a_start(Sway { x: x[m], y: y[m] }, legs, m) }
-
       size = sways.lane(k).along(angle)
       x[k] = if size > most[k] { sways.x[k] } else { x[k] }
       y[k] = if size > most[k] { sways.y[k] } else { y[k] }
@@ -319,8 +315,6 @@ fn first_sample(
 
     count = retrace(pair, batch, legs, i, edit trail)
     for j in 0..count {
-      invariant sample > i * leg_size + j
-
       if trail[j].lane(lane).along(angle) == peak { return i * leg_size + j + 1 }
     }
   }

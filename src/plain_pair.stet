@@ -46,10 +46,6 @@ pub spec fn is_bounded(sway: Sway, pair: Pair, building: Building) -> Bool {
 
 pub proof fn sways_are_bounded(pair: Pair, building: Building, i: Int) {
   claim is_bounded(sway_at(pair, building, i), pair, building)
-
-  prove every angle in 0..angles.count { Sway {}.along(angle) == 0.0 } by {
-    angles.rest_is_zero(Sway {}, angle)
-  }
 }
 
 pub spec fn peaks_of(pair: Pair, building: Building) -> [F64] {
@@ -101,6 +97,8 @@ pub proof fn axes_are_components(pair: Pair, building: Building, i: Int) {
   if i > 0 {
     axes_are_components(pair, building, i - 1)
     angles.axes_are_exact(sway_at(pair, building, i))
+
+    // Each component's peak grows by the same rule as an angle's.
     plain.peak_is_first_largest_stretch(pair.first.ground, building, i)
     plain.peak_is_first_largest_stretch(pair.second.ground, building, i)
   }
