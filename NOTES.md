@@ -61,5 +61,5 @@ None.
   that was added. So they may differ from `psa_g` for a file alone.
 - `curves` takes a file `--with` itself. Only `rank` refuses that.
 - `rank` checks how the names are paired before it reads any file.
-- A pair is also refused as having a silent component if it's so faint that its curve rounds to 0.
+- A pair is also refused as having a silent component if it's so faint that a peak underflows to 0.
 - In a plot of a pair, both marks of a period that's too short are `?`.

@@ -1,6 +1,7 @@
 # spectra
 Shakes hundreds of idealized buildings with a recorded earthquake. It prints each one's peak sway and
-the strength that it needs to limit yielding, and ranks recordings against a target curve.
+the strength that it needs to limit yielding, and ranks recordings against a target curve. It can also
+take a station's two horizontal components together.
 
     stet build -o tmp/spectra
     python3 demo/make_quakes.py tmp/quakes    # eight made-up recordings
@@ -8,6 +9,10 @@ the strength that it needs to limit yielding, and ranks recordings against a tar
     tmp/spectra curves tmp/quakes/quake1.AT2 --ductility 4 --plot
     tmp/spectra curves tmp/quakes/quake1.AT2 -T 0.2 -T 1 --damping 0.02
     tmp/spectra rank tmp/quakes/* --target demo/target.txt --max-scale 3 --top 3
+
+    # Here two recordings stand in for a station's two components.
+    tmp/spectra curves tmp/quakes/quake1.AT2 --with tmp/quakes/quake2.AT2 -T 0.2 -T 1
+    tmp/spectra rank tmp/quakes/* --pairs rotd50 --target demo/target.txt --top 3
 
 `--help` after a command lists its options. The exit code is 2 for a bad option or file, and 3 if
 output was lost.
@@ -76,8 +81,31 @@ the target's periods that are too short for the recording.
 A name that's given more than once counts once, at its first place. Only names that are spelled alike
 are the same: a copy of `a.txt`, or `./a.txt`, is another recording.
 
+## Pairs
+`curves FIRST --with SECOND` gives curves that don't depend on how the sensor pointed. Each file loses
+its own offset, and then the shorter goes on with still ground. Their first samples are simultaneous,
+whatever times they give. Their steps may be up to 0.1% apart, and the longer serves both.
+
+The same elastic building sways by x under the first file and y under the second. Each whole angle from
+0 to 179 degrees has a peak size of x·cos(angle) + y·sin(angle), as a pseudo-acceleration.
+
+| Column | Meaning |
+|-|-|
+| `psa1_g`, `psa2_g` | The peaks at 0 and 90 degrees, which are the two components' |
+| `rotd50_g` | The mean of the middle two of the 180 peaks |
+| `rotd100_g` | The greatest of them |
+| `angle_deg` | The lowest angle that has it |
+| `sample`, `time_s` | When that angle first peaks |
+
+`--plot` draws both RotD curves. A pair has no `--ductility`.
+
+`rank --pairs rotd50` or `--pairs rotd100` takes the files two at a time, and matches that curve. A pair
+has one scale and one place. If it's given again, in either order, it counts once. One with a silent file
+is refused. A missing file would shift every later pair, so the run stops for an odd number of names, a
+name that's paired with itself, or one that has two partners.
+
 ## Speed
-Buildings run in SIMD lanes of 64-bit floats, on all cores. `demo/make_load.py` writes two heavy jobs,
+Buildings run in SIMD lanes of 64-bit floats, on all cores. `demo/make_load.py` writes some heavy jobs,
 and `demo/time_load.sh` times them. On four cores with AVX-512, with the files in the system's cache:
 
 | Job | Time | Memory |
@@ -85,17 +113,23 @@ and `demo/time_load.sh` times them. On four cores with AVX-512, with the files i
 | 60 runs of `curves` with the search, at 500 periods, on 8,000 to 60,000 samples | 3.9 s | 30 MB |
 | The same with `--from 0.25`, so that no period needs substeps | 1.5 s | 7 MB |
 | `rank --top 11` of 10,000 recordings (1.9 GB) against 100 periods | 0.63 s | 20 MB |
+| The same files as 5,000 pairs, with `--pairs rotd50` | 5.4 s | 24 MB |
 
 Substeps are costly on a very long recording. With 2 million samples and the default periods, the search
 takes 7 s and 650 MB, or with no damping 3 minutes and 1.6 GB.
 
-Three shortcuts make that possible. Each leaves what it can't settle to exact code, so as to print
+Pairs take as long with `rotd100`, or without `--top`. They're slower if few sways can be left out: that
+job takes 22 s with no damping, and 16 s if each pair's components are alike.
+
+Four shortcuts make that possible. Each leaves what it can't settle to exact code, so as to print
 just what the plain versions would.
 - **The search** (src/trials.stet) steps a trial only while a spring may be yielding, and jumps over
   the rest. A trial that rounding could decide is run exactly, and so is the one that's printed.
 - **Ranking** (src/screening.stet) first estimates a spectrum, with a bound on its error. That's
   enough for a recording that's clearly outranked, or clearly refused. It needs `--top`, and without
   that the job takes 1.6 s.
+- **Pairs** (src/pair_shaker.stet) only try the sways that are far enough from rest to raise a peak, and
+  only at the angles where they could. Trying them all takes 30 times as long.
 - **Reading** (src/intake.stet) converts eight numbers at once. A pipe, a damaged file, or columns
   with blank lines or comments below the top go to the slower, plain reader.
 
@@ -103,7 +137,7 @@ just what the plain versions would.
 The proofs go from a recording's samples to the numbers that are handed over for printing, and cover
 runs that finish. Printing rounds them to five digits. That src/main.stet gives each part the right
 file and options is only tested. "The plain version" is src/plain.stet, which shakes one building at
-a time.
+a time, or for a pair src/plain_pair.stet, which also tries every angle at every sample.
 - **Peaks.** Each period gets the plain version's peak and sample for its own building, to the last
   bit. That this is how a real spring and mass would move is only tested.
 - **Silence.** If a recording's samples are all equal, every peak, sample and drift is exactly zero,
@@ -119,6 +153,15 @@ a time.
 - **Substeps.** Every unflagged period of up to 49.995 time steps uses them, and none of 50 or more.
   For those, the plain version shakes the subdivided recording, which goes through every sample, and
   the yielded sample is the nearest to its peak. That it's straight in between is only tested.
+- **Pairs.** Each period gets the plain version's peaks, angle and sample, to the last bit, and the
+  longer step's flag. RotD100 is never under RotD50, `psa1_g` or `psa2_g`. Those two are the components'
+  own peaks unless a sway overflows, and that none does is only tested. Two silent files give exactly
+  zero. Steps up to 0.1% apart make a pair, and none over 0.100001% do. The shorter file goes on with
+  still ground. That each angle has the right sine and cosine is only tested.
+- **Ranking pairs.** A pair with a silent component never has an allowed scale. The list of pairs to
+  judge has every name with the partner that it was given, and no name twice. That a good list is
+  accepted, that each pair keeps its first place and name, and that the chosen curve is the one that's
+  matched, is only tested. What's said of recordings under Selection and Order holds for pairs too.
 - **Selection.** Each selected recording was assessed exactly, and its scale is within the allowed
   range. As many are judged as were given. If an allowed one is left out, as many as were asked for
   are selected, and none has a higher misfit than it. For one that's outranked or refused by an
@@ -142,6 +185,8 @@ much over 2.
 - The motion agrees with textbook answers, with a fine-step model of Newton's law, and with a separate
   solution in Python. Elastic sway is exact at the samples, apart from rounding. A yielding spring's is
   as close as the table above says. The recordings are all made up.
+- A pair's peaks, angle and sample agree with a separate solution in Python. Turning the sensor by whole
+  degrees changes neither RotD, apart from rounding.
 - The quick search finds the plain search's strengths, to the last bit, and screening changes nothing
   that's printed. Both rely on error bounds that were worked out by hand. Those are tested on up to
   60,000 samples, or 660,000 substeps, with no damping and with the shaking that's hardest on rounding.

@@ -1,5 +1,5 @@
 #!/usr/bin/env python3
-"""Writes the two heavy jobs that spectra is timed on, which take 2 GB: make_load.py FOLDER"""
+"""Writes the heavy jobs that spectra is timed on, which take 2 GB: make_load.py FOLDER"""
 import multiprocessing
 import os
 import random

@@ -11,3 +11,6 @@ done > "$3"
 library=("$2"/library/*)
 echo -n 'rank:   ' >&2
 time "$1" rank "${library[@]}" --target "$2/target.txt" --top 11 >> "$3"
+
+echo -n 'pairs:  ' >&2
+time "$1" rank "${library[@]}" --pairs rotd50 --target "$2/target.txt" --top 11 >> "$3"
