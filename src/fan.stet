@@ -1,7 +1,6 @@
 // Keeps buildings' peaks at every angle, without trying every sway at every angle. A sway is left
 // out if it's nearer to rest than the least peak is. The others are only tried at the angles where
 // a rectangle around them sticks out past the peak.
-import arrays
 import ./angles { Angle, Sway, cosines, sines }
 import ./circle { safe_reach }
 import ./rows { Row, larger, smaller, width }
@@ -210,7 +209,9 @@ pub simd fn Fans.add(edit self, trail: [Sways]) {
     every a in 0..angles.count { is_raised((old @peaks)[k][a], @peaks[k][a], trail, k, a) }
   }
 
-  (low, high) = corners(trail, arrays.map(@least, least => safe_reach(least)))
+  var ignored = [0.0; width]
+  for k in 0..width { ignored[k] = safe_reach(@least[k]) }
+  (low, high) = corners(trail, ignored)
   for k in 0..width {
     invariant every m in 0..k {
       every a in 0..angles.count { is_raised((old @peaks)[m][a], @peaks[m][a], trail, m, a) }
