@@ -1,7 +1,10 @@
 # Notes
 
 ## Open questions
-None.
+- **What should `--at-least` do if its factor would take a scale over `--max-scale`?** The ticket doesn't
+  say, and rule 6 forbids that scale. So the floor is `not met`, and the ranking is printed with its own
+  scales. The line doesn't say why. Dropping that recording for the next best, or lifting the others
+  further, might meet the floor, but the ticket asks for one factor and the same order.
 
 ## Rules that must always hold
 1. The peak sway that I'm given is what a damped spring and mass would do on my recording.
@@ -17,7 +20,7 @@ None.
      25% over at 50 samples a cycle or more, and 0.8% over under 50.
 5. Every period that's too short for the sampling rate is flagged, and no other.
 6. A recording or a pair that needs more than the allowed scaling is never selected, and no better match
-   is passed over for a worse one.
+   is passed over for a worse one. `--at-least` never lifts a scale over that limit either.
 7. A file with a bad number, uneven times, fewer samples than it declares or nothing after its last
    number never gives a curve.
 8. No name is listed twice in a ranking.
@@ -27,6 +30,8 @@ None.
 11. A pair with a silent file is never selected.
 12. A pair whose steps are more than 0.1% apart never gives a curve. Nor is there a ranking of pairs from
     an odd number of names, a name that's paired with itself, or one that has two partners.
+13. When `--at-least` says `met`, the mean of the listed recordings, at the listed scales, is nowhere under
+    that fraction of the target, apart from rounding.
 
 ## Other rules
 - Buildings are at rest at the first sample, and stop at the last.
@@ -63,3 +68,6 @@ None.
 - `rank` checks how the names are paired before it reads any file.
 - A pair is also refused as having a silent component if it's so faint that a peak underflows to 0.
 - In a plot of a pair, both marks of a period that's too short are `?`.
+- `--at-least` changes only the selected scales, never which recordings are selected or their order.
+- Its lowest period, and whether a lifted scale is allowed, go by the unrounded numbers. So periods that
+  tie to five digits needn't tie, and a mean worked out from the printed scales may be 0.005% low.
