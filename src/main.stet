@@ -143,13 +143,14 @@ fn run_curves(options: Options, file: cli.File, curves: Curves) -> Text {
 // What has one scale and one place in a ranking.
 type Entry = single(cli.File) | pair(Partners, Measure)
 
-// Returns a verdict on each entry.
+// Returns a verdict on each entry. Keeping the peaks is optional, as a large library's take room.
 fn judge_all(
   options: Options,
   entries: [Entry],
   goals: target.Target,
   max_scale: MaxScale,
   cutoff: F64,
+  keeps_peaks: Bool,
 ) -> List<Verdict> {
   claim if succeeds {
     result.size == entries.size and every verdict in result { verdict.is_within(max_scale, cutoff) }
@@ -160,22 +161,26 @@ fn judge_all(
   for i, entry in entries {
     invariant found.size == i and identical(screen.max_scale, max_scale)
 
-    match entry {
+    var candidate = match entry {
       // With no cutoff, too few would be spared to pay for their estimates.
       :single(file) => if cutoff.is_finite()
           and take options.read_quickly(file, edit buffer) is some(samples)
           and take screen.judge(file.text(), samples, cutoff) is some(verdict) {
         found.push(verdict)
+        continue
       } else {
         shaking = options.read_recording(file, edit buffer)
-        found.push(:exact(ranking.assess(file.text(), shaking, goals, options.damping)))
+        ranking.assess(file.text(), shaking, goals, options.damping)
       }
       :pair(Partners { first, second }, measure) => {
         both = options.read_pair(first, second, edit buffer)
         name = "{first.text()} + {second.text()}"
-        found.push(:exact(ranking.assess_pair(name, both, measure, goals, options.damping)))
+        ranking.assess_pair(name, both, measure, goals, options.damping)
       }
     }
+
+    if not keeps_peaks { candidate.peaks = [] }
+    found.push(:exact(candidate))
   }
 
   found
@@ -195,6 +200,7 @@ fn tally_files(
   goals: target.Target,
   max_scale: MaxScale,
   count: Size,
+  keeps_peaks: Bool,
 ) -> Tally {
   claim if succeeds {
     result.verdicts.size == entries.size
@@ -211,7 +217,9 @@ fn tally_files(
     size = min(round.size.ceil_div(first_round), largest_batch)
     batches = round.chunks(size).list()
     found = cores.map(batches, batch => {
-      Batch.judged(judge_all(options, batch, goals, max_scale, cutoff)) catch e { Batch.stopped(e) }
+      Batch.judged(judge_all(options, batch, goals, max_scale, cutoff, keeps_peaks)) catch e {
+        Batch.stopped(e)
+      }
     })
 
     for i, batch in take found {
@@ -263,7 +271,7 @@ fn run_rank(options: Options, named: [cli.File], rank: Rank) -> Text {
 
   goals = read_file(rank.target, text => target.read_target(text))
   count = if rank.top is some(top) { min(top, entries.size) } else { entries.size }
-  tally = tally_files(options, entries, goals, rank.max_scale, count)
+  tally = tally_files(options, entries, goals, rank.max_scale, count, keeps_peaks: false)
   report.ranked(tally.rank(), rank.max_scale, are_pairs: rank.pairs is not none)
 }
 

@@ -8,8 +8,12 @@ import ./recording { Recording }
 import ./spectrum
 import ./target { Fit, Target }
 
-// `short_periods` counts the target's periods that are too short for the recording.
-pub data Candidate { name: Text, fit: Fit, short_periods: Int }
+// A pseudo-acceleration in g.
+pub type Peak = F64 where it >= 0.0
+
+// `short_periods` counts the target's periods that are too short for the recording. `peaks` has
+// the curve that was matched, unscaled and in the target's order, or nothing if it wasn't kept.
+pub data Candidate { name: Text, fit: Fit, short_periods: Int, peaks: List<Peak> = [] }
 
 // `selected` has the best match first, and `refused` has those that need too much scaling.
 pub data Ranking { selected: List<Candidate>, refused: List<Candidate> }
@@ -19,10 +23,12 @@ pub fn assess(name: Str, recording: Recording, goals: Target, damping: Damping) 
   claim result.short_periods == goals.count(goal => recording.is_too_short(goal.period))
 
   points = spectrum.elastic_points(recording, goals.map(goal => goal.period), damping)
+  peaks = points.map(point => point.elastic.peak)
   Candidate {
     name,
-    fit: target.fit(goals, points.map(point => point.elastic.peak)),
+    fit: target.fit(goals, peaks),
     short_periods: points.count(point => point.is_too_short),
+    peaks: peaks.map(peak => Peak(peak)),
   }
 }
 
@@ -40,14 +46,17 @@ pub fn assess_pair(
     every max_scale: MaxScale { not result.is_allowed(max_scale) }
   }
 
-  fit = if pair.has_silent_component() {
-    target.silent
-  } else {
-    points = pair_spectrum.points(pair, goals.map(goal => goal.period), damping)
-    target.fit(goals, points.map(point => point.peaks.peak(measure)))
-  }
+  short_periods = goals.count(goal => pair.first.is_too_short(goal.period))
+  if pair.has_silent_component() { return Candidate { name, fit: target.silent, short_periods } }
 
-  Candidate { name, fit, short_periods: goals.count(goal => pair.first.is_too_short(goal.period)) }
+  points = pair_spectrum.points(pair, goals.map(goal => goal.period), damping)
+  peaks = points.map(point => point.peaks.peak(measure))
+  Candidate {
+    name,
+    fit: target.fit(goals, peaks),
+    short_periods,
+    peaks: peaks.map(peak => Peak(peak)),
+  }
 }
 
 pub fn Candidate.is_allowed(self, max_scale: MaxScale) -> Bool {

@@ -1,4 +1,5 @@
-import ./helpers { is_within, quake }
+import ./helpers { is_within, paired, quake }
+import ./quantities { Seconds }
 import ./target { Goal, Misfit }
 
 fn candidate(name: Str, scale: F64, misfit: Misfit) -> Candidate {
@@ -42,4 +43,19 @@ test "a recording matches its own spectrum, at the scale that undoes its weakeni
   expect own.short_periods == 3
   expect assess("other", scaled_quake(2, 1.0), goals, 0.02).fit.misfit > 0.1
   expect assess("silent", scaled_quake(1, 0.0), goals, 0.02).fit == target.silent
+}
+
+test "a candidate has the curve that was matched, in the target's order, short periods and all" {
+  periods: List<Seconds> = [1.0, 0.03, 0.3]
+  goals = periods.map(period => Goal { period, level: 0.5 })
+  single = scaled_quake(1, 1.0)
+  expect assess("a", single, goals, 0.02).peaks
+    == spectrum.elastic_points(single, periods, 0.02).map(point => Peak(point.elastic.peak))
+
+  both = paired(quake(1, 300), quake(2, 300))
+  points = pair_spectrum.points(both, periods, 0.02)
+  expect assess_pair("b", both, :rotd50, goals, 0.02).peaks
+    == points.map(point => Peak(point.peaks.rotd50))
+  expect assess_pair("b", both, :rotd100, goals, 0.02).peaks
+    == points.map(point => Peak(point.peaks.rotd100))
 }
