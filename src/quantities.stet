@@ -29,3 +29,6 @@ pub type Ductility = F64 where 1.0 <= it <= 1e9, "has to be from 1 to 1e9"
 
 // The most that a recording may be scaled by, up or down.
 pub type MaxScale = F64 where 1.0 <= it <= 1e9, "has to be from 1 to 1e9"
+
+// The part of a target that a selection's mean has to reach.
+pub type Fraction = F64 where 0.0 < it <= 2.0, "has to be above 0 and at most 2, such as 0.9"
