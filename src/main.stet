@@ -7,11 +7,12 @@ import ./columns { BadFile }
 import ./formats
 import ./intake
 import ./lemmas
+import ./lifting
 import ./pair { Pair }
 import ./pair_spectrum
 import ./pairing { Partners }
 import ./plot
-import ./quantities { Damping, Ductility, MaxScale, Seconds, Units }
+import ./quantities { Damping, Ductility, Fraction, MaxScale, Seconds, Units }
 import ./ranking
 import ./recording { Recording }
 import ./report
@@ -56,6 +57,7 @@ data Rank {
   max_scale: MaxScale = 4.0,  // refuse a recording that needs scaling up or down by more
   top: Top?,                  // select only this many
   pairs: Measure?,            // take the files two at a time, and match this curve of each pair
+  at_least: Fraction?,        // lift the selection's mean to this fraction of the target
 }
 
 Options is cli.Cli {
@@ -66,7 +68,7 @@ Curves is cli.Cli {
   periods as "-T --period SECONDS", ductility as "--ductility N", second as "--with SECOND"
 }
 
-Rank is cli.Cli { pairs as "--pairs" }
+Rank is cli.Cli { pairs as "--pairs", at_least as "--at-least FRACTION" }
 
 // An input that can't be used, with the message for the user.
 type BadInput { message: Text }
@@ -271,8 +273,13 @@ fn run_rank(options: Options, named: [cli.File], rank: Rank) -> Text {
 
   goals = read_file(rank.target, text => target.read_target(text))
   count = if rank.top is some(top) { min(top, entries.size) } else { entries.size }
-  tally = tally_files(options, entries, goals, rank.max_scale, count, keeps_peaks: false)
-  report.ranked(tally.rank(), rank.max_scale, are_pairs: rank.pairs is not none)
+  keeps_peaks = rank.at_least is not none
+  ranked = tally_files(options, entries, goals, rank.max_scale, count, keeps_peaks).rank()
+  floor = rank.at_least.map(fraction => {
+    report.Floor { fraction, lift: lifting.lift(ranked.selected, goals, fraction, rank.max_scale) }
+  })
+
+  report.ranked(ranked, rank.max_scale, are_pairs: rank.pairs is not none, floor: floor)
 }
 
 fn run(options: Options) -> Text {

@@ -511,6 +511,135 @@ test "repeating pairs, in either order, changes no ranking" (picks: List<u8>) wi
   })
 }
 
+fn with_library(scene: fn()) {
+  with_tool(() => {
+    write_file("b.txt", jolts)
+    write_file("c.txt", "0\n0.25\n0.25\n0.5\n0.5\n0.25\n0\n-0.25\n-0.25\n-0.5\n-0.5\n-0.25\n0\n0\n")
+    write_file("d.txt", "0\n-0.25\n0.5\n0.75\n0.25\n0\n-0.25\n-0.5\n-0.25\n0\n-0.25\n0\n")
+    write_file("faint.txt", "0\n0.01\n0.02\n0.01\n0\n-0.02\n-0.01\n-0.01\n0\n")
+    write_file("dead.txt", "0.1\n0.1\n0.1\n0.1\n")
+    write_file("target.txt", "0.05 0.9\n0.1 1.1\n0.2 0.6\n0.4 0.12\n")
+    scene()
+  })
+}
+
+fn rank_library(arguments: Str) -> CommandResult {
+  run_command("rank {arguments} --step 0.01 --target target.txt")
+}
+
+test "--at-least lifts the selected scales, and leaves the misfits and the refused" with scenarios {
+  with_library(() => {
+    expect rank_library("a.txt faint.txt b.txt c.txt dead.txt a.txt --at-least 0.9") == printed("""
+      # allowed scale 0.25 to 4
+      # at least 0.9 of the target: met, scales times 1.4465, lowest at 0.2 s
+      rank   scale  misfit  short_periods  recording
+         1  1.4848  0.3291              1  c.txt
+         2  2.7667  0.3587              1  b.txt
+         3  1.8466  0.4823              1  a.txt
+      # refused: faint.txt needs a scale of 37.591
+      # refused: dead.txt is silent
+      """)
+  })
+}
+
+test "the mean is of just those that are selected" with scenarios {
+  with_library(() => {
+    expect rank_library("a.txt b.txt c.txt d.txt --top 2 --damping 0.02 --at-least 1")
+      == printed("""
+        # allowed scale 0.25 to 4
+        # at least 1 of the target: met, scales times 1.4797, lowest at 0.2 s
+        rank   scale  misfit  short_periods  recording
+           1  1.4504  0.3366              1  c.txt
+           2  2.7141  0.3533              1  b.txt
+        """)
+  })
+}
+
+test "a mean that's already over the floor keeps its scales" with scenarios {
+  with_library(() => {
+    expect rank_library("a.txt b.txt c.txt d.txt --at-least 0.5") == printed("""
+      # allowed scale 0.25 to 4
+      # at least 0.5 of the target: met, scales times 1, lowest at 0.2 s
+      rank   scale  misfit  short_periods  recording
+         1  1.0265  0.3291              1  c.txt
+         2  1.9128  0.3587              1  b.txt
+         3  1.1179  0.3614              1  d.txt
+         4  1.2767  0.4823              1  a.txt
+      """)
+  })
+}
+
+test "pairs are lifted by the curve that's matched" with scenarios {
+  with_library(() => {
+    expect rank_library("a.txt b.txt c.txt d.txt --pairs rotd100 --at-least 1.1") == printed("""
+      # allowed scale 0.25 to 4
+      # at least 1.1 of the target: met, scales times 1.8279, lowest at 0.2 s
+      rank   scale  misfit  short_periods  recording
+         1  1.3386  0.2505              1  c.txt + d.txt
+         2  1.9567  0.4154              1  a.txt + b.txt
+      """)
+  })
+}
+
+test "a period that's too short can be the lowest, in a target that's out of order" with scenarios {
+  with_library(() => {
+    write_file("target.txt", "0.2 0.6\n0.05 1.5\n0.1 1.1\n")
+    expect rank_library("c.txt --max-scale 10 --at-least 2") == printed("""
+      # allowed scale 0.1 to 10
+      # at least 2 of the target: met, scales times 3.401, lowest at 0.05 s
+      rank   scale  misfit  short_periods  recording
+         1  4.8163  0.4189              1  c.txt
+      """)
+  })
+}
+
+test "the floor isn't met if nothing is selected" with scenarios {
+  with_library(() => {
+    expect rank_library("faint.txt dead.txt --at-least 0.9") == printed("""
+      # allowed scale 0.25 to 4
+      # at least 0.9 of the target: not met
+      rank  scale  misfit  short_periods  recording
+      # refused: faint.txt needs a scale of 37.591
+      # refused: dead.txt is silent
+      """)
+  })
+}
+
+test "a floor that needs more than the allowed scaling isn't met, and changes no scale"
+    with scenarios {
+  arguments = each(
+    "a.txt faint.txt b.txt c.txt --max-scale 2.766",
+    "a.txt b.txt c.txt d.txt --pairs rotd100 --max-scale 1.6",
+  )
+  with_library(() => {
+    expect rank_library("{arguments} --at-least 0.9") == CommandResult {
+      stdout: rank_library(arguments).stdout
+        .replace("\nrank ", "\n# at least 0.9 of the target: not met\nrank "),
+    }
+  })
+}
+
+test "a fraction that isn't above 0 and at most 2 is refused" with scenarios {
+  fraction = each("0", "90", "-0", "-0.9", "2.0000001", "1e-999", "1e999", "nan", "inf", "90%", "")
+  with_library(() => {
+    result = run_command("rank a.txt --step 0.01 --target target.txt --at-least {fraction}")
+    expect result.exit_code == 2 and result.stdout == ""
+    expect result.stderr.lines()[0].contains("--at-least")
+  })
+}
+
+test "recordings from a later round are lifted too" with scenarios {
+  with_library(() => {
+    copies = List.filled_by(70, i => "copy{i}")
+    for name in copies { write_file(name, wave) }
+
+    best = "b.txt faint.txt c.txt d.txt --top 2 --damping 0.02 --at-least 1"
+    expected = rank_library(best)
+    expect expected.stdout.contains(": met, scales times 1.4797,")
+    expect rank_library("{copies.join(" ")} {best}") == expected
+  })
+}
+
 test "a reader that goes away ends the tool with 141" with scenarios {
   with_tool(() => {
     process = start_command("curves silent")

@@ -3,9 +3,10 @@ import math { tau }
 import parallel
 import printf
 import unicode
+import ./lifting { Lift }
 import ./pair { Pair }
 import ./pair_spectrum { PairPoint }
-import ./quantities { Damping, MaxScale, Seconds, Step, gravity }
+import ./quantities { Damping, Fraction, MaxScale, Seconds, Step, gravity }
 import ./ranking { Ranking }
 import ./recording { Recording }
 import ./rows as vectors
@@ -115,19 +116,39 @@ pub fn pair_curves(pair: Pair, damping: Damping, points: [PairPoint]) -> Text {
     + aligned(rows)
 }
 
-pub fn ranked(ranking: Ranking, max_scale: MaxScale, are_pairs: Bool = false) -> Text {
+// The fraction of the target that was asked for, and the lift that meets it, if there is one.
+pub data Floor { fraction: Fraction, lift: Lift? }
+
+fn floor_note(floor: Floor) -> Text {
+  outcome = if floor.lift is some(lift) {
+    "met, scales times {number(lift.factor)}, lowest at {number(lift.lowest_at)} s"
+  } else {
+    "not met"
+  }
+
+  "# at least {number(floor.fraction)} of the target: {outcome}\n"
+}
+
+pub fn ranked(
+  ranking: Ranking,
+  max_scale: MaxScale,
+  are_pairs: Bool = false,
+  floor: Floor? = none,
+) -> Text {
   var rows: List<List<Text>> = [["rank", "scale", "misfit", "short_periods", "recording"]]
   for i, chosen in ranking.selected {
     rows.push([
       "{i + 1}",
-      number(chosen.fit.scale),
+      number(if floor?.lift is some(lift) { lift.scales[i] } else { chosen.fit.scale }),
       chosen.fit.misfit.to_fixed(4),
       "{chosen.short_periods}",
       chosen.name,
     ])
   }
 
-  var text = "# allowed scale {number(1.0 / max_scale)} to {number(max_scale)}\n" + aligned(rows)
+  var text = "# allowed scale {number(1.0 / max_scale)} to {number(max_scale)}\n"
+  if floor is some(asked) { text.add(floor_note(asked)) }
+  text.add(aligned(rows))
   for refused in ranking.refused {
     reason = if refused.fit == target.silent {
       if are_pairs { "has a silent component" } else { "is silent" }
