@@ -112,6 +112,8 @@ pub fn rank(candidates: [Candidate], max_scale: MaxScale, count: Size) -> Rankin
     candidates.filter(c => not (1.0 / max_scale <= c.fit.scale <= max_scale)),
   )
 
+  // An allowed candidate has no NaN, so `has` can find it.
+  prove every c in candidates { if c.is_allowed(max_scale) { c == c } }
   var selected = candidates.filter(candidate => candidate.is_allowed(max_scale))
   selected.sort_by(candidate => candidate.fit.misfit)
   prove every bar: F64 {
@@ -126,6 +128,19 @@ pub fn rank(candidates: [Candidate], max_scale: MaxScale, count: Size) -> Rankin
     lemmas.passing_come_first(selected, count, c => c.fit.misfit <= bar)
   }
 
+  spec sorted = selected
+  prove every j, later in sorted {
+    every earlier in sorted[..j] {
+      if earlier.fit.misfit == later.fit.misfit { appears_before(candidates, earlier, later) }
+    }
+  }
+
   selected.truncate(count)
+  prove every other in candidates {
+    if other.is_allowed(max_scale) and not selected.has(other) {
+      any j in selected.size..sorted.size { identical(sorted[j], other) }
+    }
+  }
+
   Ranking { selected, refused: candidates.filter(candidate => not candidate.is_allowed(max_scale)) }
 }
