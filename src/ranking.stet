@@ -113,7 +113,10 @@ pub fn rank(candidates: [Candidate], max_scale: MaxScale, count: Size) -> Rankin
   )
 
   // An allowed candidate has no NaN, so `has` can find it.
-  prove every c in candidates { if c.is_allowed(max_scale) { c == c } }
+  prove every c in candidates {
+    if c.is_allowed(max_scale) { c == c }
+  }
+
   var selected = candidates.filter(candidate => candidate.is_allowed(max_scale))
   selected.sort_by(candidate => candidate.fit.misfit)
   prove every bar: F64 {
