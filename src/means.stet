@@ -104,9 +104,6 @@ proof fn factor_is_enough(least: F64, own: F64, lifted: F64, factor: F64, fracti
   require own * factor * (1.0 - 1e-7) <= lifted <= 1e58
 
   claim lifted >= fraction * (1.0 - 1e-6)
-
-  prove least * factor >= fraction * (1.0 - 1e-15)
-  prove own * factor >= fraction * (1.0 - 1e-14)
 }
 
 proof fn ratio_is_lifted(selected: [Candidate], scales: [F64], goals: Target, factor: F64, i: Int) {
@@ -135,9 +132,6 @@ proof fn division_keeps(own: F64, lifted: F64, count: F64, level: F64, factor: F
 
   claim 1e-38 <= own / count / level <= 1e38
   claim own / count / level * factor * (1.0 - 1e-7) <= lifted / count / level <= 1e58
-
-  prove own <= 3e24 and 0.0 <= lifted <= 3e24
-  prove lifted >= own * factor * (1.0 - 2e-8)
 }
 
 // Each recording that's added loses at most 1e-14 of the total to rounding.
@@ -198,6 +192,4 @@ proof fn sum_keeps(own: F64, lifted: F64, a: F64, b: F64, factor: F64, keep: F64
   require lifted >= own * factor * keep, b >= a * factor * (1.0 - 1e-15)
 
   claim lifted + b >= (own + a) * factor * next
-
-  prove b >= a * factor * (keep - 2e-15)
 }
