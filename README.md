@@ -9,6 +9,7 @@ take a station's two horizontal components together.
     tmp/spectra curves tmp/quakes/quake1.AT2 --ductility 4 --plot
     tmp/spectra curves tmp/quakes/quake1.AT2 -T 0.2 -T 1 --damping 0.02
     tmp/spectra rank tmp/quakes/* --target demo/target.txt --max-scale 3 --top 3
+    tmp/spectra rank tmp/quakes/* --target demo/target.txt --top 3 --at-least 0.9
 
     # Here two recordings stand in for a station's two components.
     tmp/spectra curves tmp/quakes/quake1.AT2 --with tmp/quakes/quake2.AT2 -T 0.2 -T 1
@@ -81,6 +82,26 @@ the target's periods that are too short for the recording.
 A name that's given more than once counts once, at its first place. Only names that are spelled alike
 are the same: a copy of `a.txt`, or `./a.txt`, is another recording.
 
+### A floor for the mean
+Each scale is fitted alone, so the selection's mean dips under the target. `--at-least FRACTION`, above 0
+and at most 2, multiplies every selected scale by one factor. It's the least that leaves the arithmetic
+mean of the scaled spectra nowhere under that fraction of the target, and is never under 1. Short periods
+count, and pairs go by the curve that's matched. The example at the top prints:
+
+    # allowed scale 0.25 to 4
+    # at least 0.9 of the target: met, scales times 1.08, lowest at 0.8 s
+    rank   scale  misfit  short_periods  recording
+       1  2.7664  0.2432              0  tmp/quakes/quake6.AT2
+    ...
+
+The period is where the mean is the smallest fraction of the target, and the first in the target if
+several tie. `scale` has the multiplied scales. The misfits, the order and the refused recordings' scales
+are still those of each one's own best fit.
+
+The line says `not met` if nothing is selected, or **if the factor would take a scale over
+`--max-scale`.** The ranking is then printed with its own scales, and the exit code is still 0. Raising
+`--max-scale` may meet the floor, but it may also select other recordings.
+
 ## Pairs
 `curves FIRST --with SECOND` gives curves that don't depend on how the sensor pointed. Each file loses
 its own offset, and then the shorter goes on with still ground. Their first samples are simultaneous,
@@ -120,6 +141,8 @@ takes 7 s and 650 MB, or with no damping 3 minutes and 1.6 GB.
 
 Pairs take as long with `rotd100`, or without `--top`. They're slower if few sways can be left out: that
 job takes 22 s with no damping, and 16 s if each pair's components are alike.
+
+`--at-least` adds little time, but keeps the curves: 16 MB more for those 10,000 without `--top`.
 
 Four shortcuts make that possible. Each leaves what it can't settle to exact code, so as to print
 just what the plain versions would.
@@ -167,6 +190,12 @@ a time, or for a pair src/plain_pair.stet, which also tries every angle at every
   are selected, and none has a higher misfit than it. For one that's outranked or refused by an
   estimate, that goes by the estimate's error bound. That bound, and working out a recording's scale
   and misfit, are only tested.
+- **The floor.** When it's met, every selected scale is multiplied by one factor of at least 1, and stays
+  within the allowed range. The mean at those scales is then at least 0.999999 of the floor at every
+  period. That last is proved for up to a million recordings, with peaks and target levels from 1e-12 to
+  1e9 g and a fraction of at least 1e-12. The factor is 1 or just what the lowest period needs, and that
+  period is the first of any that tie. It's `not met` only if nothing is selected, or that factor takes a
+  scale over the limit. That the curves in the mean are the ones that were matched is only tested.
 - **Repeated names.** The list of files to judge has every name that was given, and none twice. That
   each keeps its first place, and is then listed no more than once, is only tested.
 - **Order.** The best come first, and each that's listed as refused has a scale outside the allowed
