@@ -157,53 +157,55 @@ just what the plain versions would.
   with blank lines or comments below the top go to the slower, plain reader.
 
 ## What's proved
-The proofs go from a recording's samples to the numbers that are handed over for printing, and cover
-runs that finish. Printing rounds them to five digits. That src/main.stet gives each part the right
-file and options is only tested. "The plain version" is src/plain.stet, which shakes one building at
-a time, or for a pair src/plain_pair.stet, which also tries every angle at every sample.
-- **Peaks.** Each period gets the plain version's peak and sample for its own building, to the last
-  bit. That this is how a real spring and mass would move is only tested.
-- **Silence.** If a recording's samples are all equal, every peak, sample and drift is exactly zero,
-  with or without yielding.
+The proofs cover runs that finish, and end at the numbers that are handed over for printing. Converting
+those to meters and seconds, and rounding them to five digits, is only tested. So is that src/main.stet
+gives each part the right file and options, and passes on its answer.
+
+"The plain version" shakes one building at a time (src/plain.stet), and for a pair tries every angle at
+every sample (src/plain_pair.stet). **That it moves as a real spring and mass would is only tested.**
+- **Peaks.** Each period gets the plain version's peak and sample for its own building, to the last bit.
+- **Silence.** A recording is silent if its samples are all exactly equal. Every peak, sample and drift
+  is then exactly zero, with or without yielding. Two silent files give zero as a pair, too.
 - **Flags.** Every period of up to 9.999 time steps is flagged, and none of 10 or more. Just the
   flagged periods have no strength. `short_periods` counts them for each selected recording.
-- **Strengths.** The yielded sway, sample and drift are the plain version's for that building, with
-  that strength, on the whole recording, and the sway is within the chosen ductility. The quick search
-  is checked for that on every call, and the plain search takes over if it fails. That the strength is
-  no higher than it needs to be is only tested, except in the plain search: there, a spring that's
-  about 0.002% weaker yields too much, unless the strength is too near zero to lower. Nothing proves
-  that every stronger spring stays within the ductility too.
-- **Substeps.** Every unflagged period of up to 49.995 time steps uses them, and none of 50 or more.
-  For those, the plain version shakes the subdivided recording, which goes through every sample, and
-  the yielded sample is the nearest to its peak. That it's straight in between is only tested.
-- **Pairs.** Each period gets the plain version's peaks, angle and sample, to the last bit, and the
-  longer step's flag. RotD100 is never under RotD50, `psa1_g` or `psa2_g`. Those two are the components'
-  own peaks unless a sway overflows, and that none does is only tested. Two silent files give exactly
-  zero. Steps up to 0.1% apart make a pair, and none over 0.100001% do. The shorter file goes on with
-  still ground. That each angle has the right sine and cosine is only tested.
-- **Ranking pairs.** A pair with a silent component never has an allowed scale. The list of pairs to
-  judge has every name with the partner that it was given, and no name twice. That a good list is
-  accepted, that each pair keeps its first place and name, and that the chosen curve is the one that's
-  matched, is only tested. What's said of recordings under Selection and Order holds for pairs too.
-- **Selection.** Each selected recording was assessed exactly, and its scale is within the allowed
-  range. As many are judged as were given. If an allowed one is left out, as many as were asked for
-  are selected, and none has a higher misfit than it. For one that's outranked or refused by an
-  estimate, that goes by the estimate's error bound. That bound, and working out a recording's scale
-  and misfit, are only tested.
-- **The floor.** When it's met, every selected scale is multiplied by one factor of at least 1, and stays
-  within the allowed range. The mean at those scales is then at least 0.999999 of the floor at every
-  period. That last is proved for up to a million recordings, with peaks and target levels from 1e-12 to
-  1e9 g and a fraction of at least 1e-12. The factor is 1 or just what the lowest period needs, and that
-  period is the first of any that tie. It's `not met` only if nothing is selected, or that factor takes a
-  scale over the limit. That the curves in the mean are the ones that were matched is only tested.
-- **Repeated names.** The list of files to judge has every name that was given, and none twice. That
-  each keeps its first place, and is then listed no more than once, is only tested.
+- **Strengths.** With the strength that's found, the plain version stays within the chosen ductility, and
+  gives the reported sway, sample and drift. A real building may yield more (see Curves). The quick
+  search's ductility is checked on every call, and a slower, proved search takes over if it's too high.
+  That the quick search's strength is no higher than it needs to be is only tested. Nothing proves that
+  every stronger spring stays within the ductility too.
+- **Substeps.** The search uses them at every unflagged period of up to 49.995 time steps, and at none
+  of 50 or more. They go through every sample, and `yielded_sample` is the one nearest to the peak. That
+  they follow a straight line between samples is only tested.
+- **Making a pair.** Steps up to 0.1% apart make a pair, and none over 0.100001% do. The longer step
+  serves both and decides the flags, and the shorter file goes on with still ground.
+- **A pair's peaks.** Each period gets the plain version's peaks, angle and sample, to the last bit.
+  RotD100 is never under RotD50, `psa1_g` or `psa2_g`. Unless a sway overflows, those two are each
+  component's peak at the pair's step and length, which may differ from its `psa_g` alone. That no sway
+  overflows, and that each angle has the right sine and cosine, is only tested.
+- **Selection.** A recording or pair is only selected on its exact curve, and with a scale in the allowed
+  range. An allowed one is only left out if `--top` is filled by others that match at least as well.
+  Working out a scale and a misfit is only tested, and so is the error bound of an estimate that's used
+  to outrank or refuse a recording.
 - **Order.** The best come first, and each that's listed as refused has a scale outside the allowed
   range. That all of those are listed, and that ties keep the command line's order, is only tested.
-- **Reading.** Both readers give only samples of at most 1e9 g, and no NaN. Their last checks pass a
-  PEER file only with as many samples as its header was read to declare, and a column of times only if
-  it's even, to within the rounding that NOTES.md allows. Finding the numbers, the step and the units
-  in the text is only tested, and so is that a good file is accepted, and a cut one refused.
+- **Ranking pairs.** A pair with a silent component never has an allowed scale. That a good list of pairs
+  is accepted, and that the chosen RotD curve is the one that's matched, is only tested.
+- **Names.** The list to be ranked has every name that was given, and none twice. In pairs, each has the
+  partner that it was given. As many are judged as that list has. That each keeps its first place and
+  name, and is printed no more than once, is only tested.
+- **The floor.** When it's `met`, the mean at the lifted scales is at least 0.999999 of the floor at each
+  of the target's periods. That's proved for up to a million recordings, with peaks and target levels
+  from 1e-12 to 1e9 g and a fraction of at least 1e-12. That the curves in the mean are the ones that
+  were matched is only tested.
+- **The floor's factor.** Every selected scale is multiplied by the same factor, and stays in the allowed
+  range. The factor is just what's needed where the mean is the smallest fraction of the target, and never
+  under 1. That period is the one that's named, or the first of any that tie before rounding. The floor is
+  `not met` only if nothing is selected, or the factor would take a scale over the limit.
+- **Reading.** No sample that's read is over 1e9 g in size, or NaN. The check of a PEER file's count passes
+  only as many samples as were declared. The check of times passes only even ones, to within the rounding
+  that NOTES.md allows. The rest is only tested: that every file gets its check, that the right numbers,
+  step and units are found in the text, and that a good file is accepted and one that's cut inside a
+  number is refused.
 
 ## What's checked as it runs
 A building's coefficients have to be from -10 to 10, which the proof about silence relies on, and a
