@@ -142,6 +142,32 @@ test "a file that can't be used is named, and gives no curve" with scenarios {
   })
 }
 
+fn peer_wave(units: Str) -> Text {
+  "MADE-UP RECORD\nNowhere\n{units}\nNPTS= 15, DT= 0.01 SEC\n{wave}"
+}
+
+test "a PEER file in other units is refused, though a note is in g" with scenarios {
+  units = each("ACCELERATION IN M/S/S, PGA IN UNITS OF G", "ACCELERATION (M/S2), PGA IN G")
+  with_tool(() => {
+    write_file("si.AT2", peer_wave(units))
+    expect run_command(each("curves si.AT2 -T 1", "rank si.AT2 --target t.txt"))
+      == refused("si.AT2: line 3: expected accelerations IN UNITS OF G")
+  })
+}
+
+test "a PEER file in g is read, though a note is in other units" with scenarios {
+  with_tool(() => {
+    write_file("g.AT2", peer_wave("ACCELERATION IN G, PGV IN UNITS OF CM/S"))
+    expect run_command("curves g.AT2 -T 0.2 -T 1") == printed("""
+      # 15 samples, 0.01 s apart, damping 0.05
+      # offset removed 0 g, peak ground acceleration 0.75 g
+      period_s     psa_g   psv_m/s     sway_m  sample  time_s  flag
+           0.2   0.24203  0.075552  0.0024049      11    0.11  ok
+             1  0.012945  0.020205  0.0032157       6    0.06  ok
+      """)
+  })
+}
+
 test "columns that are cut inside their last number are refused by both commands" with scenarios {
   with_tool(() => {
     message = "cut.txt: line 4: the last number has no line break after it, so it may be cut short"
