@@ -140,13 +140,48 @@ fn peer_step(units: Str, sizes: Str) -> F64? {
   }
 }
 
+// Whether a PEER file with this third line is read. Both readers have to agree.
+fn is_read_with(units: Str) -> Bool {
+  text = "{peer_top}{units}\r\nNPTS= 3, DT= 5 SEC\r\n1 2 3\r\n"
+  is_read = peer_step(units, "NPTS= 3, DT= 5 SEC") is not none
+  expect (intake.read_text(text, Defaults {}, 65536) is not none) == is_read
+  is_read
+}
+
 test "a PEER file is read just if its unit is g, whatever else the line says" {
-  lead = each("ACCELERATION TIME SERIES IN UNITS OF", "Acceleration in", "ARRAY G, IN UNITS OF")
+  lead = each(
+    "ACCELERATION TIME SERIES IN UNITS OF",
+    "Acceleration in",
+    "  BASIN ARRAY G UNITS OF",
+    "ACCELERATION\tIN",
+  )
   unit = each("G", "g", "GAL", "CM/SEC", "0.001 G", "G/10", "G / 10", "G SEC", "PERCENT OF G", "")
   notes =
     each("", ".", "   ", ". FILTER POINTS: HP=0.1 Hz", ",  PGA= .316 G, PGV= 39.6", "  PGA IN G")
-  is_read = peer_step("{lead} {unit}{notes}", "NPTS= 3, DT= 5 SEC") is not none
-  expect is_read == (unit is "G" | "g")
+  expect is_read_with("{lead} {unit}{notes}") == (unit is "G" | "g")
+}
+
+test "no note changes whether a PEER file is in g" (picks: List<u8>) {
+  (own, is_g) = each(
+    ("ACCELERATION IN G", true),
+    ("ACCELERATION IN UNITS OF G", true),
+    ("UNITS OF G", true),
+    ("ACCELERATION IN M/S/S", false),
+    ("ACCELERATION IN UNITS OF GAL", false),
+    ("ACCELERATION (M/S2)", false),
+    ("ACCELERATION IN", false),
+    ("ACCELERATION IN UNITS OF", false),
+    ("ARRAY G", false),
+  )
+
+  phrases = ["IN G", "IN UNITS OF G", "UNITS OF G", "G", "IN UNITS OF CM/S", "PGA", ",", ".", ""]
+  notes = picks.map(pick => Text(phrases[pick % phrases.size])).join(" ")
+  expect is_read_with("{own}{each(",", ", ", ".", ". ", "  ")}{notes}") == is_g
+}
+
+test "only the first unit on a PEER file's line counts" {
+  first = each("IN M/S/S", "UNITS OF GAL", "IN UNITS OF GAL", "IN IN/S/S", "(IN M/S2)", "IN G")
+  expect not is_read_with("ACCELERATION {first} PGA {each("IN", "UNITS OF", "IN UNITS OF")} G")
 }
 
 test "a PEER file is read just if its step is in seconds" {
