@@ -32,6 +32,7 @@
     an odd number of names, a name that's paired with itself, or one that has two partners.
 13. When `--at-least` says `met`, the mean of the listed recordings, at the listed scales, is nowhere under
     that fraction of the target, apart from rounding.
+14. A PEER file whose own unit isn't g never gives a curve, whatever its notes say.
 
 ## Other rules
 - Buildings are at rest at the first sample, and stop at the last.
@@ -54,8 +55,9 @@
 - A period is too short under 10 samples a cycle. It's flagged at 9.999 steps or fewer, so that rounded
   times don't flag one of just 10. They still may in a file of under 5,000 samples, if they're rounded
   to a large part of a step.
-- A PEER file's line 3 has to say `UNITS OF G` or `IN G`. Notes may follow, after a comma, a period or
-  two spaces. If a word follows the step on line 4, it has to mean seconds, as `SEC` does.
+- A PEER file's line 3 is read as whole words, in either case, with spaces or tabs between them. A first
+  `IN` or `UNITS OF` in brackets is refused, even as `(IN G)`. If a word follows the step on line 4, it has
+  to mean seconds, as `SEC` does.
 - A PEER file has to hold as many samples as it declares.
 - If a file with nothing after its last number has another fault too, the message names that one.
 - To keep the arithmetic finite, periods and steps are from 1e-9 to 1e9 s, and accelerations,

@@ -24,6 +24,13 @@ acceleration and `--step SECONDS`. Text is in g, unless you give `--units mps2` 
 (cm/s²). A target has a period and a pseudo-acceleration in g on each line. Columns are separated by
 spaces or a comma, and `#` begins a comment. The recording's mean is removed as its offset.
 
+A PEER file has to be in g, and say so on line 3. Notes begin at that line's first comma, period, or two
+spaces between words, and never count. Before them, the first `IN`, `UNITS OF` or `IN UNITS OF` must be
+followed by just `G`. So `ACCELERATION IN G, PGV IN UNITS OF CM/S` is accepted, and
+`ACCELERATION (M/S2), PGA IN G` and `ARRAY G, IN UNITS OF G` are refused. **A line that wrongly says g can't
+be noticed.** Nor can a unit that's given some other way, if a note follows with no such break, as in
+`ACCELERATION (M/S2) PGA IN G`.
+
 A recording with nothing at all after its last number is refused, since that number may be cut short.
 A line break or a space is enough, or in columns a comment. A target needs none. **Columns that are cut
 at the end of a line can't be noticed,** and are read as a shorter recording.

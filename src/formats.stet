@@ -79,6 +79,7 @@ fn read_columns(text: [u8], defaults: Defaults) -> Recording {
 }
 
 const header_separators = ascii_set(" \t\r,=")
+const brackets = ascii_set("()[]")
 
 fn is_seconds(unit: Str) -> Bool {
   unit.upper_ascii().trim_chars(ascii_set("().")) is "S" | "SEC" | "SECS" | "SECOND" | "SECONDS"
@@ -100,13 +101,19 @@ fn read_count_and_step(line: [u8]) -> (Int, Seconds)? {
   (try count.to_int(), try Seconds.of(try step.trim_suffix("SEC").to_float()))
 }
 
-// Reads a PEER file's third line, such as "ACCELERATION TIME SERIES IN UNITS OF G". Notes may
-// follow the unit, after a comma, a period or a wide gap, and a G among those doesn't count.
+// Reads a PEER file's third line, such as "ACCELERATION TIME SERIES IN UNITS OF G". Notes begin at
+// its first comma, period or wide gap. Only the first unit that's named before them counts.
 fn is_in_g(line: [u8]) -> Bool {
-  upper = concat([" ", line.upper_ascii()])
-  rest = upper.cut_bytes(" UNITS OF ").1 else upper.cut_bytes(" IN ").1 else return false
-  unit = rest.trim().cut(',').0.cut_bytes(". ").0.cut_bytes("  ").0.trim()
-  unit == "G" or unit == "G."
+  upper = line.utf8_lossy().upper_ascii()
+  words = upper.trim().cut(',').0.cut('.').0.cut_text("  ").0.words().list()
+  for at, word in words {
+    name = word.trim_chars(brackets)
+    if name == "IN" or (name == "UNITS" and words.get(at + 1) == "OF") {
+      return words[at..] is ["IN", "G"] | ["UNITS", "OF", "G"] | ["IN", "UNITS", "OF", "G"]
+    }
+  }
+
+  false
 }
 
 // `lines` has at least the first four of a file, if it has that many.
