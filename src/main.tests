@@ -481,6 +481,42 @@ test "--pairs ranks each pair once, and refuses one with a dead channel" with sc
   })
 }
 
+test "a pair with a nearly silent component is refused, whatever scale it needs" with scenarios {
+  with_pairs(() => {
+    flicker = "0.1\n0.100001\n0.1\n0.1\n0.100001\n0.100001\n0.1\n0.100001\n"
+    for (name, samples) in [
+      ("a", wave),
+      ("flicker", flicker),
+      ("b", swell),
+      ("faint", "0 0.0076 0.0038 0 -0.0038 0.0038 -0.0076 -0.0076 0 0.0038 0 0 "),
+      ("fainter", "0.2 0.2074 0.2037 0.2 0.1963 0.2037 0.1926 0.1926 0.2 0.2037 0.2 0.2 "),
+      ("b2", swell),
+      ("c", ripple),
+      (
+        "small",
+        "0 0.0025 0.005 0.0025 0 -0.005 -0.0075 -0.0025 0 0.0025 0.005 0.0025 -0.0025 -0.0025 0 ",
+      ),
+      ("flicker2", flicker),
+    ] {
+      write_file(name, samples.replace(" ", "\n"))
+    }
+
+    expect rank_pairs("a flicker b faint fainter b2 c dead small flicker2 --max-scale 5")
+      == printed("""
+        # allowed scale 0.2 to 5
+        rank   scale  misfit  short_periods  recording
+           1  4.4216  0.8979              1  b + faint
+        # refused: a + flicker has a nearly silent component
+        # refused: fainter + b2 has a nearly silent component
+        # refused: c + dead has a silent component
+        # refused: small + flicker2 has a nearly silent component
+        """)
+
+    curves = run_command("curves a --with flicker --step 0.01 -T 0.2")
+    expect curves.exit_code == 0 and curves.stdout.lines()[4].contains(" 0.24203 ")
+  })
+}
+
 test "pairs can be matched by RotD100, with a limit on scaling and on how many" with scenarios {
   with_pairs(() => {
     expect rank_pairs("b2 b1 weak1 weak2 a1 a2 --top 1 --max-scale 2", "rotd100") == printed("""
