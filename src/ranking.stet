@@ -46,6 +46,11 @@ pub fn assess_pair(
     every max_scale: MaxScale { not result.is_allowed(max_scale) }
   }
 
+  claim if pair.first.dwarfs(pair.second, 100.000_001)
+      or pair.second.dwarfs(pair.first, 100.000_001) {
+    every max_scale: MaxScale { not result.is_allowed(max_scale) }
+  }
+
   short_periods = goals.count(goal => pair.first.is_too_short(goal.period))
   if pair.has_silent_component() { return Candidate { name, fit: target.silent, short_periods } }
 

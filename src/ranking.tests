@@ -1,4 +1,5 @@
-import ./helpers { is_within, paired, quake }
+import sim
+import ./helpers { any_ground, is_within, paired, quake }
 import ./quantities { Seconds }
 import ./target { Goal, Misfit }
 
@@ -58,4 +59,21 @@ test "a candidate has the curve that was matched, in the target's order, short p
     == points.map(point => Peak(point.peaks.rotd50))
   expect assess_pair("b", both, :rotd100, goals, 0.02).peaks
     == points.map(point => Peak(point.peaks.rotd100))
+}
+
+// Returns shaking of any kind around `offset`, whose peak is `peak` without that.
+fn with_peak(seed: Int, peak: F64, offset: F64) -> List<F64> {
+  ground = Recording(0.01, any_ground(seed, 80) + [1e-80]).ground
+  largest = ground.map(a => a.abs()).max() else panic("there are samples")
+  ground.map(a => a / largest * peak + offset)
+}
+
+test "a pair can be selected just if each peak is at least a hundredth of the other" (seed: u8) {
+  (peak, part) = (sim.one_of([1e-3, 0.3, 2.0]), each(1e-7, 0.0099999, 0.01, 0.0100001, 1.0))
+  strong = with_peak(seed, peak, sim.one_of([0.0, 0.1, -1.0]))
+  weak = with_peak(Int(seed) + 1, part * peak, sim.one_of([0.0, 0.1, -1.0]))
+  both = if each(true, false) { paired(strong, weak) } else { paired(weak, strong) }
+  goals = [Goal { period: 0.2, level: 0.5 }]
+  found = assess_pair("a", both, sim.one_of(Measure.all), goals, 0.05)
+  expect rank([found], 1e9, 1).selected.size == if part < 0.01 { 0 } else { 1 }
 }

@@ -11,6 +11,13 @@ pub spec fn Recording.is_silent(self) -> Bool {
   every a in @ground { a == 0.0 }
 }
 
+// One of its samples is over `times` as large as any of the other's.
+pub spec fn Recording.dwarfs(self, other: Recording, times: F64) -> Bool {
+  any a in @ground {
+    every b in other.ground { a.abs() > times * b.abs() }
+  }
+}
+
 // The offset is the mean of the samples.
 pub fn Recording.new(step: Seconds, take samples: List<F64>) -> Recording {
   require samples.size > 0
