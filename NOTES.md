@@ -27,7 +27,7 @@
 9. RotD100 is never under RotD50, or under either component's peak.
 10. A pair's peaks, angle and sample match a plain version that shakes one building at a time and tries
     every angle at every sample. Two silent files give exactly zero, whatever their offsets and lengths.
-11. A pair with a silent file is never selected.
+11. A pair with a silent or nearly silent component is never selected.
 12. A pair whose steps are more than 0.1% apart never gives a curve. Nor is there a ranking of pairs from
     an odd number of names, a name that's paired with itself, or one that has two partners.
 13. When `--at-least` says `met`, the mean of the listed recordings, at the listed scales, is nowhere under
@@ -68,7 +68,10 @@
   that was added. So they may differ from `psa_g` for a file alone.
 - `curves` takes a file `--with` itself. Only `rank` refuses that.
 - `rank` checks how the names are paired before it reads any file.
-- A pair is also refused as having a silent component if it's so faint that a peak underflows to 0.
+- A pair's peak ground accelerations may be exactly 100 times apart. To allow for rounding, the limit on
+  their ratio is 100.0000001.
+- A pair that's within that limit is refused as having a silent component if it's so faint that a peak
+  underflows to 0.
 - In a plot of a pair, both marks of a period that's too short are `?`.
 - `--at-least` changes only the selected scales, never which recordings are selected or their order.
 - Its lowest period, and whether a lifted scale is allowed, go by the unrounded numbers. So periods that

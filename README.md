@@ -128,9 +128,15 @@ The same elastic building sways by x under the first file and y under the second
 `--plot` draws both RotD curves. A pair has no `--ductility`.
 
 `rank --pairs rotd50` or `--pairs rotd100` takes the files two at a time, and matches that curve. A pair
-has one scale and one place. If it's given again, in either order, it counts once. One with a silent file
-is refused. A missing file would shift every later pair, so the run stops for an odd number of names, a
-name that's paired with itself, or one that has two partners.
+has one scale and one place. If it's given again, in either order, it counts once. A missing file would
+shift every later pair, so the run stops for an odd number of names, a name that's paired with itself, or
+one that has two partners.
+
+A pair with a dead channel is listed as refused, whatever scale it needs, though `curves` prints it. It
+`has a silent component` if one file's samples are all equal. It `has a nearly silent component` if one
+file's peak ground acceleration, without its offset, is under a hundredth of the other's. **A dead channel
+can't be noticed if its noise, a drift or a single spike reaches that hundredth,** or if it died partway.
+Two channels that flicker alike, or a file that's ranked alone, are only refused for the scale they need.
 
 ## Speed
 Buildings run in SIMD lanes of 64-bit floats, on all cores. `demo/make_load.py` writes some heavy jobs,

@@ -1,5 +1,6 @@
 // A station's two horizontal components, taken together.
 import ./recording { Recording }
+import ./rows
 
 // Both have the same step and as many samples. `own_sizes` is how many each had by itself.
 pub type Pair {
@@ -42,4 +43,22 @@ pub fn Pair.has_silent_component(self) -> Bool {
   claim result == (@first.is_silent() or @second.is_silent())
 
   @first.ground.all(a => a == 0.0) or @second.ground.all(a => a == 0.0)
+}
+
+// Peaks may be 100 times apart. This is a little more, so that rounding doesn't refuse just that.
+const most_peak_ratio = 100.000_000_1
+
+// A dead channel may flicker, so this goes by the two peak ground accelerations.
+fn is_nearly_silent(own: Recording, partner: Recording) -> Bool {
+  claim if partner.dwarfs(own, 100.000_001) { result }
+  claim if result { partner.dwarfs(own, 100.0) }
+
+  peak = rows.peak(own.ground)
+  prove 100.0 * peak <= most_peak_ratio * peak <= 100.000_001 * peak
+  prove every a in own.ground { not (100.0 * a.abs() > 100.0 * peak) }
+  rows.peak(partner.ground) > most_peak_ratio * peak
+}
+
+pub fn Pair.has_nearly_silent_component(self) -> Bool {
+  is_nearly_silent(@first, @second) or is_nearly_silent(@second, @first)
 }

@@ -13,7 +13,13 @@ pub type Peak = F64 where it >= 0.0
 
 // `short_periods` counts the target's periods that are too short for the recording. `peaks` has
 // the curve that was matched, unscaled and in the target's order, or nothing if it wasn't kept.
-pub data Candidate { name: Text, fit: Fit, short_periods: Int, peaks: List<Peak> = [] }
+pub data Candidate {
+  name: Text,
+  fit: Fit,
+  short_periods: Int,
+  peaks: List<Peak> = [],
+  is_nearly_silent: Bool = false,  // One of a pair's components is, so it has a silent one's fit.
+}
 
 // `selected` has the best match first, and `refused` has those that need too much scaling.
 pub data Ranking { selected: List<Candidate>, refused: List<Candidate> }
@@ -51,8 +57,17 @@ pub fn assess_pair(
     every max_scale: MaxScale { not result.is_allowed(max_scale) }
   }
 
+  // No pair is called nearly silent unless it is, and one with a silent file is called that.
+  claim if result.is_nearly_silent {
+    (pair.first.dwarfs(pair.second, 100.0) or pair.second.dwarfs(pair.first, 100.0))
+      and not (pair.first.is_silent() or pair.second.is_silent())
+  }
+
   short_periods = goals.count(goal => pair.first.is_too_short(goal.period))
   if pair.has_silent_component() { return Candidate { name, fit: target.silent, short_periods } }
+  if pair.has_nearly_silent_component() {
+    return Candidate { name, fit: target.silent, short_periods, is_nearly_silent: true }
+  }
 
   points = pair_spectrum.points(pair, goals.map(goal => goal.period), damping)
   peaks = points.map(point => point.peaks.peak(measure))

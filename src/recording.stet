@@ -14,7 +14,7 @@ pub spec fn Recording.is_silent(self) -> Bool {
 // One of its samples is over `times` as large as any of the other's.
 pub spec fn Recording.dwarfs(self, other: Recording, times: F64) -> Bool {
   any a in @ground {
-    every b in other.ground { a.abs() > times * b.abs() }
+    a.abs() > 0.0 and every b in other.ground { not (times * b.abs() >= a.abs()) }
   }
 }
 

@@ -150,7 +150,9 @@ pub fn ranked(
   if floor is some(asked) { text.add(floor_note(asked)) }
   text.add(aligned(rows))
   for refused in ranking.refused {
-    reason = if refused.fit == target.silent {
+    reason = if refused.is_nearly_silent {
+      "has a nearly silent component"
+    } else if refused.fit == target.silent {
       if are_pairs { "has a silent component" } else { "is silent" }
     } else {
       "needs a scale of {number(refused.fit.scale)}"

@@ -55,16 +55,26 @@ pub inline fn mask(test: fn(Int) -> Bool) -> u8 {
   bits
 }
 
+spec fn is_reached(size: F64, values: [F64]) -> Bool {
+  size == 0.0 or any value in values { size == value.abs() }
+}
+
 // Returns the largest distance from zero in `values`, or 0 if there are none.
 pub simd fn peak(values: [F64]) -> F64 {
+  claim is_reached(result, values) and every value in values { not (value.abs() > result) }
+
   var peaks = [0.0; 4 * width], at: Size = 0
   while at + peaks.size <= values.size {
-    for k in 0..peaks.size { peaks[k] = larger(peaks[k], values[at + k].abs()) }
+    invariant at % peaks.size == 0 and at <= values.size
+    invariant every size in peaks { is_reached(size, values) }
+    invariant every i in 0..at { not (values[i].abs() > peaks[i % peaks.size]) }
+
+    for k in 0..peaks.size { peaks[k] = larger(values[at + k].abs(), peaks[k]) }
     at += peaks.size
   }
 
   var peak = 0.0
-  for value in peaks { peak = larger(peak, value) }
-  for value in values[at..] { peak = larger(peak, value.abs()) }
+  for value in peaks { peak = larger(value, peak) }
+  for value in values[at..] { peak = larger(value.abs(), peak) }
   peak
 }
