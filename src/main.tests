@@ -307,6 +307,15 @@ test "a pair that can't be used gives no curve" with scenarios {
   })
 }
 
+test "files that start at different times give no curve, even if one is silent" with scenarios {
+  with_tool(() => {
+    write_file("n.txt", timed(each(wave[..], "0.1\n0.1\n"), 0.01))
+    write_file("e.txt", timed(swell, 0.01, 0.006))
+    expect run_command("curves n.txt --with e.txt -T 1")
+      == refused("n.txt and e.txt start at different times, 0.006 s apart")
+  })
+}
+
 test "--plot draws a pair's curves, even if it's silent" with scenarios {
   with_tool(() => {
     drawn = run_command("curves push --with silent --step 0.01 -T 1 --plot").stdout
@@ -554,6 +563,24 @@ test "a file or a pair that can't be used stops a ranking of pairs" with scenari
     expect rank_pairs("a1 a2 dead coarse")
       == refused("dead and coarse have time steps that are more than 0.1% apart: 0.01 and 0.1 s")
     expect rank_pairs("a1 a2", "rotd0").exit_code == 2
+  })
+}
+
+test "a pair is ranked if its files start together, and otherwise stops the run" with scenarios {
+  with_pairs(() => {
+    write_file("a1", timed(wave, 0.01, 100.0))
+    write_file("a2", timed(swell, 0.01, 100.004))
+    write_file("b1", timed(swell, 0.01, 7.0))
+    expect rank_pairs("a1 a2 b1 b2 --max-scale 5") == printed("""
+      # allowed scale 0.2 to 5
+      rank   scale  misfit  short_periods  recording
+         1   2.585  0.6619              1  b1 + b2
+         2  2.2433  0.7637              1  a1 + a2
+      """)
+
+    write_file("b2", timed(ripple, 0.01, 5.0))
+    expect rank_pairs("a1 a2 b1 b2 --max-scale 5")
+      == refused("b1 and b2 start at different times, 2 s apart")
   })
 }
 
