@@ -57,10 +57,11 @@ fn even_step(rows: [Row]) -> Seconds {
 
 // Reads a column of accelerations, which may have a column of times before it.
 fn read_columns(text: [u8], defaults: Defaults) -> Recording {
-  // It has a sample for each row, and any times are evenly spaced.
+  // It has a sample for each row, and any times are evenly spaced. It starts at the first of them.
   claim if succeeds and columns.read_rows(text) returns found {
     result.ground.size == found.size >= 2
       and (found[0].second is none or has_even_times(found, result.step))
+      and identical(result.start, found[0].second.map(_ => found[0].first))
   }
 
   rows = columns.read_rows(text)
@@ -75,6 +76,7 @@ fn read_columns(text: [u8], defaults: Defaults) -> Recording {
   Recording(
     step,
     rows.map(row => acceleration(row.second else row.first, defaults.units, row.line)),
+    if rows[0].second is none { none } else { rows[0].first },
   )
 }
 

@@ -6,9 +6,9 @@ test "one column takes its step from the defaults" {
   expect read_recording("1\n2\n6\n", Defaults { step: 0.02 }) == Recording(0.02, [1.0, 2.0, 6.0])
 }
 
-test "a column of times gives the step, wherever it starts" {
+test "a column of times gives the step and the start" {
   expect read_recording("5 1\n5.5 2\n6 6\n", Defaults { step: 0.02 })
-    == Recording(0.5, [1.0, 2.0, 6.0])
+    == Recording(0.5, [1.0, 2.0, 6.0], start: 5.0)
 }
 
 test "other units are converted to g" {

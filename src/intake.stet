@@ -9,7 +9,7 @@ import ./rows
 import ./words { Shape, lead, trail }
 
 // A recording whose offset hasn't been removed.
-pub data Samples { step: Seconds, values: List<F64> }
+pub data Samples { step: Seconds, values: List<F64>, start: F64? = none }
 
 pub spec fn Samples.are_valid(self) -> Bool { @values.size >= 2 and are_accelerations(@values) }
 
@@ -116,11 +116,12 @@ fn finish(form: Form, take numbers: List<F64>, defaults: Defaults) -> Samples? {
     found.are_valid() and match form {
       :peer(count, step) => found.values.size == count and found.step == step
       :one_column => found.step == defaults.step
-      :two_columns => has_even_times(numbers, found.step)
+      :two_columns =>
+        has_even_times(numbers, found.step) and identical(found.start, some(numbers[0]))
     }
   }
 
-  var samples = numbers
+  var samples = numbers, start: F64? = none
   step = match form {
     :peer(count, step) => if samples.size == count { step } else { return none }
     :one_column => try defaults.step
@@ -128,6 +129,7 @@ fn finish(form: Form, take numbers: List<F64>, defaults: Defaults) -> Samples? {
       if samples.size < 4 { return none }
 
       step = try even_step(samples)
+      start = samples[0]
       for i in 0..samples.size / 2 { samples[i] = samples[2 * i + 1] }
       samples.truncate(samples.size / 2)
       step
@@ -140,7 +142,7 @@ fn finish(form: Form, take numbers: List<F64>, defaults: Defaults) -> Samples? {
   }
 
   if samples.size < 2 or not are_in_range(samples) { return none }
-  Samples { step, values: samples }
+  Samples { step, values: samples, start }
 }
 
 // Returns the samples that `formats.read_recording` finds in a file of `size` bytes, or else none.
@@ -214,5 +216,5 @@ pub fn read_text(text: [u8], defaults: Defaults, piece: Size) -> Recording? {
     into.size
   }, piece)
 
-  Recording(samples.step, take samples.values)
+  Recording(samples.step, take samples.values, samples.start)
 }

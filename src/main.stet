@@ -100,7 +100,7 @@ fn Options.read_quickly(self, file: cli.File, edit buffer: List<u8>) -> intake.S
 
 fn Options.read_recording(self, file: cli.File, edit buffer: List<u8>) -> Recording {
   if take @read_quickly(file, edit buffer) is some(samples) {
-    return Recording(samples.step, take samples.values)
+    return Recording(samples.step, take samples.values, samples.start)
   }
 
   read_file(file, text => formats.read_recording(text, @defaults()))

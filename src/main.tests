@@ -1,4 +1,5 @@
 // These tests run the real main on a simulated machine.
+import sim
 import server/scenarios { CommandResult, run_command, start_command, write_file }
 import ./helpers { is_within }
 
@@ -313,6 +314,48 @@ test "files that start at different times give no curve, even if one is silent" 
     write_file("e.txt", timed(swell, 0.01, 0.006))
     expect run_command("curves n.txt --with e.txt -T 1")
       == refused("n.txt and e.txt start at different times, 0.006 s apart")
+  })
+}
+
+test "a pair gives a curve just if its times start within half of the longer step" (seed: u16)
+    with scenarios {
+  // In microseconds. Half of the longer step is 5,000 or 5,004.
+  (step, longer) = (10_000, sim.one_of([10_000, 10_008]))
+  gap = each(0, longer / 2, longer / 2 + 2, longer, 2_000_000, Int(seed))
+  start = sim.one_of([0.0, -30.0, 100.0, 86400.0, 1.7e9]) + F64(seed) * 1e-3
+  later = start + sim.one_of([1e-6, -1e-6]) * F64(gap)
+
+  // A comment among the samples leaves a file to the plain reader.
+  early = timed(wave, F64(step) * 1e-6, start)
+  late = timed(swell, F64(longer) * 1e-6, later).replace("\n", sim.one_of(["\n", " #\n"]))
+  (first, second) = sim.one_of([("early", "late"), ("late", "early")])
+  command = sim.one_of([
+    "curves {first} --with {second} -T 1",
+    "rank {first} {second} --pairs rotd50 --target t.txt",
+  ])
+
+  with_tool(() => {
+    write_file("early", early)
+    write_file("late", late)
+    result = run_command(command)
+    if 2 * gap <= longer {
+      expect result.exit_code == 0
+    } else {
+      expect result.exit_code == 2 and result.stdout == ""
+      expect result.stderr.contains("{first} and {second} start at different times")
+    }
+  })
+}
+
+test "a file with no times starts with its partner" with scenarios {
+  with_tool(() => {
+    write_file("n", each(Text(wave), peer_wave("IN G")))
+    write_file("e", swell)
+    command = "curves {each("n --with e", "e --with n")} --step 0.01 -T 0.2"
+    expected = run_command(command)
+    expect expected.exit_code == 0
+    write_file("e", timed(swell, 0.01, 64.0))
+    expect run_command(command) == expected
   })
 }
 

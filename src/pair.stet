@@ -9,6 +9,14 @@ pub type Pair {
   pub readonly own_sizes: (Size, Size),
 }
   claim identical(@first.step, @second.step) and @first.ground.size == @second.ground.size
+  claim not start_apart(@first, @second)
+
+// Both give times, and their first are over half of the longer step apart, by more than rounding.
+spec fn start_apart(a: Recording, b: Recording) -> Bool {
+  a.start is some(x)
+    and b.start is some(y)
+    and (x - y).abs() > 0.500_001 * max(a.step, b.step) + 1e-15 * max(x.abs(), y.abs())
+}
 
 // The steps may be 0.1% apart. This is a little more, so that rounding doesn't refuse just that.
 const most_step_ratio = 1.001_000_001

@@ -5,6 +5,7 @@ pub type Recording {
   pub readonly step: Step,
   pub readonly ground: List<F64>,
   pub readonly offset: F64,
+  pub readonly start: F64?,  // The time of the first sample, if the file gives times.
 }
 
 pub spec fn Recording.is_silent(self) -> Bool {
@@ -19,10 +20,11 @@ pub spec fn Recording.dwarfs(self, other: Recording, times: F64) -> Bool {
 }
 
 // The offset is the mean of the samples.
-pub fn Recording.new(step: Seconds, take samples: List<F64>) -> Recording {
+pub fn Recording.new(step: Seconds, take samples: List<F64>, start: F64? = none) -> Recording {
   require samples.size > 0
   proved require are_accelerations(samples)
   claim identical(result.step, step) and result.ground.size == samples.size
+  claim identical(result.start, start)
 
   // A silent recording becomes exactly zero, whatever its offset.
   claim if samples.all(sample => sample == samples[0]) { result.is_silent() }
@@ -41,12 +43,13 @@ pub fn Recording.new(step: Seconds, take samples: List<F64>) -> Recording {
   var ground = samples
   for i in 0..ground.size { ground[i] = ground[i] - first - mean }
 
-  Recording { step, ground, offset: first + mean }
+  Recording { step, ground, offset: first + mean, start }
 }
 
 pub spec fn Recording.continues(self, own: Recording, size: Int) -> Bool {
   @ground.size == size >= own.ground.size
     and identical(@offset, own.offset)
+    and identical(@start, own.start)
     and every i, a in @ground {
       identical(a, if i < own.ground.size { own.ground[i] } else { 0.0 })
     }
@@ -102,7 +105,7 @@ pub fn Recording.subdivided(self) -> Recording {
     before + (@ground[sample + 1] - before) * F64(part) / F64(substeps)
   })
 
-  Recording { step: @step / F64(substeps), ground, offset: @offset }
+  Recording { step: @step / F64(substeps), ground, offset: @offset, start: @start }
 }
 
 // Returns the recording's sample that's nearest to one of the subdivided recording's.
