@@ -28,8 +28,9 @@
 10. A pair's peaks, angle and sample match a plain version that shakes one building at a time and tries
     every angle at every sample. Two silent files give exactly zero, whatever their offsets and lengths.
 11. A pair with a silent or nearly silent component is never selected.
-12. A pair whose steps are more than 0.1% apart never gives a curve. Nor is there a ranking of pairs from
-    an odd number of names, a name that's paired with itself, or one that has two partners.
+12. A pair whose steps are more than 0.1% apart, or whose start times disagree, never gives a curve. Nor is
+    there a ranking of pairs from an odd number of names, a name that's paired with itself, or one that has
+    two partners.
 13. When `--at-least` says `met`, the mean of the listed recordings, at the listed scales, is nowhere under
     that fraction of the target, apart from rounding.
 14. A PEER file whose own unit isn't g never gives a curve, whatever its notes say.
@@ -64,6 +65,9 @@
   ductilities and `--max-scale` are at most 1e9. So a target can't have a period of 0.
 - A pair's steps may be exactly 0.1% apart, as 0.01 and 0.01001 are. To allow for rounding, the limit on
   their ratio is 1.001000001. A pair that's over it stops `rank` even if one of its files is silent.
+- A pair's first times may be exactly half of the longer step apart. To allow for rounding, they may
+  be further by 1e-9 of that step, or by 3.4e-16 of the larger time, which is 0.6 µs if it counts from 1970.
+  If both the starts and the steps disagree, the message is about the starts.
 - `psa1_g` and `psa2_g` are for the files as the pair has them, with the longer step and any still ground
   that was added. So they may differ from `psa_g` for a file alone.
 - `curves` takes a file `--with` itself. Only `rank` refuses that.

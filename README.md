@@ -111,8 +111,13 @@ The line says `not met` if nothing is selected, or **if the factor would take a 
 
 ## Pairs
 `curves FIRST --with SECOND` gives curves that don't depend on how the sensor pointed. Each file loses
-its own offset, and then the shorter goes on with still ground. Their first samples are simultaneous,
-whatever times they give. Their steps may be up to 0.1% apart, and the longer serves both.
+its own offset, and then the shorter goes on with still ground. Their steps may be up to 0.1% apart, and
+the longer serves both.
+
+If both files give times, and their first times are more than half of the longer step apart, both commands
+stop with exit code 2, even if one file is silent. In any other pair, the first samples are taken as
+simultaneous. **So a late start can't be noticed in a PEER file, in one with no times or a partner that has
+none, or if each file's times count from its own first sample.**
 
 The same elastic building sways by x under the first file and y under the second. Each whole angle from
 0 to 179 degrees has a peak size of x·cos(angle) + y·sin(angle), as a pseudo-acceleration.

@@ -43,7 +43,9 @@ pub fn any_ground(seed: Int, most: Size) -> List<F64> {
 
 // Returns the pair of two components that have 0.01 s between samples.
 pub fn paired(first: [F64], second: [F64]) -> Pair {
-  Pair.of(Recording(0.01, first), Recording(0.01, second)) else panic("the steps are the same")
+  Pair.of(Recording(0.01, first), Recording(0.01, second)) catch _ {
+    panic("the steps are the same")
+  }
 }
 
 // Returns a building whose stretch is exactly the load.

@@ -109,10 +109,14 @@ fn Options.read_recording(self, file: cli.File, edit buffer: List<u8>) -> Record
 fn Options.read_pair(self, first: cli.File, second: cli.File, edit buffer: List<u8>) -> Pair {
   a = @read_recording(first, edit buffer)
   b = @read_recording(second, edit buffer)
-  (a_step, b_step) = (a.step, b.step)
-  Pair.of(a, b) else fail BadInput {
-    message: "{first.text()} and {second.text()} have time steps that are more than 0.1% apart: "
-      + "{report.number(a_step)} and {report.number(b_step)} s",
+  Pair.of(a, b) catch e {
+    problem = match e {
+      :starts(gap) => "start at different times, {report.number(gap)} s apart"
+      :steps(a_step, b_step) => "have time steps that are more than 0.1% apart: "
+        + "{report.number(a_step)} and {report.number(b_step)} s"
+    }
+
+    fail BadInput { message: "{first.text()} and {second.text()} {problem}" }
   }
 }
 

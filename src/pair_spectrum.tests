@@ -26,7 +26,6 @@ test "two silent files give exactly zero" (
 test "every input in range gives finite peaks" {
   (step, period) = (each(1e-9, 0.01, 1e9), each(1e-9, 0.02, 1e9))
   pair = Pair.of(Recording(step, [1e9, -1e9, 1e9, 0.0, -1e9]), Recording(step, [-1e9, 1e9]))
-    else panic("the steps are the same")
   peaks = points(pair, [period], each(0.0, 1.0 - F64.epsilon()))[0].peaks
   expect 0.0 < peaks.rotd50 <= peaks.rotd100 < 1e11
 }
