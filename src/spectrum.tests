@@ -114,10 +114,11 @@ fn true_motion(ground: [F64], per_cycle: F64, damping: F64, strength: F64) -> (L
   (peaks, sway - force)
 }
 
-test "under 50 samples a cycle, a design is what the building really does" (seed: u8) {
+test "under 100 samples a cycle, a design is what the building really does" (seed: u8) {
   ground = any_ground(seed, sim.one_of([4, 12, 100]))
   shaking = recorded(ground)
-  per_cycle = 10.0 * 4.999.pow(F64(Sim.below(21)) / 20.0)
+  (fewest, span) = each((10.0, 4.999), (50.0, 1.9997))
+  per_cycle = fewest * span.pow(F64(Sim.below(21)) / 20.0)
   damping = Damping(sim.one_of([0.0, 0.05, 0.9]))
   ductility = Ductility(sim.one_of([1.0, 1.5, 4.0, 8.0]))
 

@@ -17,7 +17,9 @@ LIMITS = {
     10: (-0.21, 0.2, 0.03),
     20: (-0.07, 0.06, 0.01),
     49: (-0.04, 0.04, 0.003),
-    50: (-1.6, 2, 0.12),
+    50: (-0.04, 0.04, 0.003),
+    99: (-0.04, 0.04, 0.003),
+    100: (-2, 2, 0.12),
     200: (-0.2, 0.3, 0.01),
 }
 
@@ -38,7 +40,7 @@ def ductility_of(ground, samples_per_cycle, damping, strength):
     parts = math.ceil(1000 / samples_per_cycle)
     dt = 2 * math.pi / samples_per_cycle / parts
     drag = damping * dt
-    counts_between_samples = samples_per_cycle < 50
+    counts_between_samples = samples_per_cycle < 100
     sway, previous, force, peak = 0, -ground[0] * dt * dt / 2, 0, 0
     for before, after in zip(ground, ground[1:]):
         for part in range(parts):
