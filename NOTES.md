@@ -37,7 +37,7 @@
 
 ## Other rules
 - Buildings are at rest at the first sample, and stop at the last.
-- Sway between samples counts for a yielding building at 49.995 steps a cycle or fewer. That's 50, with
+- Sway between samples counts for a yielding building at 99.99 steps a cycle or fewer. That's 100, with
   the same allowance for rounded times as the flag has. Every other peak is taken only at samples.
 - Where several strengths give the ductility, the search takes the greatest. It comes down from the
   elastic strength in steps of 1%, so it can miss a failing range that's narrower than that.

@@ -56,7 +56,7 @@ that holds its peak sway to N times the sway at which it yields. A flagged perio
 | `yielded_sway_m`, `yielded_sample` | The peak sway with that strength, and when it first occurs |
 | `drift_m` | The permanent sway that's left when the recording ends |
 
-Under 50 samples a cycle, the search cuts each step into 11 substeps, with the ground's acceleration as
+Under 100 samples a cycle, the search cuts each step into 11 substeps, with the ground's acceleration as
 a straight line between samples. Sway between samples then counts toward the ductility and
 `yielded_sway_m`, so `reduction` may be under 1. `yielded_sample` is the sample nearest to that peak.
 
@@ -191,8 +191,8 @@ every sample (src/plain_pair.stet). **That it moves as a real spring and mass wo
   search's ductility is checked on every call, and a slower, proved search takes over if it's too high.
   That the quick search's strength is no higher than it needs to be is only tested. Nothing proves that
   every stronger spring stays within the ductility too.
-- **Substeps.** The search uses them at every unflagged period of up to 49.995 time steps, and at none
-  of 50 or more. They go through every sample, and `yielded_sample` is the one nearest to the peak. That
+- **Substeps.** The search uses them at every unflagged period of up to 99.99 time steps, and at none
+  of 100 or more. They go through every sample, and `yielded_sample` is the one nearest to the peak. That
   they follow a straight line between samples is only tested.
 - **Making a pair.** Steps up to 0.1% apart make a pair, and none over 0.100001% do. The longer step
   serves both and decides the flags, and the shorter file goes on with still ground.

@@ -64,7 +64,7 @@ test "a ductility adds the strength, and what the building does with it" with sc
       # 102 samples, 0.01 s apart, damping 0.05
       # offset removed 0 g, peak ground acceleration 0.5 g
       period_s   psa_g  psv_m/s     sway_m  sample  time_s  strength_g  reduction  yielded_sway_m  yielded_sample   drift_m  flag
-           0.5  1.0425  0.81357   0.064741      76    0.76     0.65167     1.5998          0.1214             100  0.080935  ok
+           0.5  1.0425  0.81357   0.064741      76    0.76     0.65155        1.6         0.12138             100  0.080922  ok
           0.05  1.2835  0.10017  0.0007971      53    0.53           -          -               -               -         -  short
       """)
     expect run_command("curves silent -T 1 --ductility 3") == printed("""
@@ -89,7 +89,7 @@ test "a stiff building gets the strength that it really needs" with scenarios {
   })
 }
 
-test "a flagged period has no strength, and one of 50 samples is followed once a sample"
+test "a flagged period has no strength, and one of 100 samples is followed once a sample"
     with scenarios {
   with_tool(() => {
     expect run_command("curves a.txt --step 0.01 -T 0.09 -T 0.5 -T 1 --ductility 4") == printed("""
@@ -97,7 +97,7 @@ test "a flagged period has no strength, and one of 50 samples is followed once a
       # offset removed 0 g, peak ground acceleration 0.75 g
       period_s     psa_g   psv_m/s     sway_m  sample  time_s  strength_g  reduction  yielded_sway_m  yielded_sample     drift_m  flag
           0.09     1.442   0.20256  0.0029015      12    0.12           -          -               -               -           -  short
-           0.5  0.048904  0.038164   0.003037       6    0.06    0.012556      3.895       0.0031189               6   -0.002282  ok
+           0.5  0.048904  0.038164   0.003037       6    0.06    0.012542     3.8993       0.0031154               6  -0.0022732  ok
              1  0.012945  0.020205  0.0032157       6    0.06   0.0032572     3.9744       0.0032365               6  -0.0024273  ok
       """)
   })

@@ -78,13 +78,13 @@ pub fn Recording.is_too_short(self, period: Seconds) -> Bool {
   period <= too_few_samples_per_cycle * @step
 }
 
-// Returns whether a cycle has under 50 samples, with the same allowance for rounded times. A spring
-// only slips once a step, so its yielding then has to be followed in shorter steps.
+// Returns whether a cycle has under 100 samples, with the same allowance for rounded times. A
+// spring only slips once a step, so its yielding then has to be followed in shorter steps.
 pub fn Recording.needs_substeps(self, period: Seconds) -> Bool {
-  claim if period <= 49.995 * @step { result }
-  claim if period >= 50.0 * @step { not result }
+  claim if period <= 99.99 * @step { result }
+  claim if period >= 100.0 * @step { not result }
 
-  period <= 49.995 * @step
+  period <= 99.99 * @step
 }
 
 // How many substeps a step is cut into. It's odd, so that none ends halfway between two samples,
@@ -129,11 +129,11 @@ test "ten samples a cycle are enough, and fewer aren't" {
   expect recording.is_too_short(F64(ms) / 100.0 * 0.99989)
 }
 
-test "fifty samples a cycle need no substeps, and fewer do" {
+test "a hundred samples a cycle need no substeps, and fewer do" {
   ms = each(1..100)
   recording = Recording(F64(ms) / 1000.0, [0.0])
-  expect not recording.needs_substeps(F64(ms) / 20.0)
-  expect recording.needs_substeps(F64(ms) / 20.0 * 0.99989)
+  expect not recording.needs_substeps(F64(ms) / 10.0)
+  expect recording.needs_substeps(F64(ms) / 10.0 * 0.99989)
 }
 
 test "substeps are on straight lines between the samples" {

@@ -62,15 +62,15 @@ test "each period has a design for its own building, unless it's too short" {
 
 test "each period gets the plain search's design beside its elastic point, in order" {
   shaking = recorded(quake(3, 20))
-  periods = List.filled_by(40, i => Seconds(0.02 * F64(1 + i * 7 % 37)))
+  periods = List.filled_by(40, i => Seconds(0.04 * F64(1 + i * 7 % 37)))
   found = with_designs(shaking, periods, 0.05, 1.1)
   expect found.points == elastic_points(shaking, periods, 0.05)
   expect found.designs == found.points.map(point => {
     if point.is_too_short { return none }
-    steps = if point.period < 0.5 { shaking.subdivided() } else { shaking }
+    steps = if point.period < 1.0 { shaking.subdivided() } else { shaking }
     strong = building.elastic(point.period, 0.05, steps.step)
     design = strength.search(steps.ground, strong, plain.shake(steps.ground, strong), 1.1)
-    some(if point.period < 0.5 { at_nearest_sample(design) } else { design })
+    some(if point.period < 1.0 { at_nearest_sample(design) } else { design })
   })
 }
 

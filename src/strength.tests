@@ -117,6 +117,7 @@ test "the quick search gives the plain one's design on a long recording with no 
 
 test "the quick search gives the plain one's design on a long recording in substeps" {
   set_time_limit(120s)
-  fine = Recording(0.01, each(Shaking.all).long(0.2)).subdivided()
-  _ = design_for(fine.ground, building.elastic(0.2, 0.02, fine.step), 0.02, 1.2)
+  period = Seconds(each(0.2, 0.99))
+  fine = Recording(0.01, each(Shaking.all).long(period)).subdivided()
+  _ = design_for(fine.ground, building.elastic(period, 0.02, fine.step), 0.02, 1.2)
 }

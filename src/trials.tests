@@ -55,7 +55,7 @@ test "the margin for rounding holds on a long recording" {
 
 test "the margin for rounding holds on a long recording in substeps" {
   set_time_limit(120s)
-  (period, damping, fraction) = each((0.1, 0.0, 0.9999), (0.49, 0.05, 0.3))
+  (period, damping, fraction) = each((0.1, 0.0, 0.9999), (0.49, 0.05, 0.3), (0.99, 0.0, 0.3))
   fine = Recording(0.01, each(Shaking.all).long(period)).subdivided()
   compare(fine.ground, building.elastic(period, damping, fine.step), damping, fraction, 0.99)
 }
