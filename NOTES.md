@@ -1,6 +1,17 @@
 # Notes
 
 ## Open questions
+- **Should substeps be used at 100 samples a cycle or more too?** Rule 4's 2% is still missed there, very
+  rarely, but those results have to stay exactly as they are, so they do. This prints 0.0028225, and a
+  building that strong reaches 8.18, which is 2.3% over:
+
+      python3 -B -c "import demo.make_quakes as m; m.STEP = 0.02; m.write('tmp/q.AT2', m.quake(4278, 2000))"
+      tmp/spectra curves tmp/q.AT2 -T 2.2916 --damping 0 --ductility 8
+
+  On 6,000 such earthquakes, 5 of 1.1 million strengths at 100 to 200 samples a cycle were over 2%. All
+  were on that one, near 114 samples, with no damping. With damping, the worst was 1.9%. None of 360,000
+  that had substeps, at 50 to 100 samples, was over 0.8%. A higher limit would make misses rarer still,
+  and the search slower.
 - **What should `--at-least` do if its factor would take a scale over `--max-scale`?** The ticket doesn't
   say, and rule 6 forbids that scale. So the floor is `not met`, and the ranking is printed with its own
   scales. The line doesn't say why. Dropping that recording for the next best, or lifting the others
@@ -13,11 +24,12 @@
 3. A silent recording gives exactly zero response, whatever its offset.
 4. On an earthquake-like recording, at every period that has a strength, a building that strong yields
    no more than I chose, to within 2%, and one that's a little weaker yields more. The known limits are:
-   - **Steady, high tones,** in which each slip's small error adds up. With tones of 2 to 6 samples a
-     cycle and up to 400 samples, buildings under 50 samples a cycle yielded up to 36% more than was
-     chosen, and those of 50 and 60 up to 3.2 times as much. With a tone of 10, it was 0.9% and 9%.
+   - **Steady, high tones,** in which each slip's small error adds up. With 3,000 tones of 2 to 6 samples a
+     cycle and up to 400 samples, buildings under 50 samples a cycle yielded up to 58% more than was
+     chosen, those from 50 to under 100 up to 9% more, and those of 100 to 200 up to 12 times as much.
+     With a tone of 10, it was 2%, 0.6% and 9%.
    - **Brief, jagged recordings,** which sway a building further between samples. The worst of 1,500 was
-     25% over at 50 samples a cycle or more, and 0.8% over under 50.
+     24% over at 100 samples a cycle or more, and 0.5% over under 100.
 5. Every period that's too short for the sampling rate is flagged, and no other.
 6. A recording or a pair that needs more than the allowed scaling is never selected, and no better match
    is passed over for a worse one. `--at-least` never lifts a scale over that limit either.

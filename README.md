@@ -68,13 +68,16 @@ strength, a model with far finer steps had a ductility this far from the chosen 
 | 10 | between samples too | 0.02% | -0.20% | +0.19% |
 | 20 | between samples too | 0.007% | -0.06% | +0.05% |
 | 49 | between samples too | 0.002% | -0.03% | +0.03% |
-| 50 | at samples | 0.1% | -1.6% | +1.9% |
+| 50 | between samples too | 0.002% | -0.03% | +0.02% |
+| 99 | between samples too | 0.002% | -0.03% | +0.03% |
+| 100 | at samples | 0.03% | -0.9% | +0.8% |
 | 200 | at samples | 0.01% | -0.2% | +0.3% |
 
 That's on 400 made-up recordings, half of them white noise, with damping from 0 to 0.9 and ductilities
 from 2 to 8 (test/yielding.py). **These aren't bounds.** A steady, high tone can be much further off at
-any period, and so can a brief, jagged recording at 50 samples a cycle or more (NOTES.md has figures).
-If it matters, interpolate the recording to a far finer step first, such as a hundredth of its own.
+any period, and so can a brief, jagged recording at 100 samples a cycle or more. There, even one of the
+demo's earthquakes was 2.3% over, with no damping (NOTES.md has figures). If it matters, interpolate
+the recording to a far finer step first, such as a hundredth of its own.
 
 The elastic columns are exact at the samples, but **their peaks are only taken there.** At 10 samples a
 cycle, one between two may be 5% higher. And a building may sway further after a recording that ends
@@ -149,13 +152,13 @@ and `demo/time_load.sh` times them. On four cores with AVX-512, with the files i
 
 | Job | Time | Memory |
 |-|-|-|
-| 60 runs of `curves` with the search, at 500 periods, on 8,000 to 60,000 samples | 3.9 s | 30 MB |
-| The same with `--from 0.25`, so that no period needs substeps | 1.5 s | 7 MB |
+| 60 runs of `curves` with the search, at 500 periods, on 8,000 to 60,000 samples | 5.7 s | 38 MB |
+| The same with `--from 0.5`, so that no period needs substeps | 1.6 s | 7 MB |
 | `rank --top 11` of 10,000 recordings (1.9 GB) against 100 periods | 0.63 s | 20 MB |
 | The same files as 5,000 pairs, with `--pairs rotd50` | 5.4 s | 24 MB |
 
 Substeps are costly on a very long recording. With 2 million samples and the default periods, the search
-takes 7 s and 650 MB, or with no damping 3 minutes and 1.6 GB.
+takes 7 s and 660 MB, or with no damping 3 minutes and 1.6 GB.
 
 Pairs take as long with `rotd100`, or without `--top`. They're slower if few sways can be left out: that
 job takes 22 s with no damping, and 16 s if each pair's components are alike.

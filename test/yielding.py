@@ -1,7 +1,7 @@
 #!/usr/bin/env python3
 """Gives each printed strength to a fine-step model, and compares its ductility with the chosen one.
 
-README.md's table comes from `PROGRAM=tmp/spectra test/yielding.py 100`, which takes a quarter of an hour.
+README.md's table comes from `PROGRAM=tmp/spectra test/yielding.py 100`, which takes 20 minutes.
 """
 import math
 import os
@@ -17,9 +17,9 @@ LIMITS = {
     10: (-0.21, 0.2, 0.03),
     20: (-0.07, 0.06, 0.01),
     49: (-0.04, 0.04, 0.003),
-    50: (-0.04, 0.04, 0.003),
-    99: (-0.04, 0.04, 0.003),
-    100: (-2, 2, 0.12),
+    50: (-0.03, 0.03, 0.003),
+    99: (-0.03, 0.04, 0.003),
+    100: (-0.9, 0.9, 0.04),
     200: (-0.2, 0.3, 0.01),
 }
 
