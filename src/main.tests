@@ -439,6 +439,37 @@ test "a copy or another spelling is another recording" with scenarios {
   })
 }
 
+test "a tab or a line break in a name is spelled out, and an ordinary name isn't" with scenarios {
+  with_pairs(() => {
+    faint =
+      "0 0.0025 0.005 0.0025 0 -0.005 -0.0075 -0.0025 0 0.0025 0.005 0.0025 -0.0025 -0.0025 0 "
+    for (name, samples) in [("a\tb", wave), ("a\nb", swell), ("Göl", ripple), ("w\t", faint)] {
+      write_file(name, samples.replace(" ", "\n"))
+    }
+
+    expect run_command("rank 'a\tb' 'a\nb' Göl 'w\t' --step 0.01 --target t.txt") == printed("""
+      # allowed scale 0.25 to 4
+      rank   scale  misfit  short_periods  recording
+         1  2.5328  0.4516              1  Göl
+         2   1.843  0.7190              1  a\\u\{9}b
+         3  3.1268  0.8979              1  a\\u\{a}b
+      # refused: w\\u\{9} needs a scale of 184.3
+      """)
+  })
+}
+
+test "names in Latin-1 can be told apart" with scenarios {
+  (first, second) =
+    (system.decode_file_name(['G', 0xf6, 'l']), system.decode_file_name(['G', 0xfc, 'l']))
+  with_pairs(() => {
+    write_file(first, wave)
+    write_file(second, swell)
+    lines = run_command("rank {first} {second} --step 0.01 --target t.txt").stdout
+    expect lines.lines()[2].ends_with(`  G\x{f6}l`) and lines.lines()[3].ends_with(`  G\x{fc}l`)
+    expect rank_pairs("{first} {second}").stdout.ends_with(`  G\x{f6}l + G\x{fc}l` + "\n")
+  })
+}
+
 test "repeating names, anywhere on the command line, changes no ranking" (picks: List<u8>, top: u8)
     with scenarios {
   with_tool(() => {
