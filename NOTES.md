@@ -35,7 +35,7 @@
    is passed over for a worse one. `--at-least` never lifts a scale over that limit either.
 7. A file with a bad number, uneven times, fewer samples than it declares or nothing after its last
    number never gives a curve.
-8. No name is listed twice in a ranking.
+8. No name is listed twice in a ranking, and different file names are never spelled alike.
 9. RotD100 is never under RotD50, or under either component's peak.
 10. A pair's peaks, angle and sample match a plain version that shakes one building at a time and tries
     every angle at every sample. Two silent files give exactly zero, whatever their offsets and lengths.
@@ -88,6 +88,8 @@
   their ratio is 100.0000001.
 - A pair that's within that limit is refused as having a silent component if it's so faint that a peak
   underflows to 0.
+- Spaces and `+` in a name are ordinary. So a name that ends with a space may look like another, and the
+  pairs of `a + b` with `c` and of `a` with `b + c` get the same label.
 - In a plot of a pair, both marks of a period that's too short are `?`.
 - `--at-least` changes only the selected scales, never which recordings are selected or their order.
 - Its lowest period, and whether a lifted scale is allowed, go by the unrounded numbers. So periods that

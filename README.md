@@ -92,6 +92,10 @@ the target's periods that are too short for the recording.
 A name that's given more than once counts once, at its first place. Only names that are spelled alike
 are the same: a copy of `a.txt`, or `./a.txt`, is another recording.
 
+Names are printed as they were given, apart from what can't be shown. In a ranking and in a message about a
+file, a byte that isn't UTF-8 is spelled as in `G\x{f6}l.AT2`, and a control character or a direction mark
+as `\u{9}` is for a tab. A name's own backslash before `x{` or `u{` is `\u{5c}`.
+
 ### A floor for the mean
 Each scale is fitted alone, so the selection's mean dips under the target. `--at-least FRACTION`, above 0
 and at most 2, multiplies every selected scale by one factor. It's the least that leaves the arithmetic

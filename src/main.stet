@@ -8,6 +8,7 @@ import ./formats
 import ./intake
 import ./lemmas
 import ./lifting
+import ./names
 import ./pair { Pair }
 import ./pair_spectrum
 import ./pairing { Partners }
@@ -75,7 +76,7 @@ type BadInput { message: Text }
 
 fn read_file<T: Owned>(file: cli.File, parse: fn([u8]) -> T fails BadFile) -> T {
   text = io.read(file.path()) catch e { fail BadInput { message: "{e.unquoted()}" } }
-  parse(text) catch e { fail BadInput { message: "{file.text()}: {e}" } }
+  parse(text) catch e { fail BadInput { message: "{names.spell(file.text())}: {e}" } }
 }
 
 fn Options.defaults(self) -> formats.Defaults { formats.Defaults { step: @step, units: @units } }
@@ -116,7 +117,9 @@ fn Options.read_pair(self, first: cli.File, second: cli.File, edit buffer: List<
         + "{report.number(a_step)} and {report.number(b_step)} s"
     }
 
-    fail BadInput { message: "{first.text()} and {second.text()} {problem}" }
+    fail BadInput {
+      message: "{names.spell(first.text())} and {names.spell(second.text())} {problem}",
+    }
   }
 }
 
@@ -269,7 +272,7 @@ fn without_repeats(files: [cli.File]) -> List<cli.File> {
 
 fn run_rank(options: Options, named: [cli.File], rank: Rank) -> Text {
   entries = if rank.pairs is some(measure) {
-    pairs = pairing.pair_up(named) catch e { fail BadInput { message: e.message() } }
+    pairs = pairing.pair_up(named) catch e { fail BadInput { message: names.spell(e.message()) } }
     pairs.map(partners => Entry.pair(partners, measure))
   } else {
     without_repeats(named).map(file => Entry.single(file))

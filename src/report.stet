@@ -4,6 +4,7 @@ import parallel
 import printf
 import unicode
 import ./lifting { Lift }
+import ./names
 import ./pair { Pair }
 import ./pair_spectrum { PairPoint }
 import ./quantities { Damping, Fraction, MaxScale, Seconds, Step, gravity }
@@ -142,7 +143,7 @@ pub fn ranked(
       number(if floor?.lift is some(lift) { lift.scales[i] } else { chosen.fit.scale }),
       chosen.fit.misfit.to_fixed(4),
       "{chosen.short_periods}",
-      chosen.name,
+      names.spell(chosen.name),
     ])
   }
 
@@ -158,7 +159,7 @@ pub fn ranked(
       "needs a scale of {number(refused.fit.scale)}"
     }
 
-    text.add("# refused: {printf.replace_control_chars(refused.name)} {reason}\n")
+    text.add("# refused: {names.spell(refused.name)} {reason}\n")
   }
 
   text
