@@ -12,10 +12,6 @@
   were on that one, near 114 samples, with no damping. With damping, the worst was 1.9%. None of 360,000
   that had substeps, at 50 to 100 samples, was over 0.8%. A higher limit would make misses rarer still,
   and the search slower.
-- **What should `--at-least` do if its factor would take a scale over `--max-scale`?** The ticket doesn't
-  say, and rule 6 forbids that scale. So the floor is `not met`, and the ranking is printed with its own
-  scales. The line doesn't say why. Dropping that recording for the next best, or lifting the others
-  further, might meet the floor, but the ticket asks for one factor and the same order.
 
 ## Rules that must always hold
 1. The peak sway that I'm given is what a damped spring and mass would do on my recording.
@@ -30,6 +26,8 @@
      With a tone of 10, it was 2%, 0.6% and 9%.
    - **Brief, jagged recordings,** which sway a building further between samples. The worst of 1,500 was
      24% over at 100 samples a cycle or more, and 0.5% over under 100.
+   - **A slow pulse with no damping,** where five digits are too few for a strength. The worst that's
+     known is 2.7% over with the printed 0.11961, where 0.119613 would hold.
 5. Every period that's too short for the sampling rate is flagged, and no other.
 6. A recording or a pair that needs more than the allowed scaling is never selected, and no better match
    is passed over for a worse one. `--at-least` never lifts a scale over that limit either.
@@ -92,5 +90,6 @@
   pairs of `a + b` with `c` and of `a` with `b + c` get the same label.
 - In a plot of a pair, both marks of a period that's too short are `?`.
 - `--at-least` changes only the selected scales, never which recordings are selected or their order.
+- If its factor would take a scale over `--max-scale`, the floor is `not met`, and the line doesn't say why.
 - Its lowest period, and whether a lifted scale is allowed, go by the unrounded numbers. So periods that
   tie to five digits needn't tie, and a mean worked out from the printed scales may be 0.005% low.
