@@ -201,8 +201,11 @@ every sample (src/plain_pair.stet). **That it moves as a real spring and mass wo
 - **Substeps.** The search uses them at every unflagged period of up to 99.99 time steps, and at none
   of 100 or more. They go through every sample, and `yielded_sample` is the one nearest to the peak. That
   they follow a straight line between samples is only tested.
-- **Making a pair.** Steps up to 0.1% apart make a pair, and none over 0.100001% do. The longer step
-  serves both and decides the flags, and the shorter file goes on with still ground.
+- **Making a pair.** No pair has steps over 0.100001% apart, or first times that are over half of the longer
+  step apart by more than rounding (a millionth of that step, or 1e-15 of the times). Recordings with steps
+  up to 0.1% apart make a pair, if they start within that half step or one has no times. The longer step
+  serves both and decides the flags, and the shorter file goes on with still ground. That the first times
+  are rightly read from the files is only tested.
 - **A pair's peaks.** Each period gets the plain version's peaks, angle and sample, to the last bit.
   RotD100 is never under RotD50, `psa1_g` or `psa2_g`. Unless a sway overflows, those two are each
   component's peak at the pair's step and length, which may differ from its `psa_g` alone. That no sway
@@ -213,11 +216,13 @@ every sample (src/plain_pair.stet). **That it moves as a real spring and mass wo
   to outrank or refuse a recording.
 - **Order.** The best come first, and each that's listed as refused has a scale outside the allowed
   range. That all of those are listed, and that ties keep the command line's order, is only tested.
-- **Ranking pairs.** A pair with a silent component never has an allowed scale. That a good list of pairs
-  is accepted, and that the chosen RotD curve is the one that's matched, is only tested.
+- **Ranking pairs.** A pair never has an allowed scale if a component is silent, or if one's peak ground
+  acceleration is over 100.000001 times the other's. It's only found to be nearly silent if neither is
+  silent and one's is over 100 times the other's. That a good list of pairs is accepted, and that the chosen
+  RotD curve is the one that's matched, is only tested.
 - **Names.** The list to be ranked has every name that was given, and none twice. In pairs, each has the
   partner that it was given. As many are judged as that list has. That each keeps its first place and
-  name, and is printed no more than once, is only tested.
+  name, is printed no more than once, and is spelled like no other, is only tested.
 - **The floor.** When it's `met`, the mean at the lifted scales is at least 0.999999 of the floor at each
   of the target's periods. That's proved for up to a million recordings, with peaks and target levels
   from 1e-12 to 1e9 g and a fraction of at least 1e-12. That the curves in the mean are the ones that
