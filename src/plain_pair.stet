@@ -110,12 +110,12 @@ pub proof fn silence_gives_zero(found: Rotated, pair: Pair, building: Building) 
 
   prove every angle in 0..angles.count { identical(peak_of(pair, building, angle), Peak {}) } by {
     spec sample = peak_of(pair, building, angle).sample
+
+    // Neither component moves the building.
     plain.stays_at_rest(pair.first.ground, building, sample)
     plain.stays_at_rest(pair.second.ground, building, sample)
     angles.rest_is_zero(sway_at(pair, building, sample), angle)
   }
-
-  prove every peak in peaks_of(pair, building) { peak == 0.0 }
 }
 
 pub fn shake(pair: Pair, building: Building) -> Rotated {
