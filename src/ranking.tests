@@ -63,7 +63,8 @@ test "a candidate has the curve that was matched, in the target's order, short p
 
 // Returns shaking of any kind around `offset`, whose peak is `peak` without that.
 fn with_peak(seed: Int, peak: F64, offset: F64) -> List<F64> {
-  ground = Recording(0.01, any_ground(seed, 80) + [1e-80]).ground
+  // It ends with two samples that differ, since a silent one has no peak to scale.
+  ground = Recording(0.01, any_ground(seed, 80) + [0.0, 1e-80]).ground
   largest = ground.map(a => a.abs()).max() else panic("there are samples")
   ground.map(a => a / largest * peak + offset)
 }
