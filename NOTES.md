@@ -19,8 +19,7 @@
    a time.
 3. A silent recording gives exactly zero response, whatever its offset.
 4. On an earthquake-like recording, at every period that has a strength, a building that strong yields
-   no more than I chose, to within 2%, and one that's a little weaker yields more. Besides the rare miss in
-   the open question, the known limits are:
+   no more than I chose, to within 2%, and one that's a little weaker yields more. The known limits are:
    - **Steady, high tones,** in which each slip's small error adds up. With 3,000 tones of 2 to 6 samples a
      cycle and up to 400 samples, buildings under 50 samples a cycle yielded up to 58% more than was
      chosen, those from 50 to under 100 up to 9% more, and those of 100 to 200 up to 12 times as much.

@@ -27,9 +27,6 @@ spec fn start_together(a: Recording, b: Recording) -> Bool {
   (x - y).abs() <= 0.5 * max(a.step, b.step)
 }
 
-// The steps may be 0.1% apart. This is a little more, so that rounding doesn't refuse just that.
-const most_step_ratio = 1.001_000_001
-
 // Returns how far apart the first times are, if that's over half of the longer step. The limit is a
 // little more, so that rounding doesn't refuse just half, even if the times count from 1970.
 fn start_gap(first: Recording, second: Recording) -> F64? {
@@ -45,9 +42,13 @@ fn start_gap(first: Recording, second: Recording) -> F64? {
   if gap > 0.500_000_001 * step and gap - 0.5 * step > 3.4e-16 * time { gap } else { none }
 }
 
+// The steps may be 0.1% apart. This is a little more, so that rounding doesn't refuse just that.
+const most_step_ratio = 1.001_000_001
+
 // Why two recordings aren't a pair.
 pub type Mismatch = starts(gap: F64) | steps(Step, Step)
 
+// Fails if their starts or their steps are too far apart.
 pub fn Pair.of(take first: Recording, take second: Recording) -> Pair {
   spec a = old first
   spec b = old second
