@@ -140,11 +140,12 @@ fn peer_step(units: Str, sizes: Str) -> F64? {
   }
 }
 
-// Whether a PEER file with this third line is read. Both readers have to agree.
+// Whether a PEER file with this third line is read. Both readers have to agree. The quick one gets
+// it in one piece, since it leaves a header that's longer than that to the plain one.
 fn is_read_with(units: Str) -> Bool {
   text = "{peer_top}{units}\r\nNPTS= 3, DT= 5 SEC\r\n1 2 3\r\n"
   is_read = peer_step(units, "NPTS= 3, DT= 5 SEC") is not none
-  expect (intake.read_text(text, Defaults {}, 65536) is not none) == is_read
+  expect (intake.read_text(text, Defaults {}, text.size) is not none) == is_read
   is_read
 }
 

@@ -59,6 +59,21 @@ test "a silent recording prints zeros" with scenarios {
   })
 }
 
+test "notes that are too long for the quick reader don't change a PEER file's unit" with scenarios {
+  notes = "IN G" + " IN UNITS OF G IN UNITS OF CM/S".repeat(2120)
+  (top, rest) = ("PEER\nNowhere\n", "\nNPTS= 3, DT= .01 SEC\n1 2 3\n")
+  with_tool(() => {
+    write_file("bare", "{top}ACCELERATION IN G{rest}")
+    write_file("noted", "{top}ACCELERATION IN G, {notes}{rest}")
+    write_file("metric", "{top}ACCELERATION IN M/S/S, {notes}{rest}")
+    bare = run_command("curves bare -T 1")
+    expect bare.exit_code == 0
+    expect run_command("curves noted -T 1") == bare
+    expect run_command("curves metric -T 1")
+      == refused("metric: line 3: expected accelerations IN UNITS OF G")
+  })
+}
+
 test "a ductility adds the strength, and what the building does with it" with scenarios {
   with_tool(() => {
     expect run_command("curves push --step 0.01 -T 0.5 -T 0.05 --ductility 3") == printed("""
