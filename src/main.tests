@@ -2,7 +2,8 @@
 import shlex
 import sim
 import server/scenarios { CommandResult, run_command, start_command, write_file }
-import ./helpers { is_within }
+
+pub fn with_machine(scene: fn()) { scenarios.run(main, autostart: false, scene) }
 
 const wave = "0\n0.25\n0.5\n0.25\n0\n-0.5\n-0.75\n-0.25\n0\n0.25\n0.5\n0.25\n-0.25\n-0.25\n0\n"
 
@@ -34,106 +35,6 @@ fn refused(message: Str) -> CommandResult {
   CommandResult { exit_code: 2, stderr: "spectra: {message}\n" }
 }
 
-test "curves prints each period's peak, and flags the short ones" with scenarios {
-  with_tool(() => {
-    expect run_command("curves push --step 0.01 --damping 0 -T 0.5 -T 0.05") == printed("""
-      # 102 samples, 0.01 s apart, damping 0
-      # offset removed 0 g, peak ground acceleration 0.5 g
-      period_s   psa_g   psv_m/s      sway_m  sample  time_s  flag
-           0.5  1.0013   0.78141    0.062183      76    0.76  ok
-          0.05   1.031  0.080457  0.00064025      53    0.53  short
-      """)
-  })
-}
-
-test "a silent recording prints zeros" with scenarios {
-  with_tool(() => {
-    expect run_command("curves silent --from 0.01 --to 1 --count 3") == printed("""
-      # 3 samples, 0.01 s apart, damping 0.05
-      # offset removed 0.1 g, peak ground acceleration 0 g
-      period_s  psa_g  psv_m/s  sway_m  sample  time_s  flag
-          0.01      0        0       0       0       0  short
-           0.1      0        0       0       0       0  ok
-             1      0        0       0       0       0  ok
-      """)
-  })
-}
-
-test "notes that are too long for the quick reader don't change a PEER file's unit" with scenarios {
-  notes = "IN G" + " IN UNITS OF G IN UNITS OF CM/S".repeat(2120)
-  (top, rest) = ("PEER\nNowhere\n", "\nNPTS= 3, DT= .01 SEC\n1 2 3\n")
-  with_tool(() => {
-    write_file("bare", "{top}ACCELERATION IN G{rest}")
-    write_file("noted", "{top}ACCELERATION IN G, {notes}{rest}")
-    write_file("metric", "{top}ACCELERATION IN M/S/S, {notes}{rest}")
-    bare = run_command("curves bare -T 1")
-    expect bare.exit_code == 0
-    expect run_command("curves noted -T 1") == bare
-    expect run_command("curves metric -T 1")
-      == refused("metric: line 3: expected accelerations IN UNITS OF G")
-  })
-}
-
-test "a ductility adds the strength, and what the building does with it" with scenarios {
-  with_tool(() => {
-    expect run_command("curves push --step 0.01 -T 0.5 -T 0.05 --ductility 3") == printed("""
-      # 102 samples, 0.01 s apart, damping 0.05
-      # offset removed 0 g, peak ground acceleration 0.5 g
-      period_s   psa_g  psv_m/s     sway_m  sample  time_s  strength_g  reduction  yielded_sway_m  yielded_sample   drift_m  flag
-           0.5  1.0425  0.81357   0.064741      76    0.76     0.65155        1.6         0.12138             100  0.080922  ok
-          0.05  1.2835  0.10017  0.0007971      53    0.53           -          -               -               -         -  short
-      """)
-    expect run_command("curves silent -T 1 --ductility 3") == printed("""
-      # 3 samples, 0.01 s apart, damping 0.05
-      # offset removed 0.1 g, peak ground acceleration 0 g
-      period_s  psa_g  psv_m/s  sway_m  sample  time_s  strength_g  reduction  yielded_sway_m  yielded_sample  drift_m  flag
-             1      0        0       0       0       0           0          -               0               0        0  ok
-      """)
-  })
-}
-
-test "a stiff building gets the strength that it really needs" with scenarios {
-  with_tool(() => {
-    table = run_command("curves jagged --step 0.01 -T 0.1 --ductility 4").stdout
-    cells = table.lines()[3].words().list()
-    numbers = cells[..11].map(cell => cell.to_float() else panic("it's a number"))
-    expect is_within(numbers[6], 0.02444, 0.005)
-    expect is_within(numbers[7], numbers[1] / numbers[6], 1e-4)
-    expect is_within(numbers[8], 0.0002429, 0.005)
-    expect is_within(numbers[10], -0.000182, 0.005)
-    expect cells[9] == "8" and cells[11] == "ok"
-  })
-}
-
-test "a flagged period has no strength, and one of 100 samples is followed once a sample"
-    with scenarios {
-  with_tool(() => {
-    expect run_command("curves a.txt --step 0.01 -T 0.09 -T 0.5 -T 1 --ductility 4") == printed("""
-      # 15 samples, 0.01 s apart, damping 0.05
-      # offset removed 0 g, peak ground acceleration 0.75 g
-      period_s     psa_g   psv_m/s     sway_m  sample  time_s  strength_g  reduction  yielded_sway_m  yielded_sample     drift_m  flag
-          0.09     1.442   0.20256  0.0029015      12    0.12           -          -               -               -           -  short
-           0.5  0.048904  0.038164   0.003037       6    0.06    0.012542     3.8993       0.0031154               6  -0.0022732  ok
-             1  0.012945  0.020205  0.0032157       6    0.06   0.0032572     3.9744       0.0032365               6  -0.0024273  ok
-      """)
-  })
-}
-
-test "a silent recording doesn't move a stiff building" with scenarios {
-  with_tool(() => {
-    write_file("level", "0.1\n".repeat(7))
-    expect run_command("curves level --step 0.01 -T 0.1 -T 0.13 -T 0.3 --ductility 4")
-      == printed("""
-        # 7 samples, 0.01 s apart, damping 0.05
-        # offset removed 0.1 g, peak ground acceleration 0 g
-        period_s  psa_g  psv_m/s  sway_m  sample  time_s  strength_g  reduction  yielded_sway_m  yielded_sample  drift_m  flag
-             0.1      0        0       0       0       0           0          -               0               0        0  ok
-            0.13      0        0       0       0       0           0          -               0               0        0  ok
-             0.3      0        0       0       0       0           0          -               0               0        0  ok
-        """)
-  })
-}
-
 test "--plot draws the curves" with scenarios {
   with_tool(() => {
     drawn = run_command("curves push --step 0.01 --from 0.05 --count 5 --ductility 2 --plot").stdout
@@ -141,116 +42,6 @@ test "--plot draws the curves" with scenarios {
     expect drawn.lines().size == 24
     above = run_command("curves jagged --step 0.01 -T 0.1 --ductility 1 --plot")
     expect above.stdout.lines()[1].ends_with("|o")
-  })
-}
-
-test "there are 200 periods unless asked otherwise" with scenarios {
-  with_tool(() => {
-    expect run_command("curves silent").stdout.lines().size == 3 + 200
-  })
-}
-
-test "a file that can't be used is named, and gives no curve" with scenarios {
-  with_tool(() => {
-    expect run_command("curves x") == refused("x: no such file or folder")
-    expect run_command("curves damaged") == refused("damaged: line 2: expected a number")
-    expect run_command("curves push")
-      == refused("push: there's no column of times, so give the time step with --step")
-  })
-}
-
-fn peer_wave(units: Str) -> Text {
-  "MADE-UP RECORD\nNowhere\n{units}\nNPTS= 15, DT= 0.01 SEC\n{wave}"
-}
-
-test "a PEER file in other units is refused, though a note is in g" with scenarios {
-  units = each("ACCELERATION IN M/S/S, PGA IN UNITS OF G", "ACCELERATION (M/S2), PGA IN G")
-  with_tool(() => {
-    write_file("si.AT2", peer_wave(units))
-    expect run_command(each("curves si.AT2 -T 1", "rank si.AT2 --target t.txt"))
-      == refused("si.AT2: line 3: expected accelerations IN UNITS OF G")
-  })
-}
-
-test "a PEER file in g is read, though a note is in other units" with scenarios {
-  with_tool(() => {
-    write_file("g.AT2", peer_wave("ACCELERATION IN G, PGV IN UNITS OF CM/S"))
-    expect run_command("curves g.AT2 -T 0.2 -T 1") == printed("""
-      # 15 samples, 0.01 s apart, damping 0.05
-      # offset removed 0 g, peak ground acceleration 0.75 g
-      period_s     psa_g   psv_m/s     sway_m  sample  time_s  flag
-           0.2   0.24203  0.075552  0.0024049      11    0.11  ok
-             1  0.012945  0.020205  0.0032157       6    0.06  ok
-      """)
-  })
-}
-
-test "columns that are cut inside their last number are refused by both commands" with scenarios {
-  with_tool(() => {
-    message = "cut.txt: line 4: the last number has no line break after it, so it may be cut short"
-    write_file("cut.txt", "0 0\n0.01 0.3\n0.02 -0.2\n0.03 -3.09")
-    expect run_command("curves cut.txt -T 1") == refused(message)
-
-    write_file("cut.txt", "0\n0.3\n-0.2\n-3.09")
-    expect run_command("rank a.txt cut.txt --step 0.01 --target t.txt") == refused(message)
-  })
-}
-
-test "a line break, a space or a comment after the last number is enough" with scenarios {
-  ending = each(" # the end", "#", "\n", "\r\n", " ", "\t", "\n# the end")
-  with_tool(() => {
-    write_file("whole", "0 0\n0.01 0.3\n0.02 -0.2\n0.03 -3.09E-04{ending}")
-    expect run_command("curves whole -T 0.1 -T 1") == printed("""
-      # 4 samples, 0.01 s apart, damping 0.05
-      # offset removed 0.024923 g, peak ground acceleration 0.27508 g
-      period_s      psa_g    psv_m/s      sway_m  sample  time_s  flag
-           0.1   0.074198   0.011581  0.00018431       2    0.02  ok
-             1  0.0011215  0.0017504  0.00027859       3    0.03  ok
-      """)
-  })
-}
-
-test "an option out of range is refused" with scenarios {
-  option = each(
-    "--damping 1",
-    "--step 0",
-    "-T -1",
-    "-T nan",
-    "--count 1",
-    "--ductility 0.5",
-    "--from 11",
-    "--units x",
-  )
-  with_tool(() => {
-    result = run_command("curves silent {option}")
-    expect result.exit_code == 2 and result.stdout == ""
-    expect result.stderr.contains(option.cut(' ').0.replace("-T", "--period"))
-  })
-}
-
-// The options are checked before the file is opened, so no test of a count has to work any out.
-fn try_count(count: Str) -> CommandResult { run_command("curves x --count {count}") }
-
-fn is_refused_count(result: CommandResult) -> Bool {
-  result.exit_code == 2
-    and result.stderr.contains("--count")
-    and result.stderr.contains("2 to 100000")
-}
-
-test "a mistyped count is refused, with the limit" with scenarios {
-  with_tool(() => {
-    expect is_refused_count(try_count(each("2000000000", "100001", "9".repeat(20), "1e6", "2.5")))
-  })
-}
-
-test "just the counts from 2 to 100000 are allowed" (far: Int, near: i8) with scenarios {
-  count = each(far, 2 + Int(near), 100_000 + Int(near), 1, 2, 100_000, 100_001)
-  with_tool(() => {
-    if 2 <= count <= 100_000 {
-      expect try_count("{count}") == refused("x: no such file or folder")
-    } else {
-      expect is_refused_count(try_count("{count}"))
-    }
   })
 }
 
@@ -360,6 +151,10 @@ test "a pair gives a curve just if its times start within half of the longer ste
       expect result.stderr.contains("{first} and {second} start at different times")
     }
   })
+}
+
+fn peer_wave(units: Str) -> Text {
+  "MADE-UP RECORD\nNowhere\n{units}\nNPTS= 15, DT= 0.01 SEC\n{wave}"
 }
 
 test "a file with no times starts with its partner" with scenarios {

@@ -1,0 +1,50 @@
+// The tests in this folder run the real main on a simulated machine, and each lists the files that
+// are on it. These are the files that they share. Each has its constant's name.
+import server/scenarios { CommandResult, write_file }
+import ../main
+
+pub data File { name: Text, text: Text }
+
+// Runs a test's commands on a machine that has just these files.
+pub fn with_files(files: [File], scene: fn()) {
+  main.with_machine(() => {
+    for file in files { write_file(file.name, file.text) }
+    scene()
+  })
+}
+
+pub fn printed(lines: Str) -> CommandResult { CommandResult { stdout: "{lines}\n" } }
+
+pub fn refused(message: Str) -> CommandResult {
+  CommandResult { exit_code: 2, stderr: "spectra: {message}\n" }
+}
+
+// Returns a file with one of these samples on each line. It has no times, so it needs --step.
+pub fn column(name: Str, samples: Str) -> File {
+  File { name, text: samples.words().map(sample => "{sample}\n").join("") }
+}
+
+// Returns a dead channel: a column whose samples are all equal.
+pub fn flat(name: Str, size: Size, level: F64 = 0.1) -> File {
+  column(name, "{level} ".repeat(size))
+}
+
+// Returns a column's samples as a PEER file with 0.01 s between them. `units` is its third line.
+pub fn File.as_peer(self, name: Str, units: Str) -> File {
+  File {
+    name,
+    text: "MADE-UP RECORD\nNowhere\n{units}\nNPTS= {@text.lines().size}, DT= 0.01 SEC\n{@text}",
+  }
+}
+
+// Recordings with no times. `push` has 0.5 g for 51 samples, and then the opposite for as long.
+pub const push = column("push", "0.5 ".repeat(51) + "-0.5 ".repeat(51))
+pub const jagged = column("jagged", "0 -0.2 0.3 0 -0.4 0.4 0.2 -0.3 0")
+pub const wave = column("wave", "0 0.25 0.5 0.25 0 -0.5 -0.75 -0.25 0 0.25 0.5 0.25 -0.25 -0.25 0")
+
+// Recordings with times.
+pub const silent = File { name: "silent", text: "0 0.1\n0.01 0.1\n0.02 0.1\n" }
+pub const damaged = File { name: "damaged", text: "0 0.1\n0.01 oops\n" }
+
+// Targets. One is typed by hand, and needs no line break at its end.
+pub const steep_target = File { name: "steep_target", text: "0.1 1.5\n0.2 0.5\n0.5 0.1" }
