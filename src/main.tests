@@ -1,6 +1,5 @@
 // These tests run the real main on a simulated machine.
 import shlex
-import sim
 import server/scenarios { CommandResult, run_command, start_command, write_file }
 
 pub fn with_machine(scene: fn()) { scenarios.run(main, autostart: false, scene) }
@@ -35,16 +34,6 @@ fn refused(message: Str) -> CommandResult {
   CommandResult { exit_code: 2, stderr: "spectra: {message}\n" }
 }
 
-test "--plot draws the curves" with scenarios {
-  with_tool(() => {
-    drawn = run_command("curves push --step 0.01 --from 0.05 --count 5 --ductility 2 --plot").stdout
-    expect drawn.lines()[0] == "* pseudo-acceleration in g   o strength in g   ? period too short"
-    expect drawn.lines().size == 24
-    above = run_command("curves jagged --step 0.01 -T 0.1 --ductility 1 --plot")
-    expect above.stdout.lines()[1].ends_with("|o")
-  })
-}
-
 const jolts = "0.125\n0.625\n-0.125\n0.625\n0.375\n-0.375\n-0.125\n-0.125\n0.125\n"
 const swell = "0\n-0.25\n-0.5\n0.25\n0.5\n0.75\n0\n-0.5\n-0.5\n0\n0.25\n0\n"
 const ripple = "0\n0.5\n0.25\n0\n-0.25\n0.25\n-0.5\n-0.5\n0\n0.25\n0\n0\n"
@@ -53,137 +42,6 @@ const ripple = "0\n0.5\n0.25\n0\n-0.25\n0.25\n-0.5\n-0.5\n0\n0.25\n0\n0\n"
 fn timed(samples: Str, step: F64, start: F64 = 0.0) -> Text {
   lines = samples.lines()
   List.filled_by(lines.size, i => "{(start + F64(i) * step).to_fixed(6)} {lines[i]}\n").join("")
-}
-
-test "--with prints a pair's peaks, and the shorter file goes on with still ground" with scenarios {
-  with_tool(() => {
-    write_file("n.txt", wave)
-    write_file("e.txt", jolts)
-    expect run_command("curves n.txt --with e.txt --step 0.01 -T 0.09 -T 0.2 -T 1") == printed("""
-      # 15 samples, 0.01 s apart, damping 0.05
-      # first: 15 samples, offset removed 0 g, peak ground acceleration 0.75 g
-      # second: 9 samples, offset removed 0.125 g, peak ground acceleration 0.5 g
-      period_s    psa1_g    psa2_g  rotd50_g  rotd100_g  angle_deg  sample  time_s  flag
-          0.09     1.442   0.70554    1.1393     1.5506         24      13    0.13  short
-           0.2   0.24203    0.2441   0.24307    0.30524         52      13    0.13  ok
-             1  0.012945  0.012138  0.012546   0.017218         41       6    0.06  ok
-      """)
-  })
-}
-
-test "a pair has the longer step, which decides its flags" with scenarios {
-  with_tool(() => {
-    write_file("dead.txt", timed("0.1\n".repeat(5), 0.01, each(0.0, 0.005)))
-    write_file("e.txt", timed(swell, 0.010005))
-    expect run_command("curves dead.txt --with e.txt --damping 0.02 -T 0.1 -T 0.5") == printed("""
-      # 12 samples, 0.010005 s apart, damping 0.02
-      # first: 5 samples, offset removed 0.1 g, peak ground acceleration 0 g
-      # second: 12 samples, offset removed 0 g, peak ground acceleration 0.75 g
-      period_s  psa1_g    psa2_g  rotd50_g  rotd100_g  angle_deg  sample    time_s  flag
-           0.1       0   0.84548   0.59785    0.84548         90      11  0.110055  short
-           0.5       0  0.021773  0.015396   0.021773         90       4   0.04002  ok
-      """)
-  })
-}
-
-test "two silent files print zeros" with scenarios {
-  with_tool(() => {
-    write_file("n.txt", "0.1\n".repeat(7))
-    write_file("e.txt", "-0.3\n".repeat(3))
-    expect run_command("curves n.txt --with e.txt --step 0.01 -T 0.05 -T 1") == printed("""
-      # 7 samples, 0.01 s apart, damping 0.05
-      # first: 7 samples, offset removed 0.1 g, peak ground acceleration 0 g
-      # second: 3 samples, offset removed -0.3 g, peak ground acceleration 0 g
-      period_s  psa1_g  psa2_g  rotd50_g  rotd100_g  angle_deg  sample  time_s  flag
-          0.05       0       0         0          0          0       0       0  short
-             1       0       0         0          0          0       0       0  ok
-      """)
-  })
-}
-
-test "a pair that can't be used gives no curve" with scenarios {
-  with_tool(() => {
-    write_file("n.txt", timed(swell, 0.01))
-    write_file("e.txt", timed(ripple, 0.01002))
-    expect run_command("curves n.txt --with e.txt -T 1") == refused(
-      "n.txt and e.txt have time steps that are more than 0.1% apart: 0.01 and 0.01002 s"
-    )
-    expect run_command("curves n.txt --with damaged")
-      == refused("damaged: line 2: expected a number")
-    expect run_command("curves x --with damaged") == refused("x: no such file or folder")
-  })
-}
-
-test "files that start at different times give no curve, even if one is silent" with scenarios {
-  with_tool(() => {
-    write_file("n.txt", timed(each(wave[..], "0.1\n0.1\n"), 0.01))
-    write_file("e.txt", timed(swell, 0.01, 0.006))
-    expect run_command("curves n.txt --with e.txt -T 1")
-      == refused("n.txt and e.txt start at different times, 0.006 s apart")
-  })
-}
-
-test "a pair gives a curve just if its times start within half of the longer step" (seed: u16)
-    with scenarios {
-  // In microseconds. Half of the longer step is 5,000 or 5,004.
-  (step, longer) = (10_000, sim.one_of([10_000, 10_008]))
-  gap = each(0, longer / 2, longer / 2 + 2, longer, 2_000_000, Int(seed))
-  start = sim.one_of([0.0, -30.0, 100.0, 86400.0, 1.7e9]) + F64(seed) * 1e-3
-  later = start + sim.one_of([1e-6, -1e-6]) * F64(gap)
-
-  // A comment among the samples leaves a file to the plain reader.
-  early = timed(wave, F64(step) * 1e-6, start)
-  late = timed(swell, F64(longer) * 1e-6, later).replace("\n", sim.one_of(["\n", " #\n"]))
-  (first, second) = sim.one_of([("early", "late"), ("late", "early")])
-  command = sim.one_of([
-    "curves {first} --with {second} -T 1",
-    "rank {first} {second} --pairs rotd50 --target t.txt",
-  ])
-
-  with_tool(() => {
-    write_file("early", early)
-    write_file("late", late)
-    result = run_command(command)
-    if 2 * gap <= longer {
-      expect result.exit_code == 0
-    } else {
-      expect result.exit_code == 2 and result.stdout == ""
-      expect result.stderr.contains("{first} and {second} start at different times")
-    }
-  })
-}
-
-fn peer_wave(units: Str) -> Text {
-  "MADE-UP RECORD\nNowhere\n{units}\nNPTS= 15, DT= 0.01 SEC\n{wave}"
-}
-
-test "a file with no times starts with its partner" with scenarios {
-  with_tool(() => {
-    write_file("n", each(Text(wave), peer_wave("IN G")))
-    write_file("e", swell)
-    command = "curves {each("n --with e", "e --with n")} --step 0.01 -T 0.2"
-    expected = run_command(command)
-    expect expected.exit_code == 0
-    write_file("e", timed(swell, 0.01, 64.0))
-    expect run_command(command) == expected
-  })
-}
-
-test "--plot draws a pair's curves, even if it's silent" with scenarios {
-  with_tool(() => {
-    drawn = run_command("curves push --with silent --step 0.01 -T 1 --plot").stdout
-    expect drawn.lines()[0] == "* RotD100 in g   o RotD50 in g"
-    expect drawn.lines()[1].ends_with("|*") and drawn.lines()[7].ends_with("|o")
-    expect run_command("curves silent --with silent -T 1 --plot").stdout.lines()[21].ends_with("|*")
-  })
-}
-
-test "a pair has no strengths" with scenarios {
-  with_tool(() => {
-    result = run_command("curves silent --with silent --ductility 2")
-    expect result.exit_code == 2 and result.stdout == ""
-    expect result.stderr.contains("--ductility can't be used with --with")
-  })
 }
 
 const rank_all = "rank coarse gentle silent push --target target --step 0.01"

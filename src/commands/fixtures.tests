@@ -29,6 +29,13 @@ pub fn flat(name: Str, size: Size, level: F64 = 0.1) -> File {
   column(name, "{level} ".repeat(size))
 }
 
+// Returns a column's samples with a column of times before them.
+pub fn File.timed(self, name: Str, step: F64, start: F64 = 0.0) -> File {
+  lines = @text.lines()
+  rows = List.filled_by(lines.size, i => "{(start + F64(i) * step).to_fixed(6)} {lines[i]}\n")
+  File { name, text: rows.join("") }
+}
+
 // Returns a column's samples as a PEER file with 0.01 s between them. `units` is its third line.
 pub fn File.as_peer(self, name: Str, units: Str) -> File {
   File {
@@ -40,6 +47,9 @@ pub fn File.as_peer(self, name: Str, units: Str) -> File {
 // Recordings with no times. `push` has 0.5 g for 51 samples, and then the opposite for as long.
 pub const push = column("push", "0.5 ".repeat(51) + "-0.5 ".repeat(51))
 pub const jagged = column("jagged", "0 -0.2 0.3 0 -0.4 0.4 0.2 -0.3 0")
+pub const jolts = column("jolts", "0.125 0.625 -0.125 0.625 0.375 -0.375 -0.125 -0.125 0.125")
+pub const ripple = column("ripple", "0 0.5 0.25 0 -0.25 0.25 -0.5 -0.5 0 0.25 0 0")
+pub const swell = column("swell", "0 -0.25 -0.5 0.25 0.5 0.75 0 -0.5 -0.5 0 0.25 0")
 pub const wave = column("wave", "0 0.25 0.5 0.25 0 -0.5 -0.75 -0.25 0 0.25 0.5 0.25 -0.25 -0.25 0")
 
 // Recordings with times.
