@@ -44,70 +44,6 @@ fn timed(samples: Str, step: F64, start: F64 = 0.0) -> Text {
   List.filled_by(lines.size, i => "{(start + F64(i) * step).to_fixed(6)} {lines[i]}\n").join("")
 }
 
-const rank_all = "rank coarse gentle silent push --target target --step 0.01"
-
-test "rank lists the best first, and says why it refused the others" with scenarios {
-  with_tool(() => {
-    expect run_command(rank_all) == printed("""
-      # allowed scale 0.25 to 4
-      rank   scale  misfit  short_periods  recording
-         1       2  0.0000              1  push
-         2  2.6875  0.0428              2  coarse
-      # refused: gentle needs a scale of 20
-      # refused: silent is silent
-      """)
-  })
-}
-
-test "rank takes a limit on scaling, and on how many it selects" with scenarios {
-  with_tool(() => {
-    expect run_command("{rank_all} --max-scale 1.5") == printed("""
-      # allowed scale 0.66667 to 1.5
-      rank  scale  misfit  short_periods  recording
-      # refused: coarse needs a scale of 2.6875
-      # refused: gentle needs a scale of 20
-      # refused: silent is silent
-      # refused: push needs a scale of 2
-      """)
-    expect run_command("{rank_all} --top 1") == printed("""
-      # allowed scale 0.25 to 4
-      rank  scale  misfit  short_periods  recording
-         1      2  0.0000              1  push
-      # refused: gentle needs a scale of 20
-      # refused: silent is silent
-      """)
-  })
-}
-
-test "a name that's given twice counts once, among the selected and the refused" with scenarios {
-  with_tool(() => {
-    write_file("b.txt", "0\n0.5\n-0.25\n0.5\n0.25\n-0.5\n-0.25\n-0.25\n0\n")
-    write_file("c.txt", "0.0\n0.01\n-0.005\n0.01\n0.005\n-0.01\n-0.005\n-0.005\n0.0\n")
-    names = "a.txt c.txt b.txt a.txt b.txt c.txt"
-    expect run_command("rank {names} --top 2 --step 0.01 --target t.txt") == printed("""
-      # allowed scale 0.25 to 4
-      rank   scale  misfit  short_periods  recording
-         1  2.5199  0.0785              0  b.txt
-         2  1.7197  0.2522              0  a.txt
-      # refused: c.txt needs a scale of 126
-      """)
-  })
-}
-
-test "a copy or another spelling is another recording" with scenarios {
-  with_tool(() => {
-    write_file("copy.txt", wave)
-    names = "copy.txt a.txt ./a.txt copy.txt"
-    expect run_command("rank {names} --step 0.01 --target t.txt") == printed("""
-      # allowed scale 0.25 to 4
-      rank   scale  misfit  short_periods  recording
-         1  1.7197  0.2522              0  copy.txt
-         2  1.7197  0.2522              0  a.txt
-         3  1.7197  0.2522              0  ./a.txt
-      """)
-  })
-}
-
 test "a tab or a line break in a name is spelled out, and an ordinary name isn't" with scenarios {
   with_pairs(() => {
     faint =
@@ -218,54 +154,6 @@ test "a name has one spelling wherever it's printed, which no other name has" (p
 
     write_file(name, "oops\n")
     expect run_command(alone) == refused("{spelled}: line 1: expected a number")
-  })
-}
-
-test "repeating names, anywhere on the command line, changes no ranking" (picks: List<u8>, top: u8)
-    with scenarios {
-  with_tool(() => {
-    known = ["push", "./push", "coarse", "gentle", "silent", "a.txt", "jagged"]
-    names = (picks + [0]).map(pick => Text(known[pick % known.size]))
-    var once = List<Text>()
-    for name in names { once.push_unique(name) }
-
-    options = "--target target --step 0.01 --top {1 + top % 8}"
-    expected = run_command("rank {once.join(" ")} {options}")
-    expect expected.exit_code == 0
-    expect run_command("rank {"{names.join(" ")} ".repeat(each(1, 40))}{options}") == expected
-  })
-}
-
-test "rank gives no ranking if any file can't be used" with scenarios {
-  with_tool(() => {
-    expect run_command("{rank_all} damaged") == refused("damaged: line 2: expected a number")
-    expect run_command("rank silent --target x") == refused("x: no such file or folder")
-    expect run_command("rank silent --target damaged")
-      == refused("damaged: line 2: expected a number")
-    expect run_command("rank --target target").exit_code == 2
-    expect run_command("{rank_all} --max-scale 0.5").exit_code == 2
-  })
-}
-
-test "the best of a library that takes several rounds are selected, wherever they are"
-    with scenarios {
-  with_tool(() => {
-    copies = List.filled_by(140, i => "coarse{i}")
-    for name in copies {
-      write_file(name, scenarios.read_file("coarse") else panic("it's there"))
-    }
-
-    library = "{copies[..70].join(" ")} push gentle {copies[70..].join(" ")} ./push"
-    expect run_command("rank {library} --target target --step 0.01 --top 3") == printed("""
-      # allowed scale 0.25 to 4
-      rank   scale  misfit  short_periods  recording
-         1       2  0.0000              1  push
-         2       2  0.0000              1  ./push
-         3  2.6875  0.0428              2  coarse0
-      # refused: gentle needs a scale of 20
-      """)
-    expect run_command("rank {library} x damaged --target target --step 0.01")
-      == refused("x: no such file or folder")
   })
 }
 
@@ -421,135 +309,6 @@ test "repeating pairs, in either order, changes no ranking" (picks: List<u8>) wi
     expected = rank_pairs(once)
     expect expected.stdout.lines().size == 2 + seen.size
     expect rank_pairs(all) == expected
-  })
-}
-
-fn with_library(scene: fn()) {
-  with_tool(() => {
-    write_file("b.txt", jolts)
-    write_file("c.txt", "0\n0.25\n0.25\n0.5\n0.5\n0.25\n0\n-0.25\n-0.25\n-0.5\n-0.5\n-0.25\n0\n0\n")
-    write_file("d.txt", "0\n-0.25\n0.5\n0.75\n0.25\n0\n-0.25\n-0.5\n-0.25\n0\n-0.25\n0\n")
-    write_file("faint.txt", "0\n0.01\n0.02\n0.01\n0\n-0.02\n-0.01\n-0.01\n0\n")
-    write_file("dead.txt", "0.1\n0.1\n0.1\n0.1\n")
-    write_file("target.txt", "0.05 0.9\n0.1 1.1\n0.2 0.6\n0.4 0.12\n")
-    scene()
-  })
-}
-
-fn rank_library(arguments: Str) -> CommandResult {
-  run_command("rank {arguments} --step 0.01 --target target.txt")
-}
-
-test "--at-least lifts the selected scales, and leaves the misfits and the refused" with scenarios {
-  with_library(() => {
-    expect rank_library("a.txt faint.txt b.txt c.txt dead.txt a.txt --at-least 0.9") == printed("""
-      # allowed scale 0.25 to 4
-      # at least 0.9 of the target: met, scales times 1.4465, lowest at 0.2 s
-      rank   scale  misfit  short_periods  recording
-         1  1.4848  0.3291              1  c.txt
-         2  2.7667  0.3587              1  b.txt
-         3  1.8466  0.4823              1  a.txt
-      # refused: faint.txt needs a scale of 37.591
-      # refused: dead.txt is silent
-      """)
-  })
-}
-
-test "the mean is of just those that are selected" with scenarios {
-  with_library(() => {
-    expect rank_library("a.txt b.txt c.txt d.txt --top 2 --damping 0.02 --at-least 1")
-      == printed("""
-        # allowed scale 0.25 to 4
-        # at least 1 of the target: met, scales times 1.4797, lowest at 0.2 s
-        rank   scale  misfit  short_periods  recording
-           1  1.4504  0.3366              1  c.txt
-           2  2.7141  0.3533              1  b.txt
-        """)
-  })
-}
-
-test "a mean that's already over the floor keeps its scales" with scenarios {
-  with_library(() => {
-    expect rank_library("a.txt b.txt c.txt d.txt --at-least 0.5") == printed("""
-      # allowed scale 0.25 to 4
-      # at least 0.5 of the target: met, scales times 1, lowest at 0.2 s
-      rank   scale  misfit  short_periods  recording
-         1  1.0265  0.3291              1  c.txt
-         2  1.9128  0.3587              1  b.txt
-         3  1.1179  0.3614              1  d.txt
-         4  1.2767  0.4823              1  a.txt
-      """)
-  })
-}
-
-test "pairs are lifted by the curve that's matched" with scenarios {
-  with_library(() => {
-    expect rank_library("a.txt b.txt c.txt d.txt --pairs rotd100 --at-least 1.1") == printed("""
-      # allowed scale 0.25 to 4
-      # at least 1.1 of the target: met, scales times 1.8279, lowest at 0.2 s
-      rank   scale  misfit  short_periods  recording
-         1  1.3386  0.2505              1  c.txt + d.txt
-         2  1.9567  0.4154              1  a.txt + b.txt
-      """)
-  })
-}
-
-test "a period that's too short can be the lowest, in a target that's out of order" with scenarios {
-  with_library(() => {
-    write_file("target.txt", "0.2 0.6\n0.05 1.5\n0.1 1.1\n")
-    expect rank_library("c.txt --max-scale 10 --at-least 2") == printed("""
-      # allowed scale 0.1 to 10
-      # at least 2 of the target: met, scales times 3.401, lowest at 0.05 s
-      rank   scale  misfit  short_periods  recording
-         1  4.8163  0.4189              1  c.txt
-      """)
-  })
-}
-
-test "the floor isn't met if nothing is selected" with scenarios {
-  with_library(() => {
-    expect rank_library("faint.txt dead.txt --at-least 0.9") == printed("""
-      # allowed scale 0.25 to 4
-      # at least 0.9 of the target: not met
-      rank  scale  misfit  short_periods  recording
-      # refused: faint.txt needs a scale of 37.591
-      # refused: dead.txt is silent
-      """)
-  })
-}
-
-test "a floor that needs more than the allowed scaling isn't met, and changes no scale"
-    with scenarios {
-  arguments = each(
-    "a.txt faint.txt b.txt c.txt --max-scale 2.766",
-    "a.txt b.txt c.txt d.txt --pairs rotd100 --max-scale 1.6",
-  )
-  with_library(() => {
-    expect rank_library("{arguments} --at-least 0.9") == CommandResult {
-      stdout: rank_library(arguments).stdout
-        .replace("\nrank ", "\n# at least 0.9 of the target: not met\nrank "),
-    }
-  })
-}
-
-test "a fraction that isn't above 0 and at most 2 is refused" with scenarios {
-  fraction = each("0", "90", "-0", "-0.9", "2.0000001", "1e-999", "1e999", "nan", "inf", "90%", "")
-  with_library(() => {
-    result = run_command("rank a.txt --step 0.01 --target target.txt --at-least {fraction}")
-    expect result.exit_code == 2 and result.stdout == ""
-    expect result.stderr.lines()[0].contains("--at-least")
-  })
-}
-
-test "recordings from a later round are lifted too" with scenarios {
-  with_library(() => {
-    copies = List.filled_by(70, i => "copy{i}")
-    for name in copies { write_file(name, wave) }
-
-    best = "b.txt faint.txt c.txt d.txt --top 2 --damping 0.02 --at-least 1"
-    expected = rank_library(best)
-    expect expected.stdout.contains(": met, scales times 1.4797,")
-    expect rank_library("{copies.join(" ")} {best}") == expected
   })
 }
 

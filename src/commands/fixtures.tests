@@ -24,6 +24,8 @@ pub fn column(name: Str, samples: Str) -> File {
   File { name, text: samples.words().map(sample => "{sample}\n").join("") }
 }
 
+pub fn File.copied_to(self, name: Str) -> File { File { name, text: @text } }
+
 // Returns a dead channel: a column whose samples are all equal.
 pub fn flat(name: Str, size: Size, level: F64 = 0.1) -> File {
   column(name, "{level} ".repeat(size))
@@ -46,6 +48,7 @@ pub fn File.as_peer(self, name: Str, units: Str) -> File {
 
 // Recordings with no times. `push` has 0.5 g for 51 samples, and then the opposite for as long.
 pub const push = column("push", "0.5 ".repeat(51) + "-0.5 ".repeat(51))
+pub const gentle = column("gentle", "0.05 ".repeat(51) + "-0.05 ".repeat(51))
 pub const jagged = column("jagged", "0 -0.2 0.3 0 -0.4 0.4 0.2 -0.3 0")
 pub const jolts = column("jolts", "0.125 0.625 -0.125 0.625 0.375 -0.375 -0.125 -0.125 0.125")
 pub const ripple = column("ripple", "0 0.5 0.25 0 -0.25 0.25 -0.5 -0.5 0 0.25 0 0")
@@ -53,6 +56,7 @@ pub const swell = column("swell", "0 -0.25 -0.5 0.25 0.5 0.75 0 -0.5 -0.5 0 0.25
 pub const wave = column("wave", "0 0.25 0.5 0.25 0 -0.5 -0.75 -0.25 0 0.25 0.5 0.25 -0.25 -0.25 0")
 
 // Recordings with times.
+pub const coarse = File { name: "coarse", text: "0 0\n0.1 1\n0.2 -1\n0.3 0\n" }
 pub const silent = File { name: "silent", text: "0 0.1\n0.01 0.1\n0.02 0.1\n" }
 pub const damaged = File { name: "damaged", text: "0 0.1\n0.01 oops\n" }
 

@@ -21,9 +21,9 @@ test "--with prints a pair's peaks, and the shorter file goes on with still grou
 }
 
 test "a pair has the longer step, which decides its flags" with scenarios {
-  still = flat("still", 5).timed("still", 0.01, each(0.0, 0.005))
-  with_files([still, swell.timed("slower", 0.010005)], () => {
-    expect run_command("curves still --with slower --damping 0.02 -T 0.1 -T 0.5") == printed("""
+  idle = flat("idle", 5).timed("idle", 0.01, each(0.0, 0.005))
+  with_files([idle, swell.timed("slower", 0.010005)], () => {
+    expect run_command("curves idle --with slower --damping 0.02 -T 0.1 -T 0.5") == printed("""
       # 12 samples, 0.010005 s apart, damping 0.02
       # first: 5 samples, offset removed 0.1 g, peak ground acceleration 0 g
       # second: 12 samples, offset removed 0 g, peak ground acceleration 0.75 g
@@ -58,7 +58,7 @@ test "a pair that can't be used gives no curve" with scenarios {
 }
 
 test "files that start at different times give no curve, even if one is silent" with scenarios {
-  early = each(wave, flat("still", 2)).timed("early", 0.01)
+  early = each(wave, flat("brief", 2)).timed("early", 0.01)
   with_files([early, swell.timed("late", 0.01, 0.006)], () => {
     expect run_command("curves early --with late -T 1")
       == refused("early and late start at different times, 0.006 s apart")
