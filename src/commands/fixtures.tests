@@ -1,6 +1,6 @@
 // The tests in this folder run the real main on a simulated machine, and each lists the files that
 // are on it. These are the files that they share. Each has its constant's name.
-import server/scenarios { CommandResult, write_file }
+import server/scenarios { CommandResult, run_command, write_file }
 import ../main
 
 pub data File { name: Text, text: Text }
@@ -48,6 +48,7 @@ pub fn File.as_peer(self, name: Str, units: Str) -> File {
 
 // Recordings with no times. `push` has 0.5 g for 51 samples, and then the opposite for as long.
 pub const push = column("push", "0.5 ".repeat(51) + "-0.5 ".repeat(51))
+pub const dead = flat("dead", 15)
 pub const gentle = column("gentle", "0.05 ".repeat(51) + "-0.05 ".repeat(51))
 pub const jagged = column("jagged", "0 -0.2 0.3 0 -0.4 0.4 0.2 -0.3 0")
 pub const jolts = column("jolts", "0.125 0.625 -0.125 0.625 0.375 -0.375 -0.125 -0.125 0.125")
@@ -55,10 +56,21 @@ pub const ripple = column("ripple", "0 0.5 0.25 0 -0.25 0.25 -0.5 -0.5 0 0.25 0 
 pub const swell = column("swell", "0 -0.25 -0.5 0.25 0.5 0.75 0 -0.5 -0.5 0 0.25 0")
 pub const wave = column("wave", "0 0.25 0.5 0.25 0 -0.5 -0.75 -0.25 0 0.25 0.5 0.25 -0.25 -0.25 0")
 
+pub const faint_wave = column(
+  "faint_wave",
+  "0 0.0025 0.005 0.0025 0 -0.005 -0.0075 -0.0025 0 0.0025 0.005 0.0025 -0.0025 -0.0025 0",
+)
+
 // Recordings with times.
 pub const coarse = File { name: "coarse", text: "0 0\n0.1 1\n0.2 -1\n0.3 0\n" }
 pub const silent = File { name: "silent", text: "0 0.1\n0.01 0.1\n0.02 0.1\n" }
 pub const damaged = File { name: "damaged", text: "0 0.1\n0.01 oops\n" }
 
-// Targets. One is typed by hand, and needs no line break at its end.
+// Targets. The first has no line break at its end, since a target needs none.
 pub const steep_target = File { name: "steep_target", text: "0.1 1.5\n0.2 0.5\n0.5 0.1" }
+pub const broad_target = File { name: "broad_target", text: "0.08 1.2\n0.2 0.9\n0.5 0.12\n" }
+
+// Ranks pairs against `broad_target`, which the machine has to have.
+pub fn rank_pairs(arguments: Str, measure: Str = "rotd50") -> CommandResult {
+  run_command("rank {arguments} --pairs {measure} --step 0.01 --target broad_target")
+}

@@ -100,20 +100,18 @@ test "rank gives no ranking if any file can't be used" with scenarios {
 test "the best of a library that takes several rounds are selected, wherever they are"
     with scenarios {
   copies = List.filled_by(140, i => "coarse{i}")
-  with_files(
-    copies.map(name => coarse.copied_to(name)) + [push, gentle, damaged, push_target],
-    () => {
-      library = "{copies[..70].join(" ")} push gentle {copies[70..].join(" ")} ./push"
-      expect run_command("rank {library} --target push_target --step 0.01 --top 3") == printed("""
-        # allowed scale 0.25 to 4
-        rank   scale  misfit  short_periods  recording
-           1       2  0.0000              1  push
-           2       2  0.0000              1  ./push
-           3  2.6875  0.0428              2  coarse0
-        # refused: gentle needs a scale of 20
-        """)
-      expect run_command("rank {library} x damaged --target push_target --step 0.01")
-        == refused("x: no such file or folder")
-    },
-  )
+  files = copies.map(name => coarse.copied_to(name)) + [push, gentle, damaged, push_target]
+  with_files(files, () => {
+    library = "{copies[..70].join(" ")} push gentle {copies[70..].join(" ")} ./push"
+    expect run_command("rank {library} --target push_target --step 0.01 --top 3") == printed("""
+      # allowed scale 0.25 to 4
+      rank   scale  misfit  short_periods  recording
+         1       2  0.0000              1  push
+         2       2  0.0000              1  ./push
+         3  2.6875  0.0428              2  coarse0
+      # refused: gentle needs a scale of 20
+      """)
+    expect run_command("rank {library} x damaged --target push_target --step 0.01")
+      == refused("x: no such file or folder")
+  })
 }
