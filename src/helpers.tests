@@ -4,7 +4,9 @@ import sim
 import ./building { Building }
 import ./pair { Pair }
 import ./quantities { Seconds }
+import ./ranking { Candidate }
 import ./recording { Recording }
+import ./target { Fit, Misfit }
 
 // Returns a made-up earthquake in g: smoothed noise that swells and fades.
 pub fn quake(seed: Int, samples: Size) -> List<F64> {
@@ -56,6 +58,10 @@ pub fn rigid() -> Building {
     stretch_from_net: 1.0,
     stretch_from_rise: 1.0,
   }
+}
+
+pub fn candidate(name: Str, scale: F64, misfit: Misfit) -> Candidate {
+  Candidate { name, fit: Fit { scale, misfit }, short_periods: 0 }
 }
 
 // Returns a period that isn't too short for a step of 0.01 s.

@@ -9,13 +9,13 @@ const goals: Target = [
   Goal { period: 0.3, level: 1.0 },
 ]
 
-fn candidate(scale: F64, peaks: List<Peak>) -> Candidate {
+fn with_curve(scale: F64, peaks: List<Peak>) -> Candidate {
   Candidate { name: "a", fit: Fit { scale, misfit: 0.0 }, short_periods: 0, peaks }
 }
 
 // Their mean is 0.75, 1 and 0.75 g, which is 1.5, 0.5 and 0.75 of the target.
 fn two() -> List<Candidate> {
-  [candidate(0.5, [1.0, 1.0, 2.0]), candidate(2.0, [0.5, 0.75, 0.25])]
+  [with_curve(0.5, [1.0, 1.0, 2.0]), with_curve(2.0, [0.5, 0.75, 0.25])]
 }
 
 test "one factor lifts the arithmetic mean where it's the smallest fraction of the target" {
@@ -35,17 +35,17 @@ test "a scale may be lifted to the limit, but not over it, wherever it's ranked"
 }
 
 test "of periods that tie, the lowest is the first in the target" {
-  expect lift([candidate(1.0, [0.25, 1.0, 0.5])], goals, 0.9, 4.0)?.lowest_at == 1.0
-  expect lift([candidate(1.0, [0.5, 1.0, 0.5])], goals, 0.9, 4.0)?.lowest_at == 0.1
+  expect lift([with_curve(1.0, [0.25, 1.0, 0.5])], goals, 0.9, 4.0)?.lowest_at == 1.0
+  expect lift([with_curve(1.0, [0.5, 1.0, 0.5])], goals, 0.9, 4.0)?.lowest_at == 0.1
 }
 
 expect lift([], goals, 0.9, 4.0) is none
 
 test "a ratio that underflows can't be lifted, and one that overflows needn't be" {
-  expect lift([candidate(1e-9, [1.0, 5e-324, 1.0])], goals, 0.9, 1e9) is none
+  expect lift([with_curve(1e-9, [1.0, 5e-324, 1.0])], goals, 0.9, 1e9) is none
 
   faint = [Goal { period: 0.1, level: 5e-324 }, Goal { period: 1.0, level: 1.0 }]
-  expect lift([candidate(1.0, [1.0, 0.5])], faint, 1.0, 4.0)
+  expect lift([with_curve(1.0, [1.0, 0.5])], faint, 1.0, 4.0)
     == Lift { factor: 2.0, lowest_at: 1.0, scales: [2.0] }
 }
 
@@ -73,7 +73,7 @@ test "the floor is met by the least factor, unless no allowed one meets it" (
   })
 
   selected = List.filled_by(1 + Int(size), _ => {
-    candidate(any_size(2.0), wanted.map(_ => Peak(unit * any_size(spread))))
+    with_curve(any_size(2.0), wanted.map(_ => Peak(unit * any_size(spread))))
   })
 
   own = selected.map(chosen => chosen.fit.scale)

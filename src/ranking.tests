@@ -1,11 +1,7 @@
 import sim
-import ./helpers { any_ground, is_within, paired, quake }
+import ./helpers { any_ground, candidate, is_within, paired, quake }
 import ./quantities { Seconds }
-import ./target { Goal, Misfit }
-
-fn candidate(name: Str, scale: F64, misfit: Misfit) -> Candidate {
-  Candidate { name, fit: Fit { scale, misfit }, short_periods: 0 }
-}
+import ./target { Goal }
 
 fn names(candidates: [Candidate]) -> Text { candidates.map(c => c.name).join(" ") }
 

@@ -1,4 +1,4 @@
-import ./helpers { quake }
+import ./helpers { quake, rigid }
 
 // Returns buildings of many periods and dampings, of which two in three may yield.
 fn town(count: Size) -> List<Building> {
@@ -21,15 +21,7 @@ test "any shaking gets the plain version's answers" (counts: List<i8>, size: u8)
 }
 
 test "of equal peaks, the first is reported" {
-  // This building's stretch is exactly the load.
-  rigid = Building {
-    ..building.elastic(1.0, 0.0, 0.01),
-    stretch_from_velocity: 0.0,
-    stretch_from_net: 1.0,
-    stretch_from_rise: 1.0,
-  }
-
-  expect shake([0.0, 1.0, 2.0, 1.0, -2.0, 2.0, 0.0], [rigid])
+  expect shake([0.0, 1.0, 2.0, 1.0, -2.0, 2.0, 0.0], [rigid()])
     == [Response { peak: 2.0, sample: 2, drift: 0.0 }]
 }
 
@@ -59,15 +51,8 @@ test "a survey of any shaking gets the plain version's answers" (counts: List<i8
 }
 
 test "of equal peaks in a survey, the first is reported" {
-  rigid = Building {
-    ..building.elastic(1.0, 0.0, 0.01),
-    stretch_from_velocity: 0.0,
-    stretch_from_net: 1.0,
-    stretch_from_rise: 1.0,
-  }
-
   ground = List.filled_by(3 * leg_size, i => if i % 50 == 49 { 2.0 } else { 0.0 })
-  expect survey(ground, [rigid]).responses == [Response { peak: 2.0, sample: 49, drift: 0.0 }]
+  expect survey(ground, [rigid()]).responses == [Response { peak: 2.0, sample: 49, drift: 0.0 }]
 }
 
 test "shaking again gets the plain version's answers, whatever the guess at the last yield" {

@@ -1,8 +1,4 @@
-import ./target { Fit, Misfit }
-
-fn candidate(name: Str, scale: F64, misfit: Misfit) -> Candidate {
-  Candidate { name, fit: Fit { scale, misfit }, short_periods: 0 }
-}
+import ./helpers { candidate }
 
 test "the cutoff is the worst of the best, once enough are allowed" {
   var tally = Tally(4.0, 2), cutoffs = List<F64>()
