@@ -1,7 +1,7 @@
 // The table that `curves` prints for one recording.
 import server/scenarios { run_command }
 import ../helpers { is_within }
-import ./fixtures { flat, jagged, printed, push, silent, wave, with_files }
+import ./fixtures { flat, jagged, north, printed, push, silent, wave, with_files }
 
 test "curves prints each period's peak, and flags the short ones" with scenarios {
   with_files([push], () => {
@@ -84,5 +84,24 @@ test "a silent recording doesn't move a building that has substeps" with scenari
             0.13      0        0       0       0       0           0          -               0               0        0  ok
              0.3      0        0       0       0       0           0          -               0               0        0  ok
         """)
+  })
+}
+
+test "periods keep their order, whether they're flagged, have substeps or have none"
+    with scenarios {
+  with_files([north], () => {
+    periods = "-T 1.5 -T 0.05 -T 0.3 -T 1 -T 0.99 -T 0.3 -T 0.1"
+    expect run_command("curves north --step 0.01 --ductility 3 {periods}") == printed("""
+      # 120 samples, 0.01 s apart, damping 0.05
+      # offset removed 0.040572 g, peak ground acceleration 0.45863 g
+      period_s    psa_g   psv_m/s     sway_m  sample  time_s  strength_g  reduction  yielded_sway_m  yielded_sample     drift_m  flag
+           1.5  0.14219   0.33288    0.07947      67    0.67    0.057106     2.4899         0.09575              78   -0.063833  ok
+          0.05  0.69853  0.054513  0.0004338      23    0.23           -          -               -               -           -  short
+           0.3  0.87517   0.40978   0.019566      31    0.31     0.42069     2.0803        0.028215              38    -0.01881  ok
+             1  0.31805    0.4964   0.079005     106    1.06     0.10973     2.8986        0.081769              66   -0.029377  ok
+          0.99  0.32159    0.4969   0.078294     106    1.06     0.11144     2.8857        0.081393              66   -0.029353  ok
+           0.3  0.87517   0.40978   0.019566      31    0.31     0.42069     2.0803        0.028215              38    -0.01881  ok
+           0.1  0.88739    0.1385  0.0022043      22    0.22      0.4828      1.838       0.0035979              37  -0.0023986  ok
+      """)
   })
 }

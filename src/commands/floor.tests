@@ -1,6 +1,6 @@
 // `rank --at-least`.
 import server/scenarios { CommandResult, run_command }
-import ./fixtures { File, column, flat, jolts, printed, wave, with_files }
+import ./fixtures { File, column, flat, jolts, plateau_target, printed, wave, with_files }
 
 const sweep = column("sweep", "0 0.25 0.25 0.5 0.5 0.25 0 -0.25 -0.25 -0.5 -0.5 -0.25 0 0")
 const surge = column("surge", "0 -0.25 0.5 0.75 0.25 0 -0.25 -0.5 -0.25 0 -0.25 0")
@@ -121,5 +121,46 @@ test "recordings from a later round are lifted too" with scenarios {
     expected = rank_humped(best)
     expect expected.stdout.contains(": met, scales times 1.4797,")
     expect rank_humped("{copies.join(" ")} {best}") == expected
+  })
+}
+
+test "a floor that isn't met leaves the scales, and a fierce recording is refused" with scenarios {
+  dip = column(
+    "dip",
+    """
+      -0.0234 -0.0797 -0.0101 -0.2271 -0.196 -0.3746 -0.2027 -0.1465 -0.0285 -0.0501 -0.0226
+      -0.0281 -0.0428 -0.0311 -0.0456 -0.041 -0.0261 -0.0205 -0.0186 -0.0062 -0.0048 -0.0051
+      -0.0038 -0.0037 -0.0033 -0.0028 -0.0014 -0.0011 -0.0008 -0.0005
+      """,
+  )
+
+  fierce = column(
+    "fierce",
+    """
+      0.297 -2.614 -3.955 -2.9545 2.06 1.6601 -3.0561 -1.719 -3.7271 -0.9898 -1.1288 0.9687 0.6669
+      -0.1256 -0.8275 -0.7981 -0.5114 -0.154 -0.0805 -0.1523 -0.0778 -0.1552 -0.1002 -0.1061
+      -0.0473 -0.0197 -0.0109 -0.0185 -0.011 -0.007
+      """,
+  )
+
+  rebound = column(
+    "rebound",
+    """
+      -0.0127 0.0578 0.0009 -0.0745 -0.2921 -0.2851 0.0167 0.0951 0.2457 0.2302 0.2275 0.1982
+      0.0438 0.0809 0.0856 0.0841 0.0271 -0.0095 -0.0195 -0.0202 -0.0139 -0.0114 -0.0071 -0.0075
+      -0.0054 -0.0037 -0.0037 -0.0016 -0.0009 -0.0003
+      """,
+  )
+
+  with_files([dip, fierce, rebound, plateau_target], () => {
+    command = "rank dip fierce rebound --step 0.01 --target plateau_target"
+    expect run_command("{command} --max-scale 3 --at-least 1.5") == printed("""
+      # allowed scale 0.33333 to 3
+      # at least 1.5 of the target: not met
+      rank   scale  misfit  short_periods  recording
+         1  2.6125  0.3105              1  dip
+         2  2.0048  0.5299              1  rebound
+      # refused: fierce needs a scale of 0.21732
+      """)
   })
 }

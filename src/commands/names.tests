@@ -120,3 +120,12 @@ test "a name has one spelling wherever it's printed, which no other name has" (p
     expect run_command(alone) == refused("{spelled}: line 1: expected a number")
   })
 }
+
+test "each name is spelled out when one has two partners" with scenarios {
+  with_files([wave.copied_to("a\tb"), swell, ripple, broad_target], () => {
+    expect rank_pairs("'a\tb' swell ripple 'a\tb'")
+      == refused(`a\u{9}b is paired with both swell and ripple`)
+    expect rank_pairs("swell 'a\tb' swell 'a\nb'")
+      == refused(`swell is paired with both a\u{9}b and a\u{a}b`)
+  })
+}

@@ -1,8 +1,8 @@
 // `rank --pairs`.
 import server/scenarios { run_command }
 import ./fixtures {
-  broad_target, coarse, column, damaged, dead, faint_wave, jolts, printed, rank_pairs, refused,
-  ripple, swell, wave, with_files,
+  File, broad_target, coarse, column, damaged, dead, faint_wave, jolts, printed, rank_pairs,
+  refused, ripple, swell, wave, with_files,
 }
 
 const wave_copy = wave.copied_to("wave_copy")
@@ -144,5 +144,27 @@ test "repeating pairs, in either order, changes no ranking" (picks: List<u8>) wi
     expected = rank_pairs(once)
     expect expected.stdout.lines().size == 2 + seen.size
     expect rank_pairs(all) == expected
+  })
+}
+
+test "shaking that's too faint for floats is only called silent if a peak underflows to 0"
+    with scenarios {
+  files = [
+    column("speck", "0 1e-320 -1e-320 0"),
+    column("mote", "0 -1e-320 0 1e-320"),
+    File { name: "short_target", text: "0.1 1\n" },
+    File { name: "long_target", text: "0.1 1\n1000 1\n" },
+  ]
+
+  (options, ending) = each(
+    ("--target short_target", "mote needs a scale of inf"),
+    ("--target short_target --pairs rotd50", "speck + mote needs a scale of inf"),
+    ("--target long_target", "mote is silent"),
+    ("--target long_target --pairs rotd50", "speck + mote has a silent component"),
+  )
+
+  with_files(files, () => {
+    expect run_command("rank speck mote --step 0.01 {options}").stdout
+      .ends_with("# refused: {ending}\n")
   })
 }

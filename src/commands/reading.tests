@@ -73,3 +73,94 @@ test "a line break, a space or a comment after the last number is enough" with s
       """)
   })
 }
+
+test "columns may be in gal, and their times win over --step" with scenarios {
+  lines = """
+    # time, gal
+    10.00, 63.8
+    10.02, 9.9
+    10.04, 53.6
+    10.06, 66.4
+    10.08, 195.0 # peak
+    10.10, -91.3
+    10.12, -145.1
+    10.14, -244.3
+    10.16, -368.1
+    10.18, -417.8
+    10.20, -400.3
+    10.22, -351.6
+    10.24, -371.7
+    10.26, -257.8
+    10.28, -244.9
+    10.30, -395.1
+    10.32, -250.9
+    10.34, -215.4
+    10.36, -196.8
+    10.38, -147.1
+    10.40, -109.7
+    10.42, -84.3
+    10.44, -78.7
+    10.46, -58.1
+    10.48, -60.0
+    10.50, -33.6
+    10.52, -32.9
+    10.54, -25.0
+    10.56, -17.5
+    10.58, -10.9
+    10.60, -7.0
+    10.62, -2.1
+    10.64, -5.3
+    10.66, -2.1
+    10.68, 0.4
+    10.70, 2.3
+    10.72, 5.1
+    10.74, 6.0
+    10.76, 7.1
+    10.78, 7.4
+    """
+
+  spreadsheet = File { name: "gal.csv", text: "\u{feff}{lines}\n".replace("\n", "\r\n") }
+  with_files([spreadsheet], () => {
+    command = "curves gal.csv --units gal --step 1 --from 0.1 --to 2.5 --count 5 --damping 0.1"
+    expect run_command(command) == printed("""
+      # 40 samples, 0.02 s apart, damping 0.1
+      # offset removed -0.10728 g, peak ground acceleration 0.31875 g
+      period_s     psa_g   psv_m/s      sway_m  sample  time_s  flag
+           0.1   0.32461  0.050664  0.00080634       9    0.18  short
+       0.22361   0.66734    0.2329   0.0082886      12    0.24  ok
+           0.5    0.4815   0.37576    0.029902      19    0.38  ok
+         1.118    0.1889   0.32963    0.058655      27    0.54  ok
+           2.5  0.053173   0.20748    0.082553      34    0.68  ok
+      """)
+  })
+}
+
+test "the older PEER header is read, and wins over --step and --units" with scenarios {
+  lines = """
+    MADE-UP RECORD
+    Nowhere
+    ACCELERATION TIME HISTORY IN UNITS OF G. FILTER POINTS: HP=0.1 Hz LP=40.0 Hz
+       43    0.00500    NPTS, DT
+      2.1000000E-03  8.4000000E-02 -3.7200000E-02  1.1980000E-01  4.9700000E-02
+     -1.1000000E-02  3.7090000E-01  3.2790000E-01  2.5420000E-01  3.3220000E-01
+      4.4790000E-01  3.5380000E-01  3.5900000E-01  1.7680000E-01  1.0540000E-01
+      4.7200000E-02 -5.8700000E-02 -1.3950000E-01 -1.9580000E-01 -1.6700000E-01
+     -1.3980000E-01 -1.2150000E-01 -9.5500000E-02 -1.0370000E-01 -8.4300000E-02
+     -6.4100000E-02 -4.2900000E-02 -4.2000000E-02 -3.6600000E-02 -4.1300000E-02
+     -3.5500000E-02 -3.7000000E-02 -3.4000000E-02 -2.4400000E-02 -2.4000000E-02
+     -1.7900000E-02 -1.3900000E-02 -1.1400000E-02 -8.8000000E-03 -6.7000000E-03
+     -4.8000000E-03 -3.9000000E-03 -3.3000000E-03
+    """
+
+  with_files([File { name: "old.AT2", text: "{lines}\n" }], () => {
+    command = "curves old.AT2 --units mps2 --step 1 --damping 0 -T 0.04 -T 0.05 -T 0.4"
+    expect run_command(command) == printed("""
+      # 43 samples, 0.005 s apart, damping 0
+      # offset removed 0.033126 g, peak ground acceleration 0.41477 g
+      period_s    psa_g   psv_m/s      sway_m  sample  time_s  flag
+          0.04  0.50211  0.031347  0.00019956       9   0.045  short
+          0.05  0.55224  0.043096  0.00034295      11   0.055  ok
+           0.4  0.13891  0.086721   0.0055209      23   0.115  ok
+      """)
+  })
+}
