@@ -3,10 +3,11 @@ import random
 import sim
 import ./building { Building }
 import ./pair { Pair }
-import ./quantities { Seconds }
-import ./ranking { Candidate }
+import ./quantities { MaxScale, Seconds }
+import ./ranking { Candidate, Ranking }
 import ./recording { Recording }
 import ./target { Fit, Misfit }
+import ./verdicts { Tally, Verdict }
 
 // Returns a made-up earthquake in g: smoothed noise that swells and fades.
 pub fn quake(seed: Int, samples: Size) -> List<F64> {
@@ -62,6 +63,19 @@ pub fn rigid() -> Building {
 
 pub fn candidate(name: Str, scale: F64, misfit: Misfit) -> Candidate {
   Candidate { name, fit: Fit { scale, misfit }, short_periods: 0 }
+}
+
+// Returns the candidate of a verdict that has to have one.
+pub fn fitted(verdict: Verdict) -> Candidate {
+  :exact(found) = verdict else panic("it has a curve to match")
+  found
+}
+
+// Ranks a library in one round, so with no cutoff.
+pub fn rank_at_once(library: [Verdict], max_scale: MaxScale, count: Size) -> Ranking {
+  var tally = Tally(max_scale, count)
+  tally.add(library)
+  tally.rank()
 }
 
 // Returns a period that isn't too short for a step of 0.01 s.

@@ -3,6 +3,7 @@ import cores
 import io
 import system
 import ./angles { Measure }
+import ./assessing
 import ./columns { BadFile }
 import ./formats
 import ./intake
@@ -14,7 +15,6 @@ import ./pair_spectrum
 import ./pairing { Partners }
 import ./plot
 import ./quantities { Damping, Ductility, Fraction, MaxScale, Seconds, Units }
-import ./ranking
 import ./recording { Recording }
 import ./report
 import ./screening
@@ -170,7 +170,7 @@ fn judge_all(
   for i, entry in entries {
     invariant found.size == i and identical(screen.max_scale, max_scale)
 
-    var candidate = match entry {
+    var assessed = match entry {
       // With no cutoff, too few would be spared to pay for their estimates.
       :single(file) => if cutoff.is_finite()
           and take options.read_quickly(file, edit buffer) is some(samples)
@@ -179,17 +179,17 @@ fn judge_all(
         continue
       } else {
         shaking = options.read_recording(file, edit buffer)
-        ranking.assess(file.text(), shaking, goals, options.damping)
+        assessing.assess(file.text(), shaking, goals, options.damping)
       }
       :pair(Partners { first, second }, measure) => {
         both = options.read_pair(first, second, edit buffer)
         name = "{first.text()} + {second.text()}"
-        ranking.assess_pair(name, both, measure, goals, options.damping)
+        assessing.assess_pair(name, both, measure, goals, options.damping)
       }
     }
 
-    if not keeps_peaks { candidate.peaks = [] }
-    found.push(:exact(candidate))
+    if not keeps_peaks and edit assessed is :exact(candidate) { candidate.peaks = [] }
+    found.push(assessed)
   }
 
   found
@@ -286,7 +286,7 @@ fn run_rank(options: Options, named: [cli.File], rank: Rank) -> Text {
     report.Floor { fraction, lift: lifting.lift(ranked.selected, goals, fraction, rank.max_scale) }
   })
 
-  report.ranked(ranked, rank.max_scale, are_pairs: rank.pairs is not none, floor: floor)
+  report.ranked(ranked, rank.max_scale, floor)
 }
 
 fn run(options: Options) -> Text {

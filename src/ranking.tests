@@ -1,14 +1,19 @@
-import sim
-import ./helpers { any_ground, candidate, is_within, paired, quake }
-import ./quantities { Seconds }
-import ./target { Goal }
+import ./helpers { candidate, rank_at_once }
+import ./verdicts { Verdict }
 
-fn names(candidates: [Candidate]) -> Text { candidates.map(c => c.name).join(" ") }
+fn rank(candidates: [Candidate], max_scale: MaxScale, count: Size) -> Ranking {
+  rank_at_once(candidates.map(c => Verdict.exact(c)), max_scale, count)
+}
+
+// Returns the names of the selected, and of the refused.
+fn names(ranking: Ranking) -> (Text, Text) {
+  (ranking.selected.map(c => c.name).join(" "), ranking.refused.map(r => r.name).join(" "))
+}
 
 test "a perfect match is refused if it needs too much scaling, either way" {
   scale = each(4.0.nextafter(5.0), 0.25.nextafter(0.0), 0.0, F64.infinity(), F64.nan())
   ranking = rank([candidate("perfect", scale, 0.0), candidate("poor", 1.0, 9.0)], 4.0, 2)
-  expect (names(ranking.selected), names(ranking.refused)) == ("poor", "perfect")
+  expect names(ranking) == ("poor", "perfect")
 }
 
 test "the limit itself is allowed, the best come first, and ties keep their order" {
@@ -21,56 +26,7 @@ test "the limit itself is allowed, the best come first, and ties keep their orde
 
   (count, expected) = each((0, ""), (2, "c a"), (9, "c a d"))
   ranking = rank(candidates, 4.0, count)
-  expect (names(ranking.selected), names(ranking.refused)) == (expected, "b")
+  expect names(ranking) == (expected, "b")
 }
 
 expect rank([], 4.0, 1) == Ranking { selected: [], refused: [] }
-
-fn scaled_quake(seed: Int, factor: F64) -> Recording {
-  Recording(0.01, quake(seed, 300).map(a => a * factor))
-}
-
-test "a recording matches its own spectrum, at the scale that undoes its weakening" {
-  periods = spectrum.periods_between(0.03, 3.0, 12)
-  points = spectrum.elastic_points(scaled_quake(1, 1.0), periods, 0.02)
-  goals = points.map(point => Goal { period: point.period, level: point.elastic.peak })
-
-  own = assess("own", scaled_quake(1, 1.0 / 3.0), goals, 0.02)
-  expect is_within(own.fit.scale, 3.0, 1e-12) and own.fit.misfit < 1e-12
-  expect own.short_periods == 3
-  expect assess("other", scaled_quake(2, 1.0), goals, 0.02).fit.misfit > 0.1
-  expect assess("silent", scaled_quake(1, 0.0), goals, 0.02).fit == target.silent
-}
-
-test "a candidate has the curve that was matched, in the target's order, short periods and all" {
-  periods: List<Seconds> = [1.0, 0.03, 0.3]
-  goals = periods.map(period => Goal { period, level: 0.5 })
-  single = scaled_quake(1, 1.0)
-  expect assess("a", single, goals, 0.02).peaks
-    == spectrum.elastic_points(single, periods, 0.02).map(point => Peak(point.elastic.peak))
-
-  both = paired(quake(1, 300), quake(2, 300))
-  points = pair_spectrum.points(both, periods, 0.02)
-  expect assess_pair("b", both, :rotd50, goals, 0.02).peaks
-    == points.map(point => Peak(point.peaks.rotd50))
-  expect assess_pair("b", both, :rotd100, goals, 0.02).peaks
-    == points.map(point => Peak(point.peaks.rotd100))
-}
-
-// Returns shaking of any kind around `offset`, whose peak is `peak` without that.
-fn with_peak(seed: Int, peak: F64, offset: F64) -> List<F64> {
-  // It ends with two samples that differ, since a silent one has no peak to scale.
-  ground = Recording(0.01, any_ground(seed, 80) + [0.0, 1e-80]).ground
-  largest = ground.map(a => a.abs()).max() else panic("there are samples")
-  ground.map(a => a / largest * peak + offset)
-}
-
-test "a pair can be selected just if each peak is at least a hundredth of the other" (seed: u8) {
-  (peak, part) = (sim.one_of([1e-3, 0.3, 2.0]), each(1e-7, 0.0099999, 0.01, 0.0100001, 1.0))
-  strong = with_peak(seed, peak, sim.one_of([0.0, 0.1, -1.0]))
-  weak = with_peak(Int(seed) + 1, part * peak, sim.one_of([0.0, 0.1, -1.0]))
-  both = if each(true, false) { paired(strong, weak) } else { paired(weak, strong) }
-  goals = [Goal { period: 0.2, level: 0.5 }]
-  found = assess_pair("a", both, sim.one_of(Measure.all), goals, 0.05)
-  expect rank([found], 1e9, 1).selected.size == if part < 0.01 { 0 } else { 1 }
-}

@@ -8,12 +8,11 @@ import ./names
 import ./pair { Pair }
 import ./pair_spectrum { PairPoint }
 import ./quantities { Damping, Fraction, MaxScale, Seconds, Step, gravity }
-import ./ranking { Ranking }
+import ./ranking { Ranking, Reason }
 import ./recording { Recording }
 import ./rows as vectors
 import ./spectrum { Point }
 import ./strength { Design }
-import ./target
 
 pub fn number(x: F64) -> Text { printf.format_double(x, 'g', 5) }
 
@@ -130,12 +129,16 @@ fn floor_note(floor: Floor) -> Text {
   "# at least {number(floor.fraction)} of the target: {outcome}\n"
 }
 
-pub fn ranked(
-  ranking: Ranking,
-  max_scale: MaxScale,
-  are_pairs: Bool = false,
-  floor: Floor? = none,
-) -> Text {
+fn reason_text(reason: Reason) -> Text {
+  match reason {
+    :silent => "is silent"
+    :silent_component => "has a silent component"
+    :nearly_silent_component => "has a nearly silent component"
+    :scale(needed) => "needs a scale of {number(needed)}"
+  }
+}
+
+pub fn ranked(ranking: Ranking, max_scale: MaxScale, floor: Floor? = none) -> Text {
   var rows: List<List<Text>> = [["rank", "scale", "misfit", "short_periods", "recording"]]
   for i, chosen in ranking.selected {
     rows.push([
@@ -151,15 +154,7 @@ pub fn ranked(
   if floor is some(asked) { text.add(floor_note(asked)) }
   text.add(aligned(rows))
   for refused in ranking.refused {
-    reason = if refused.is_nearly_silent {
-      "has a nearly silent component"
-    } else if refused.fit == target.silent {
-      if are_pairs { "has a silent component" } else { "is silent" }
-    } else {
-      "needs a scale of {number(refused.fit.scale)}"
-    }
-
-    text.add("# refused: {names.spell(refused.name)} {reason}\n")
+    text.add("# refused: {names.spell(refused.name)} {reason_text(refused.reason)}\n")
   }
 
   text

@@ -5,15 +5,14 @@ import ./estimate { Group }
 import ./intake { Samples }
 import ./outline { Outline }
 import ./quantities { Damping, MaxScale, Seconds }
-import ./ranking { Candidate }
-import ./recording { Recording }
+import ./ranking { Refusal }
 import ./report
 import ./rows { width }
 import ./target { Fit, Target }
 import ./verdicts { Verdict }
 
 // A target's buildings for one time step, from the shortest period to the longest.
-data Town { step: Seconds, groups: List<Group>, short_periods: Int }
+data Town { step: Seconds, groups: List<Group> }
 
 // `sorted` is the target in that order, and `towns` has those for the steps that were met.
 pub type Screen {
@@ -32,9 +31,7 @@ fn Screen.town(edit self, step: Seconds) -> Size {
 
   buildings = @sorted.map(goal => building.elastic(goal.period, @damping, step))
   groups = buildings.chunks(width).map(batch => Group.of(batch, @damping))
-  silence = Recording(step, [0.0])
-  short_periods = @sorted.count(goal => silence.is_too_short(goal.period))
-  @towns.push(Town { step, groups, short_periods })
+  @towns.push(Town { step, groups })
   @towns.size - 1
 }
 
@@ -62,7 +59,7 @@ fn Screen.rough_fit(self, town: Town, shape: Outline) -> RoughFit? {
 
   // The fit's own rounding differs too, as its sums are in another order.
   rounding = 1e-12 * F64(peaks.size)
-  fit = target.fit(@sorted, peaks)
+  fit = try target.fit(@sorted, peaks)
   if fit.scale < F64.smallest_normal() { return none }
 
   RoughFit {
@@ -88,7 +85,7 @@ pub fn Screen.judge(edit self, name: Str, take samples: Samples, cutoff: F64) ->
     Verdict.outranked(rough.least_misfit)
   } else if (high < 1.0 / @max_scale or low > @max_scale)
       and report.number(low) == report.number(high) {
-    Verdict.refused(Candidate { name, fit: rough.fit, short_periods: @towns[town].short_periods })
+    Verdict.refused(Refusal { name, reason: :scale(rough.fit.scale) })
   } else {
     none
   }

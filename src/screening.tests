@@ -1,5 +1,7 @@
 import sim
-import ./helpers { Shaking, any_ground, quake }
+import ./assessing
+import ./helpers { Shaking, any_ground, fitted, quake, rank_at_once }
+import ./recording { Recording }
 import ./target { Goal }
 
 const goals: Target = [
@@ -13,8 +15,8 @@ fn scaled_quake(seed: Int, factor: F64, step: Seconds = 0.01) -> Samples {
   Samples { step, values: quake(seed, 100).map(a => a * factor) }
 }
 
-fn exactly(samples: Samples, name: Str = "a") -> Candidate {
-  ranking.assess(name, Recording(samples.step, samples.values), goals, 0.05)
+fn exactly(samples: Samples, name: Str = "a") -> Verdict {
+  assessing.assess(name, Recording(samples.step, samples.values), goals, 0.05)
 }
 
 fn judged(samples: Samples, max_scale: MaxScale, bar: F64) -> Verdict? {
@@ -24,7 +26,7 @@ fn judged(samples: Samples, max_scale: MaxScale, bar: F64) -> Verdict? {
 
 test "screening changes nothing that's printed" (size: u8) {
   (max_scale, count) = (MaxScale(sim.one_of([1.5, 4.0])), 1 + Sim.below(4))
-  var screen = Screen(goals, 0.05, max_scale), all = List<Candidate>()
+  var screen = Screen(goals, 0.05, max_scale), all = List<Verdict>()
   var tally = verdicts.Tally(max_scale, count)
   for i in 0..size % 16 {
     // Many are copies, or scaled copies, whose misfits differ only by rounding.
@@ -33,30 +35,30 @@ test "screening changes nothing that's printed" (size: u8) {
     exact = exactly(samples, "{i}")
     all.push(exact)
     tally.lower_cutoff()
-    tally.add([screen.judge("{i}", samples, tally.cutoff) else :exact(exact)])
+    tally.add([screen.judge("{i}", samples, tally.cutoff) else exact])
   }
 
-  (screened, expected) = (tally.rank(), ranking.rank(all, max_scale, count))
+  (screened, expected) = (tally.rank(), rank_at_once(all, max_scale, count))
   expect screened.selected == expected.selected
   expect report.ranked(screened, max_scale) == report.ranked(expected, max_scale)
 }
 
 test "a recording is only outranked if it's clearly worse than the cutoff" {
   samples = scaled_quake(1, 1.0)
-  misfit = exactly(samples).fit.misfit
+  misfit = fitted(exactly(samples)).fit.misfit
   expect judged(samples, 100.0, misfit) is none
   expect judged(samples, 100.0, misfit - 1e-4) is some(:outranked(_))
 }
 
 test "a scale at the limit is left to be worked out exactly" {
   samples = scaled_quake(1, each(0.1, 50.0))
-  scale = exactly(samples).fit.scale
+  scale = fitted(exactly(samples)).fit.scale
   limit = max(scale, 1.0 / scale)
   expect judged(samples, MaxScale(limit.nextafter(each(0.0, limit, 1e9))), 0.0) is none
 }
 
 test "a refused scale is left to be worked out exactly if it could be printed two ways" {
-  scale = exactly(scaled_quake(1, 1.0)).fit.scale
+  scale = fitted(exactly(scaled_quake(1, 1.0))).fit.scale
   expect judged(scaled_quake(1, scale / 12.3455), 4.0, 0.0) is none
   expect judged(scaled_quake(1, scale / 12.345), 4.0, 0.0) is some(:refused(_))
 }
@@ -66,10 +68,9 @@ fn has_rough_fit(values: [F64], damping: Damping) -> Bool {
   var screen = Screen(goals, damping, 4.0)
   town = screen.town(0.01)
   rough = screen.rough_fit(screen.towns[town], Outline.of(values)) else return false
-  exact = ranking.assess("a", Recording(0.01, values), goals, damping)
+  exact = fitted(assessing.assess("a", Recording(0.01, values), goals, damping))
   expect (exact.fit.scale - rough.fit.scale).abs() <= rough.scale_error * rough.fit.scale
   expect exact.fit.misfit >= rough.least_misfit
-  expect exact.short_periods == screen.towns[town].short_periods
   true
 }
 

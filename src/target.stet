@@ -25,14 +25,12 @@ pub type Misfit = F64 where it >= 0.0
 // `misfit` is the root mean square of ln(target / scaled spectrum), and `scale` makes it least.
 pub data Fit { scale: F64, misfit: Misfit }
 
-// No finite scale lifts a response of zero to a target.
-pub const silent = Fit { scale: F64.infinity(), misfit: F64.infinity() }
-
-// `peaks` has the recording's pseudo-acceleration at each of the target's periods.
-pub fn fit(goals: Target, peaks: [F64]) -> Fit {
+// `peaks` has the recording's pseudo-acceleration at each of the target's periods. Returns none if
+// one is zero, since no scale lifts that to a target.
+pub fn fit(goals: Target, peaks: [F64]) -> Fit? {
   require peaks.size == goals.size
 
-  if peaks.has(0.0) { return silent }
+  if peaks.has(0.0) { return none }
 
   gaps = List.filled_by(goals.size, i => goals[i].level.ln() - peaks[i].ln())
   mean = gaps.sum() / F64(gaps.size)

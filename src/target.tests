@@ -13,15 +13,15 @@ test "a line that isn't a period and a level is refused" {
 }
 
 test "a spectrum of the target's shape fits perfectly" {
-  found = fit(two_goals, [0.1, 0.4])
+  found = fit(two_goals, [0.1, 0.4]) else panic("no peak is zero")
   expect is_within(found.scale, 2.5, 1e-14) and found.misfit < 1e-14
 }
 
 test "the scale splits the difference between periods" {
   // They would need scales of 2 and 8, so 4 leaves each off by a factor of 2.
-  found = fit(two_goals, [0.125, 0.125])
+  found = fit(two_goals, [0.125, 0.125]) else panic("no peak is zero")
   expect is_within(found.scale, 4.0, 1e-14) and is_within(found.misfit, 2.0.ln(), 1e-14)
 }
 
-expect fit(two_goals, [0.0, 0.0]) == silent
-expect fit(two_goals, [1e-320, 1e-320]).scale == F64.infinity()
+expect fit(two_goals, [0.0, 0.0]) is none
+expect fit(two_goals, [1e-320, 1e-320])?.scale == F64.infinity()
