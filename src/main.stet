@@ -4,18 +4,15 @@ import io
 import system
 import ./angles { Measure }
 import ./assessing
-import ./columns { BadFile }
+import ./failures { BadInput }
 import ./formats
-import ./intake
+import ./inputs { Reader }
 import ./lemmas
 import ./lifting
-import ./names
-import ./pair { Pair }
 import ./pair_spectrum
 import ./pairing { Partners }
 import ./plot
 import ./quantities { Damping, Ductility, Fraction, MaxScale, Seconds, Units }
-import ./recording { Recording }
 import ./report
 import ./screening
 import ./spectrum
@@ -71,60 +68,10 @@ Curves is cli.Cli {
 
 Rank is cli.Cli { pairs as "--pairs", at_least as "--at-least FRACTION" }
 
-// An input that can't be used, with the message for the user.
-type BadInput { message: Text }
-
-fn read_file<T: Owned>(file: cli.File, parse: fn([u8]) -> T fails BadFile) -> T {
-  text = io.read(file.path()) catch e { fail BadInput { message: "{e.unquoted()}" } }
-  parse(text) catch e { fail BadInput { message: "{names.spell(file.text())}: {e}" } }
-}
-
 fn Options.defaults(self) -> formats.Defaults { formats.Defaults { step: @step, units: @units } }
 
-// Returns none if the file has to be read the plain way, as it does if it changes meanwhile. A pipe
-// can only be read once, so it isn't even opened.
-fn Options.read_quickly(self, file: cli.File, edit buffer: List<u8>) -> intake.Samples? {
-  {
-    stat = try io.stat(file.path())
-    if stat.kind is not :file { return none }
-
-    opened = io.open(file.path())
-    samples = intake.read(stat.size, @defaults(), edit buffer, (at, edit into) => {
-      opened.read_at(at, edit into)
-    })
-
-    if opened.stat() == stat { samples } else { none }
-  } catch _ {
-    none
-  }
-}
-
-fn Options.read_recording(self, file: cli.File, edit buffer: List<u8>) -> Recording {
-  if take @read_quickly(file, edit buffer) is some(samples) {
-    return Recording(samples.step, take samples.values, samples.start)
-  }
-
-  read_file(file, text => formats.read_recording(text, @defaults()))
-}
-
-fn Options.read_pair(self, first: cli.File, second: cli.File, edit buffer: List<u8>) -> Pair {
-  a = @read_recording(first, edit buffer)
-  b = @read_recording(second, edit buffer)
-  Pair.of(a, b) catch e {
-    problem = match e {
-      :starts(gap) => "start at different times, {report.number(gap)} s apart"
-      :steps(a_step, b_step) => "have time steps that are more than 0.1% apart: "
-        + "{report.number(a_step)} and {report.number(b_step)} s"
-    }
-
-    fail BadInput {
-      message: "{names.spell(first.text())} and {names.spell(second.text())} {problem}",
-    }
-  }
-}
-
 fn run_curves(options: Options, file: cli.File, curves: Curves) -> Text {
-  var buffer = List<u8>()
+  var reader = Reader(options.defaults())
   periods = if curves.periods.is_empty() {
     spectrum.periods_between(curves.from, curves.to, curves.count)
   } else {
@@ -132,13 +79,13 @@ fn run_curves(options: Options, file: cli.File, curves: Curves) -> Text {
   }
 
   if curves.second is some(second) {
-    both = options.read_pair(file, second, edit buffer)
+    both = reader.read_pair(file, second)
     points = pair_spectrum.points(both, periods, options.damping)
     if curves.plot { return plot.draw_pair(points) }
     return report.pair_curves(both, options.damping, points)
   }
 
-  shaking = options.read_recording(file, edit buffer)
+  shaking = reader.read_recording(file)
   spectrum.Spectrum { points, designs } = if curves.ductility is some(ductility) {
     spectrum.with_designs(shaking, periods, options.damping, ductility)
   } else {
@@ -165,7 +112,8 @@ fn judge_all(
     result.size == entries.size and every verdict in result { verdict.is_within(max_scale, cutoff) }
   }
 
-  var screen = screening.Screen(goals, options.damping, max_scale), buffer = List<u8>()
+  var screen = screening.Screen(goals, options.damping, max_scale)
+  var reader = Reader(options.defaults())
   var found = List<Verdict>()
   for i, entry in entries {
     invariant found.size == i and identical(screen.max_scale, max_scale)
@@ -173,16 +121,16 @@ fn judge_all(
     var assessed = match entry {
       // With no cutoff, too few would be spared to pay for their estimates.
       :single(file) => if cutoff.is_finite()
-          and take options.read_quickly(file, edit buffer) is some(samples)
+          and take reader.read_quickly(file) is some(samples)
           and take screen.judge(file.text(), samples, cutoff) is some(verdict) {
         found.push(verdict)
         continue
       } else {
-        shaking = options.read_recording(file, edit buffer)
+        shaking = reader.read_recording(file)
         assessing.assess(file.text(), shaking, goals, options.damping)
       }
       :pair(Partners { first, second }, measure) => {
-        both = options.read_pair(first, second, edit buffer)
+        both = reader.read_pair(first, second)
         name = "{first.text()} + {second.text()}"
         assessing.assess_pair(name, both, measure, goals, options.damping)
       }
@@ -272,13 +220,13 @@ fn without_repeats(files: [cli.File]) -> List<cli.File> {
 
 fn run_rank(options: Options, named: [cli.File], rank: Rank) -> Text {
   entries = if rank.pairs is some(measure) {
-    pairs = pairing.pair_up(named) catch e { fail BadInput { message: names.spell(e.message()) } }
+    pairs = pairing.pair_up(named) catch e { fail BadInput.bad_pairing(e) }
     pairs.map(partners => Entry.pair(partners, measure))
   } else {
     without_repeats(named).map(file => Entry.single(file))
   }
 
-  goals = read_file(rank.target, text => target.read_target(text))
+  goals = inputs.read_target(rank.target)
   count = if rank.top is some(top) { min(top, entries.size) } else { entries.size }
   keeps_peaks = rank.at_least is not none
   ranked = tally_files(options, entries, goals, rank.max_scale, count, keeps_peaks).rank()
@@ -305,7 +253,7 @@ fn report_bad_options(e: cli.Error) -> u8 {
 fn main() -> u8 {
   options = cli.read<Options>("spectra") catch e { return report_bad_options(e) }
   output = run(options) catch e {
-    return io.report(2, "spectra: {system.unquoted_line(e.message)}")
+    return io.report(2, "spectra: {system.unquoted_line(e.message())}")
   }
 
   io.with_stdout(add => add(output)) catch e {

@@ -9,14 +9,6 @@ pub type BadPairing =
   | own_partner(name: Text)
   | two_partners(name: Text, earlier: Text, later: Text)
 
-pub fn BadPairing.message(self) -> Text {
-  match self {
-    :odd_count(count) => "--pairs needs an even number of files, but got {count}"
-    :own_partner(name) => "{name} is paired with itself"
-    :two_partners(name, earlier, later) => "{name} is paired with both {earlier} and {later}"
-  }
-}
-
 spec fn Partners.are(self, a: Str, b: Str) -> Bool {
   (@first.text() == a and @second.text() == b) or (@first.text() == b and @second.text() == a)
 }
