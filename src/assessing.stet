@@ -9,6 +9,10 @@ import ./spectrum
 import ./target { Target }
 import ./verdicts { Verdict }
 
+// What every entry of a ranking is assessed by. A candidate's peaks are only kept if they're
+// wanted, as a large library's take room.
+pub data Assessor { goals: Target, damping: Damping, keeps_peaks: Bool = true }
+
 // It has the entry's name, and is either a candidate that counts the periods that are too short for
 // `recording`, or a refusal for silence. Whether a scale is allowed is left to the Tally.
 spec fn is_assessment(verdict: Verdict, name: Str, recording: Recording, goals: Target) -> Bool {
@@ -22,39 +26,33 @@ spec fn is_assessment(verdict: Verdict, name: Str, recording: Recording, goals: 
 
 // `peaks` is the entry's curve, and `recording` has its step. `silence` is why the entry is refused
 // if one of the peaks is zero.
-fn fit_curve(
+fn Assessor.fit_curve(
+  self,
   name: Str,
   recording: Recording,
   peaks: [F64],
-  goals: Target,
   silence: Reason,
 ) -> Verdict {
-  fit = target.fit(goals, peaks) else return :refused(Refusal { name, reason: silence })
+  fit = target.fit(@goals, peaks) else return :refused(Refusal { name, reason: silence })
   :exact(Candidate {
     name,
     fit,
-    short_periods: goals.count(goal => recording.is_too_short(goal.period)),
-    peaks: peaks.map(peak => Peak(peak)),
+    short_periods: @goals.count(goal => recording.is_too_short(goal.period)),
+    peaks: if @keeps_peaks { peaks.map(peak => Peak(peak)) } else { [] },
   })
 }
 
-pub fn assess(name: Str, recording: Recording, goals: Target, damping: Damping) -> Verdict {
-  claim is_assessment(result, name, recording, goals)
+pub fn Assessor.assess(self, name: Str, recording: Recording) -> Verdict {
+  claim is_assessment(result, name, recording, @goals)
   claim if recording.is_silent() { result is :refused(Refusal { reason: :silent, .. }) }
 
-  points = spectrum.elastic_points(recording, goals.map(goal => goal.period), damping)
-  fit_curve(name, recording, points.map(point => point.elastic.peak), goals, :silent)
+  points = spectrum.elastic_points(recording, @goals.map(goal => goal.period), @damping)
+  @fit_curve(name, recording, points.map(point => point.elastic.peak), :silent)
 }
 
 // A dead channel leaves a pair with a curve, which mustn't be matched.
-pub fn assess_pair(
-  name: Str,
-  pair: Pair,
-  measure: Measure,
-  goals: Target,
-  damping: Damping,
-) -> Verdict {
-  claim is_assessment(result, name, pair.first, goals)
+pub fn Assessor.assess_pair(self, name: Str, pair: Pair, measure: Measure) -> Verdict {
+  claim is_assessment(result, name, pair.first, @goals)
   claim if pair.first.is_silent() or pair.second.is_silent() {
     result is :refused(Refusal { reason: :silent_component, .. })
   }
@@ -75,7 +73,7 @@ pub fn assess_pair(
     return :refused(Refusal { name, reason: :nearly_silent_component })
   }
 
-  points = pair_spectrum.points(pair, goals.map(goal => goal.period), damping)
+  points = pair_spectrum.points(pair, @goals.map(goal => goal.period), @damping)
   peaks = points.map(point => point.peaks.peak(measure))
-  fit_curve(name, pair.first, peaks, goals, :silent_component)
+  @fit_curve(name, pair.first, peaks, :silent_component)
 }

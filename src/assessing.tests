@@ -11,28 +11,38 @@ test "a recording matches its own spectrum, at the scale that undoes its weakeni
   periods = spectrum.periods_between(0.03, 3.0, 12)
   points = spectrum.elastic_points(scaled_quake(1, 1.0), periods, 0.02)
   goals = points.map(point => Goal { period: point.period, level: point.elastic.peak })
+  assessor = Assessor { goals, damping: 0.02 }
 
-  own = fitted(assess("own", scaled_quake(1, 1.0 / 3.0), goals, 0.02))
+  own = fitted(assessor.assess("own", scaled_quake(1, 1.0 / 3.0)))
   expect is_within(own.fit.scale, 3.0, 1e-12) and own.fit.misfit < 1e-12
   expect own.short_periods == 3
-  expect fitted(assess("other", scaled_quake(2, 1.0), goals, 0.02)).fit.misfit > 0.1
-  expect assess("silent", scaled_quake(1, 0.0), goals, 0.02)
+  expect fitted(assessor.assess("other", scaled_quake(2, 1.0))).fit.misfit > 0.1
+  expect assessor.assess("silent", scaled_quake(1, 0.0))
     == :refused(Refusal { name: "silent", reason: :silent })
 }
 
 test "a candidate has the curve that was matched, in the target's order, short periods and all" {
   periods: List<Seconds> = [1.0, 0.03, 0.3]
   goals = periods.map(period => Goal { period, level: 0.5 })
+  assessor = Assessor { goals, damping: 0.02 }
   single = scaled_quake(1, 1.0)
-  expect fitted(assess("a", single, goals, 0.02)).peaks
+  expect fitted(assessor.assess("a", single)).peaks
     == spectrum.elastic_points(single, periods, 0.02).map(point => Peak(point.elastic.peak))
 
   both = paired(quake(1, 300), quake(2, 300))
   points = pair_spectrum.points(both, periods, 0.02)
-  expect fitted(assess_pair("b", both, :rotd50, goals, 0.02)).peaks
+  expect fitted(assessor.assess_pair("b", both, :rotd50)).peaks
     == points.map(point => Peak(point.peaks.rotd50))
-  expect fitted(assess_pair("b", both, :rotd100, goals, 0.02)).peaks
+  expect fitted(assessor.assess_pair("b", both, :rotd100)).peaks
     == points.map(point => Peak(point.peaks.rotd100))
+}
+
+test "a candidate whose peaks aren't kept is otherwise the same" {
+  keeping = Assessor { goals: [Goal { period: 0.2, level: 0.5 }], damping: 0.05 }
+  lean = Assessor { ..keeping, keeps_peaks: false }
+  single = scaled_quake(1, 1.0)
+  expect fitted(lean.assess("a", single))
+    == Candidate { ..fitted(keeping.assess("a", single)), peaks: [] }
 }
 
 // Returns shaking of any kind around `offset`, whose peak is `peak` without that.
@@ -48,7 +58,7 @@ test "a pair can be selected just if each peak is at least a hundredth of the ot
   strong = with_peak(seed, peak, sim.one_of([0.0, 0.1, -1.0]))
   weak = with_peak(Int(seed) + 1, part * peak, sim.one_of([0.0, 0.1, -1.0]))
   both = if each(true, false) { paired(strong, weak) } else { paired(weak, strong) }
-  goals = [Goal { period: 0.2, level: 0.5 }]
-  found = assess_pair("a", both, sim.one_of(Measure.all), goals, 0.05)
+  assessor = Assessor { goals: [Goal { period: 0.2, level: 0.5 }], damping: 0.05 }
+  found = assessor.assess_pair("a", both, sim.one_of(Measure.all))
   expect rank_at_once([found], 1e9, 1).selected.size == if part < 0.01 { 0 } else { 1 }
 }

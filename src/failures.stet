@@ -3,7 +3,7 @@ import io
 import ./columns { BadFile }
 import ./names { spell }
 import ./pair { Mismatch }
-import ./pairing { BadPairing }
+import ./entries { BadPairing }
 import ./report { number }
 
 pub type BadInput =

@@ -1,5 +1,5 @@
 import sim
-import ./assessing
+import ./assessing { Assessor }
 import ./helpers { Shaking, any_ground, fitted, quake, rank_at_once }
 import ./recording { Recording }
 import ./target { Goal }
@@ -16,7 +16,7 @@ fn scaled_quake(seed: Int, factor: F64, step: Seconds = 0.01) -> Samples {
 }
 
 fn exactly(samples: Samples, name: Str = "a") -> Verdict {
-  assessing.assess(name, Recording(samples.step, samples.values), goals, 0.05)
+  Assessor { goals, damping: 0.05 }.assess(name, Recording(samples.step, samples.values))
 }
 
 fn judged(samples: Samples, max_scale: MaxScale, bar: F64) -> Verdict? {
@@ -68,7 +68,7 @@ fn has_rough_fit(values: [F64], damping: Damping) -> Bool {
   var screen = Screen(goals, damping, 4.0)
   town = screen.town(0.01)
   rough = screen.rough_fit(screen.towns[town], Outline.of(values)) else return false
-  exact = fitted(assessing.assess("a", Recording(0.01, values), goals, damping))
+  exact = fitted(Assessor { goals, damping }.assess("a", Recording(0.01, values)))
   expect (exact.fit.scale - rough.fit.scale).abs() <= rough.scale_error * rough.fit.scale
   expect exact.fit.misfit >= rough.least_misfit
   true

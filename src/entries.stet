@@ -1,7 +1,47 @@
-// Takes a library's files two at a time. Only names that are spelled alike are the same.
+// Turns the files that `rank` is given into its entries, with none twice. Only names that are
+// spelled alike are the same.
 import cli
+import ./angles { Measure }
 
 pub data Partners { first: cli.File, second: cli.File }
+
+// What has one scale and one place in a ranking.
+pub type Entry = single(cli.File) | pair(Partners, Measure)
+
+pub fn Entry.name(self) -> Text {
+  match self {
+    :single(file) => file.text()
+    :pair(Partners { first, second }, _) => "{first.text()} + {second.text()}"
+  }
+}
+
+// Takes the files one at a time, or two at a time if there's a curve of `pairs` to match.
+pub fn of_files(files: [cli.File], pairs: Measure?) -> List<Entry> {
+  measure = pairs else return without_repeats(files).map(file => Entry.single(file))
+  pair_up(files).map(partners => Entry.pair(partners, measure))
+}
+
+// Keeps each name at its first place.
+fn without_repeats(files: [cli.File]) -> List<cli.File> {
+  claim every j, later in result {
+    every earlier in result[..j] { earlier.text() != later.text() }
+  }
+
+  claim every file in files {
+    any kept in result { kept.text() == file.text() }
+  }
+
+  var seen = Set<Text>(), firsts = List<cli.File>()
+  for file in files {
+    invariant every name: Text {
+      seen.has(name) == any kept in firsts { kept.text() == name }
+    }
+
+    if seen.add(file.text()) { firsts.push(file) }
+  }
+
+  firsts
+}
 
 // Each is a sign of a missing file, which would shift every later pair.
 pub type BadPairing =
@@ -16,7 +56,7 @@ spec fn Partners.are(self, a: Str, b: Str) -> Bool {
 spec fn Partners.has(self, name: Str) -> Bool { @first.text() == name or @second.text() == name }
 
 // Keeps each pair at its first place, and as it was first named.
-pub fn pair_up(files: [cli.File]) -> List<Partners> {
+fn pair_up(files: [cli.File]) -> List<Partners> {
   // No name is there twice, in one pair or in two.
   claim if succeeds {
     every j, later in result {
