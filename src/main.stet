@@ -82,14 +82,15 @@ fn run_curves(options: Options, file: cli.File, curves: Curves) -> Text {
   }
 
   shaking = reader.read_recording(file)
-  spectrum.Spectrum { points, designs } = if curves.ductility is some(ductility) {
-    spectrum.with_designs(shaking, periods, options.damping, ductility)
-  } else {
-    spectrum.Spectrum { points: spectrum.elastic_points(shaking, periods, options.damping) }
+  if curves.ductility is some(ductility) {
+    points = spectrum.with_designs(shaking, periods, options.damping, ductility)
+    if curves.plot { return plot.draw_designs(points) }
+    return report.design_curves(shaking, options.damping, points)
   }
 
-  if curves.plot { return plot.draw(points, designs) }
-  report.curves(shaking, options.damping, points, designs)
+  points = spectrum.elastic_points(shaking, periods, options.damping)
+  if curves.plot { return plot.draw(points) }
+  report.curves(shaking, options.damping, points)
 }
 
 fn run_rank(options: Options, files: [cli.File], rank: Rank) -> Text {

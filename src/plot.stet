@@ -1,8 +1,7 @@
 // Draws a spectrum in text, with the periods on a logarithmic scale.
 import printf
 import ./pair_spectrum { PairPoint }
-import ./spectrum { Point }
-import ./strength { Design }
+import ./spectrum { DesignPoint, Point }
 
 const width = 70
 const height = 21
@@ -85,17 +84,17 @@ fn draw_levels(points: [Levels], legend: Str) -> Text {
   text + "{margin} +{"-".repeat(width)}\n{margin}  {axis.labels()} s\n"
 }
 
-// `designs` has an item for each point, if a ductility was chosen.
-pub fn draw(points: [Point], designs: List<Design?>?) -> Text {
-  levels = List.filled_by(points.size, i => {
-    Point { period, is_too_short, elastic } = points[i]
-    design = if designs is some(found) { found[i] } else { none }
-    Levels { period, is_too_short, main: elastic.peak, other: design.map(d => F64(d.strength)) }
-  })
+fn Levels.of(point: Point, other: F64? = none) -> Levels {
+  Levels { period: point.period, is_too_short: point.is_too_short, main: point.elastic.peak, other }
+}
 
-  var legend = "* pseudo-acceleration in g"
-  if designs is not none { legend.add("   o strength in g") }
-  draw_levels(levels, legend)
+pub fn draw(points: [Point]) -> Text {
+  draw_levels(points.map(point => Levels.of(point)), "* pseudo-acceleration in g")
+}
+
+pub fn draw_designs(points: [DesignPoint]) -> Text {
+  levels = points.map(found => Levels.of(found.point, found.design.map(d => F64(d.strength))))
+  draw_levels(levels, "* pseudo-acceleration in g   o strength in g")
 }
 
 pub fn draw_pair(points: [PairPoint]) -> Text {

@@ -1,6 +1,7 @@
 import ./angles { Rotated }
-import ./building { Response }
+import ./building { Response, Strength }
 import ./quantities { Seconds }
+import ./strength { Design }
 
 fn response(peak: F64) -> Response { Response { peak, sample: 0, drift: 0.0 } }
 
@@ -8,11 +9,20 @@ fn point(period: Seconds, peak: F64, is_too_short: Bool = false) -> Point {
   Point { period, is_too_short, elastic: response(peak) }
 }
 
+fn designed(elastic: Point, strength: Strength? = none) -> DesignPoint {
+  DesignPoint {
+    point: elastic,
+    design: strength.map(s => Design { strength: s, response: response(2.0 * s) }),
+  }
+}
+
 test "marks and labels are where their values say, whatever the periods' order" {
-  points = [point(10.0, 0.0), point(0.01, 2.0, true), point(1.0, 1.0)]
-  lines = draw(points, [none, none, some(Design { strength: 0.5, response: response(1.0) })])
-    .lines()
-    .map(line => Text(line))
+  points = [
+    designed(point(10.0, 0.0)),
+    designed(point(0.01, 2.0, true)),
+    designed(point(1.0, 1.0), 0.5),
+  ]
+  lines = draw_designs(points).lines().map(line => Text(line))
 
   expect lines[1] == "       2 |?"
   expect lines[11] == "       1 |{" ".repeat(46)}*"
@@ -22,15 +32,16 @@ test "marks and labels are where their values say, whatever the periods' order" 
 }
 
 test "a flag isn't hidden by a mark in the same place" {
-  points = [point(0.1, 1.0, true), point(0.1001, 1.0), point(10.0, 0.0)]
-  design = some(Design { strength: 1.0, response: response(1.0) })
-  expect draw(points, [none, design, none]).lines()[1] == "       1 |?"
+  points = [
+    designed(point(0.1, 1.0, true)),
+    designed(point(0.1001, 1.0), 1.0),
+    designed(point(10.0, 0.0)),
+  ]
+  expect draw_designs(points).lines()[1] == "       1 |?"
 }
 
 test "the axis reaches a strength that's above every peak" {
-  lines = draw([point(0.1, 1.0)], [some(Design { strength: 2.0, response: response(2.0) })])
-    .lines()
-    .map(line => Text(line))
+  lines = draw_designs([designed(point(0.1, 1.0), 2.0)]).lines().map(line => Text(line))
 
   expect lines[1] == "       2 |o"
   expect lines[11] == "       1 |*"
@@ -55,5 +66,5 @@ test "a pair has both its curves drawn, and both flagged" {
 
 test "any spectrum can be drawn" (first: Seconds, others: List<(Seconds, u16)>) {
   points = [point(first, 0.0)] + others.map(((period, peak)) => point(period, F64(peak)))
-  expect draw(points, none).lines()[21].contains("*")
+  expect draw(points).lines()[21].contains("*")
 }

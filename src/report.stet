@@ -11,7 +11,7 @@ import ./quantities { Damping, Fraction, MaxScale, Seconds, Step, gravity }
 import ./ranking { Ranking, Reason }
 import ./recording { Recording }
 import ./rows as vectors
-import ./spectrum { Point }
+import ./spectrum { DesignPoint, Point }
 import ./strength { Design }
 
 pub fn number(x: F64) -> Text { printf.format_double(x, 'g', 5) }
@@ -68,25 +68,32 @@ fn design_cells(point: Point, found: Design?) -> List<Text> {
   ]
 }
 
-// `designs` has an item for each point, if a ductility was chosen.
-pub fn curves(
+// `rows` has the cells of each period, of which the last is its flag.
+fn curve_table(
   recording: Recording,
   damping: Damping,
-  points: [Point],
-  designs: List<Design?>?,
+  titles: List<Text>,
+  take rows: List<List<Text>>,
 ) -> Text {
-  var titles = elastic_titles
-  if designs is not none { titles += design_titles }
-
-  var rows = parallel.filled_by(points.size, i => {
-    var cells = elastic_cells(points[i], recording.step)
-    if designs is some(found) { cells += design_cells(points[i], found[i]) }
-    cells.push(flag(points[i].is_too_short))
-    cells
-  })
-
   rows.insert(0, titles + ["flag"])
   heading(recording, damping) + "# {levels(recording)}\n" + aligned(rows)
+}
+
+pub fn curves(recording: Recording, damping: Damping, points: [Point]) -> Text {
+  rows = parallel.map(points, point => {
+    elastic_cells(point, recording.step) + [flag(point.is_too_short)]
+  })
+
+  curve_table(recording, damping, elastic_titles, rows)
+}
+
+pub fn design_curves(recording: Recording, damping: Damping, points: [DesignPoint]) -> Text {
+  rows = parallel.map(points, found => {
+    DesignPoint { point, design } = found
+    elastic_cells(point, recording.step) + design_cells(point, design) + [flag(point.is_too_short)]
+  })
+
+  curve_table(recording, damping, elastic_titles + design_titles, rows)
 }
 
 const pair_titles: List<Text> = [

@@ -175,98 +175,91 @@ fn search_periods(
   findings
 }
 
-// A stiff building's period isn't flagged, but its yielding has to be followed in substeps.
-fn is_stiff(recording: Recording, period: Seconds) -> Bool {
-  recording.needs_substeps(period) and not recording.is_too_short(period)
+// A point, and the design for its building. A period that's too short has none, since so few
+// samples a cycle don't say how the ground shook it.
+pub data DesignPoint { point: Point, design: Design? }
+
+pub spec fn DesignPoint.is_for(
+  self,
+  period: Seconds,
+  recording: Recording,
+  damping: Damping,
+  ductility: Ductility,
+) -> Bool {
+  @point.is_for(period, recording, damping)
+    and is_design_for(@design, period, recording, damping, ductility)
 }
 
-fn search_in_substeps(
+// How a period's strength is searched for, from the shortest periods to the longest.
+type Search = skipped | in_substeps | in_whole_steps
+
+fn search_for(period: Seconds, recording: Recording) -> Search {
+  if recording.is_too_short(period) { return :skipped }
+  if recording.needs_substeps(period) { :in_substeps } else { :in_whole_steps }
+}
+
+// Works out periods that all have this kind of search. Their elastic points always come from the
+// recording's own samples.
+fn Search.run(
+  self,
   recording: Recording,
   periods: [Seconds],
   damping: Damping,
   ductility: Ductility,
-) -> List<Design> {
-  proved require every period in periods { is_stiff(recording, period) }
-
+) -> List<DesignPoint> {
+  proved require every period in periods { search_for(period, recording) == self }
   claim result.size == periods.size
-  claim every i, period in periods {
-    is_design_for(result[i], period, recording, damping, ductility)
-  }
+  claim every i, period in periods { result[i].is_for(period, recording, damping, ductility) }
 
   // Subdividing a long recording takes time and memory.
   if periods.is_empty() { return [] }
 
-  search_periods(recording.subdivided(), periods, damping, ductility)
-    .map(fine => at_nearest_sample(fine.design))
+  match self {
+    :skipped =>
+      elastic_points(recording, periods, damping).map(point => DesignPoint { point, design: none })
+    :in_substeps => {
+      points = elastic_points(recording, periods, damping)
+      fine = search_periods(recording.subdivided(), periods, damping, ductility)
+      List.filled_by(periods.size, i => {
+        DesignPoint { point: points[i], design: at_nearest_sample(fine[i].design) }
+      })
+    }
+    :in_whole_steps => {
+      // The longest periods take the most time, and usually come last. So the cores start there.
+      found = search_periods(recording, periods.reversed(), damping, ductility).reversed()
+      found.map(finding => DesignPoint { point: finding.point, design: finding.design })
+    }
+  }
 }
 
-// `designs` has an item for each point, if a ductility was chosen.
-pub data Spectrum { points: List<Point>, designs: List<Design?>? = none }
-
-// Returns the elastic points and their designs. One whose period is too short has no design, since
-// so few samples a cycle don't say how the ground shook it.
 pub fn with_designs(
   recording: Recording,
   periods: [Seconds],
   damping: Damping,
   ductility: Ductility,
-) -> Spectrum {
-  claim result.points.size == periods.size
-  claim every i, period in periods { result.points[i].is_for(period, recording, damping) }
-
-  // Just the flagged periods have no design, and each other has a sound one for its own building.
-  claim result.designs is some(designs)
-    and designs.size == periods.size
-    and every i, period in periods {
-      is_design_for(designs[i], period, recording, damping, ductility)
-    }
-
+) -> List<DesignPoint> {
+  // Each period has its elastic point. Just the flagged ones have no design, and each other has a
+  // sound one for its own building.
+  claim result.size == periods.size
+  claim every i, period in periods { result[i].is_for(period, recording, damping, ductility) }
   claim if recording.is_silent() {
-    (every point in result.points { point.elastic.is_zero() })
-      and every design in result.designs else [] { design?.response.is_zero() else true }
-  }
-
-  // The elastic points always come from the recording's own samples.
-  short_periods = periods.filter(period => recording.needs_substeps(period))
-  stiff_periods = periods.filter(period => is_stiff(recording, period))
-  short = elastic_points(recording, short_periods, damping)
-  stiff = search_in_substeps(recording, stiff_periods, damping, ductility)
-
-  // The longest periods take the most time, and usually come last. So the cores start from there.
-  long_periods = periods.filter(period => not recording.needs_substeps(period))
-  long = search_periods(recording, long_periods.reversed(), damping, ductility).reversed()
-
-  var points = List<Point>(), designs = List<Design?>()
-  var shorts: Size = 0, stiffs: Size = 0, longs: Size = 0
-  for at, period in periods {
-    invariant shorts == periods[..at].filter(other => recording.needs_substeps(other)).size
-    invariant stiffs == periods[..at].filter(other => is_stiff(recording, other)).size
-    invariant longs == periods[..at].filter(other => not recording.needs_substeps(other)).size
-    invariant points.size == at and designs.size == at
-    invariant every i, point in points { point.is_for(periods[i], recording, damping) }
-    invariant every i, design in designs {
-      is_design_for(design, periods[i], recording, damping, ductility)
-    }
-
-    if recording.needs_substeps(period) {
-      prove identical(short_periods[shorts], period)
-      points.push(short[shorts])
-      shorts += 1
-      if recording.is_too_short(period) {
-        designs.push(none)
-      } else {
-        prove identical(stiff_periods[stiffs], period)
-        designs.push(stiff[stiffs])
-        stiffs += 1
-      }
-    } else {
-      prove identical(long_periods[longs], period)
-      prove long[longs].is_for(period, recording, damping, ductility)
-      points.push(long[longs].point)
-      designs.push(long[longs].design)
-      longs += 1
+    every found in result {
+      found.point.elastic.is_zero() and (found.design?.response.is_zero() else true)
     }
   }
 
-  Spectrum { points, designs }
+  // Periods with the same kind of search share batches, and each answer goes to its period's place.
+  var slots = List<DesignPoint?>.filled(periods.size, none)
+  for search in Search.all {
+    invariant slots.size == periods.size and every i, slot in slots {
+      if slot is some(found) { found.is_for(periods[i], recording, damping, ductility) }
+    }
+
+    places =
+      List.filled_by(periods.size, i => i).filter(i => search_for(periods[i], recording) == search)
+    answers = search.run(recording, places.map(i => periods[i]), damping, ductility)
+    for k, place in places { slots[place] = answers[k] }
+  }
+
+  slots.map(slot => slot else panic("each period has a kind of search"))
 }

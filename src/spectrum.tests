@@ -51,10 +51,10 @@ test "every input in range gives a finite response" {
 
 test "each period has a design for its own building, unless it's too short" {
   shaking = recorded(quake(3, 100))
-  found = with_designs(shaking, [0.1, 0.099, 1.0], 0.02, 2.0).designs else panic("it has them")
-  expect found.map(design => design is none) == [false, true, false]
+  designs = with_designs(shaking, [0.1, 0.099, 1.0], 0.02, 2.0).map(found => found.design)
+  expect designs.map(design => design is none) == [false, true, false]
   for (at, period, steps) in [(0, 0.1, shaking.subdivided()), (2, 1.0, shaking)] {
-    design = found[at] else panic("it's there")
+    design = designs[at] else panic("it's there")
     weak = building.elastic(period, 0.02, steps.step).with_strength(design.strength)
     expect is_within(plain.shake(steps.ground, weak).peak, 2.0 * design.strength, 1e-3)
   }
@@ -64,8 +64,9 @@ test "each period gets the plain search's design beside its elastic point, in or
   shaking = recorded(quake(3, 20))
   periods = List.filled_by(40, i => Seconds(0.04 * F64(1 + i * 7 % 37)))
   found = with_designs(shaking, periods, 0.05, 1.1)
-  expect found.points == elastic_points(shaking, periods, 0.05)
-  expect found.designs == found.points.map(point => {
+  points = elastic_points(shaking, periods, 0.05)
+  expect found.map(one => one.point) == points
+  expect found.map(one => one.design) == points.map(point => {
     if point.is_too_short { return none }
     steps = if point.period < 1.0 { shaking.subdivided() } else { shaking }
     strong = building.elastic(point.period, 0.05, steps.step)
@@ -80,16 +81,16 @@ test "a peak between two samples is given to the nearer, and needs more than the
   (half_cycle, sample) = each((5.3, 5), (5.49, 5), (5.51, 6), (5.7, 6))
   period = 0.02 * half_cycle * (1.0 - 0.05 * 0.05).sqrt()
   found = with_designs(shaking, [period], 0.05, 1.0)
-  design = (found.designs else [])[0] else panic("it isn't too short")
+  design = found[0].design else panic("it isn't too short")
   expect design.response.sample == sample
-  expect design.strength > found.points[0].elastic.peak
+  expect design.strength > found[0].point.elastic.peak
 }
 
 test "the shortest and longest steps can be subdivided" {
   (step, period) = each((1e-9, 1e-8), (1e8, 1e9))
   shaking = Recording(step, [1e9, -1e9, 1e9, 0.0, -1e9])
   found = with_designs(shaking, [period], 0.05, each(1.0, 1e9))
-  expect (found.designs else [])[0] is some(design) and 0.0 < design.strength < 1e11
+  expect found[0].design is some(design) and 0.0 < design.strength < 1e11
 }
 
 // An independent model: Newton's law, by central differences over very small steps, with time in
@@ -126,7 +127,7 @@ test "under 100 samples a cycle, a design is what the building really does" (see
   is_chatter = ground.size > 12 and every i in 1..ground.size { ground[i] == -ground[i - 1] }
   steps = if is_chatter { shaking.subdivided().subdivided() } else { shaking }
   found = with_designs(steps, [0.01 * per_cycle], damping, ductility)
-  Design { strength, response } = (found.designs else [])[0] else panic("it isn't too short")
+  Design { strength, response } = found[0].design else panic("it isn't too short")
   sample = if is_chatter {
     nearest_sample(nearest_sample(response.sample))
   } else {
@@ -145,7 +146,7 @@ test "chatter adds up the error of each slip, which goes away on a far finer ste
   shaking = recorded(List.filled_by(96, i => if i % 2 == 0 { 1.0 } else { -1.0 }))
   (steps, error) = each((shaking, -0.024), (shaking.subdivided().subdivided(), 0.0))
   found = with_designs(steps, [0.138], 0.0, 4.0)
-  strength = ((found.designs else [])[0] else panic("it isn't too short")).strength
+  strength = (found[0].design else panic("it isn't too short")).strength
   peak = true_motion(shaking.ground, 13.8, 0.0, strength).0.max() else panic("there are samples")
   expect (peak / (4.0 * strength) - 1.0 - error).abs() < 0.005
 }
