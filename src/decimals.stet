@@ -1,5 +1,5 @@
-// Turns rows of decimal digits into floats, with a number in each SIMD lane.
-import ./rows { width }
+// Turns vectors of decimal digits into floats, with a number in each SIMD lane.
+import ./vectors { width }
 
 // A byte for each digit of eight numbers.
 pub type Bytes64 = [u8; 8 * width]

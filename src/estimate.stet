@@ -7,14 +7,14 @@ import ./building { Building }
 import ./outline { Outline, nodes, shares, span }
 import ./quantities { Damping }
 import ./recurrence { Recurrence }
-import ./rows { Row, larger, width }
+import ./vectors { Vector, larger, width }
 
 // How the stretch or the velocity after a stride depends on both before it, and on nine numbers
 // from the ground.
 data Weights {
-  from_stretch: Row = [0.0; width],
-  from_velocity: Row = [0.0; width],
-  from_ground: [Row; width + 1] = [[0.0; width]; width + 1],
+  from_stretch: Vector = [0.0; width],
+  from_velocity: Vector = [0.0; width],
+  from_ground: [Vector; width + 1] = [[0.0; width]; width + 1],
 }
 
 // How many samples a stride covers, for buildings of under `radians` a step. A longer one would
@@ -35,15 +35,15 @@ table Pace | samples: Size | radians: F64 {
 pub type Group {
   pace: Pace,
   damping: Damping,
-  phase_step: Row = [0.0; width],
+  phase_step: Vector = [0.0; width],
   stretch: Weights = Weights {},
   velocity: Weights = Weights {},
-  first: [Row; 4] = [[0.0; width]; 4],
-  motion: [Row; 4] = [[0.0; width]; 4],
-  unit: Row = [0.0; width],
-  slack: Row = [0.0; width],
-  blur: Row = [0.0; width],
-  fade: Row = [0.0; width],
+  first: [Vector; 4] = [[0.0; width]; 4],
+  motion: [Vector; 4] = [[0.0; width]; 4],
+  unit: Vector = [0.0; width],
+  slack: Vector = [0.0; width],
+  blur: Vector = [0.0; width],
+  fade: Vector = [0.0; width],
 }
 
 // `batch` has up to eight buildings. Spare lanes repeat the last.
@@ -119,7 +119,7 @@ const look_every = 8
 //
 // A stretch is the sum of past accelerations, each times a sine that has faded since. By the
 // Cauchy-Schwarz inequality, its square is at most `gain` times their faded energy.
-inline fn Group.ceilings(self, shape: Outline) -> List<Row> {
+inline fn Group.ceilings(self, shape: Outline) -> List<Vector> {
   var ceilings = List.filled(shape.spans.size / look_every + 1, [0.0; width])
   var faded = [0.0; width], most = [0.0; width]
   for look in 0..ceilings.size {
@@ -149,14 +149,14 @@ inline fn Group.ceilings(self, shape: Outline) -> List<Row> {
 }
 
 // With no damping, a ceiling may be NaN, and is then never below a peak.
-inline fn is_below(ceiling: Row, peaks: Row) -> Bool {
-  rows.mask(k => ceiling[k] <= peaks[k] * peaks[k]) == 255
+inline fn is_below(ceiling: Vector, peaks: Vector) -> Bool {
+  vectors.mask(k => ceiling[k] <= peaks[k] * peaks[k]) == 255
 }
 
 // The stretch at two samples in a row, in a Group's units.
-data Pair { before: Row, now: Row }
+data Pair { before: Vector, now: Vector }
 
-inline fn Group.first_step(self, stretch: Row, velocity: Row, ground: [F64]) -> Pair {
+inline fn Group.first_step(self, stretch: Vector, velocity: Vector, ground: [F64]) -> Pair {
   var before = [0.0; width], now = [0.0; width]
   for k in 0..width {
     push = @first[3][k].mul_add(ground[1], @first[2][k] * ground[0])
@@ -169,7 +169,7 @@ inline fn Group.first_step(self, stretch: Row, velocity: Row, ground: [F64]) -> 
 
 // Takes a step to each sample of `ground` after its first two, which `pair` is at. The second
 // counts toward the peaks too.
-inline fn Group.walk(self, ground: [F64], edit pair: Pair, edit peaks: Row) {
+inline fn Group.walk(self, ground: [F64], edit pair: Pair, edit peaks: Vector) {
   [from_now, from_before, from_oldest, from_older] = @motion
   var most = [0.0; width]
   for k in 0..width { most[k] = pair.now[k].abs() }
@@ -185,7 +185,7 @@ inline fn Group.walk(self, ground: [F64], edit pair: Pair, edit peaks: Row) {
   for k in 0..width { peaks[k] = larger(peaks[k], most[k] * @unit[k].abs()) }
 }
 
-simd fn Group.walk_all(self, shape: Outline) -> Row {
+simd fn Group.walk_all(self, shape: Outline) -> Vector {
   ground = shape.ground
   group = copy self
   var pair = group.first_step([0.0; width], [0.0; width], ground), peaks = [0.0; width]
@@ -200,10 +200,16 @@ simd fn Group.walk_all(self, shape: Outline) -> Row {
 }
 
 // A span that may hold a peak: the state as it starts, and a stretch that it doesn't exceed.
-data Suspect { stretch: Row, velocity: Row, bound: Row, span: Size }
+data Suspect { stretch: Vector, velocity: Vector, bound: Vector, span: Size }
 
 // Takes a stride over `ground`, and raises `top` to the stretch at its end.
-inline fn Group.stride(self, ground: [F64], edit stretch: Row, edit velocity: Row, edit top: Row) {
+inline fn Group.stride(
+  self,
+  ground: [F64],
+  edit stretch: Vector,
+  edit velocity: Vector,
+  edit top: Vector,
+) {
   var to_stretch = [0.0; width], to_velocity = [0.0; width]
   for k in 0..width {
     to_stretch[k] = @stretch.from_ground[0][k] * ground[0]
@@ -235,8 +241,8 @@ inline fn Group.find_suspects(
   per_span: Size,
   per_stride: Size,
   shape: Outline,
-  ceilings: [Row],
-  edit peaks: Row,
+  ceilings: [Vector],
+  edit peaks: Vector,
 ) -> List<Suspect> {
   group = copy self
   var stretch = [0.0; width], velocity = [0.0; width], suspects = List<Suspect>()
@@ -258,7 +264,7 @@ inline fn Group.find_suspects(
       suspect.bound[k] = group.slack[k].mul_add(top[k] + found.peak, -found.peak)
     }
 
-    if rows.mask(k => suspect.bound[k] > peaks[k]) != 0 { suspects.push(suspect) }
+    if vectors.mask(k => suspect.bound[k] > peaks[k]) != 0 { suspects.push(suspect) }
   }
 
   suspects.push(Suspect {
@@ -271,7 +277,7 @@ inline fn Group.find_suspects(
   suspects
 }
 
-simd fn Group.stride_all(self, shape: Outline) -> Row {
+simd fn Group.stride_all(self, shape: Outline) -> Vector {
   ground = shape.ground
   var peaks = [0.0; width]
   suspects = match @pace {
@@ -283,7 +289,7 @@ simd fn Group.stride_all(self, shape: Outline) -> Row {
 
   group = copy self
   for suspect in reverse suspects {
-    if rows.mask(k => suspect.bound[k] > peaks[k]) == 0 { continue }
+    if vectors.mask(k => suspect.bound[k] > peaks[k]) == 0 { continue }
 
     near = ground[suspect.span * span..].first_items(span + 1)
     if near.size < 2 { continue }

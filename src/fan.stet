@@ -3,10 +3,10 @@
 // a rectangle around them sticks out past the peak.
 import ./angles { Angle, Sway, cosines, sines }
 import ./circle { safe_reach }
-import ./rows { Row, larger, smaller, width }
+import ./vectors { Vector, larger, smaller, width }
 
 // A building's Sway in each lane.
-pub data Sways { x: Row = [0.0; width], y: Row = [0.0; width] }
+pub data Sways { x: Vector = [0.0; width], y: Vector = [0.0; width] }
 
 pub inline fn Sways.lane(self, k: Size) -> Sway {
   require k < width
@@ -27,7 +27,7 @@ spec fn encloses(low: Sway, high: Sway, trail: [Sways], lane: Size, ignored: F64
 }
 
 // Returns the corners of the rectangles around the sways whose `reach` is above `ignored`.
-inline fn corners(trail: [Sways], ignored: Row) -> (Sways, Sways) {
+inline fn corners(trail: [Sways], ignored: Vector) -> (Sways, Sways) {
   claim every k in 0..width {
     encloses(result.0.lane(k), result.1.lane(k), trail, k, ignored[k])
   }
@@ -109,9 +109,9 @@ pub spec fn is_raised(before: F64, after: F64, trail: [Sways], lane: Size, angle
 pub type Fan = [F64; angles.count]
 
 // The angles are taken a vector at a time, and the last overlaps the one before.
-const row_count = angles.count.ceil_div(width)
+const vector_count = angles.count.ceil_div(width)
 
-inline fn row_start(row: Size) -> Size { min(row * width, angles.count - width) }
+inline fn vector_start(vector: Size) -> Size { min(vector * width, angles.count - width) }
 
 // Raises the peaks to take in a lane of `trail`, and returns whether any may have risen.
 inline fn raise(edit fan: Fan, trail: [Sways], lane: Size, low: Sway, high: Sway) -> Bool {
@@ -125,19 +125,19 @@ inline fn raise(edit fan: Fan, trail: [Sways], lane: Size, low: Sway, high: Sway
   claim result or identical(fan, old fan)
 
   var has_risen = false
-  for row in 0..row_count {
+  for vector in 0..vector_count {
     invariant every a in 0..angles.count {
-      if a < row * width {
+      if a < vector * width {
         is_raised((old fan)[a], fan[a], trail, lane, a)
       } else {
         identical(fan[a], (old fan)[a])
       }
     }
 
-    at = row_start(row)
+    at = vector_start(vector)
     var peaks = [0.0; width]
     for k in 0..width { peaks[k] = fan[at + k] }
-    if rows.mask(k => is_within(low, high, at + k, peaks[k])) == 255 {
+    if vectors.mask(k => is_within(low, high, at + k, peaks[k])) == 255 {
       prove every a in at..at + width {
         every sways in trail { not (sways.lane(lane).along(a) > fan[a]) }
       } by {
@@ -168,13 +168,15 @@ inline fn least_peak(fan: Fan) -> F64 {
   claim every peak in fan { 0.0 <= result <= peak }
 
   var lowest = [F64.infinity(); width], least = F64.infinity()
-  for row in 0..row_count {
+  for vector in 0..vector_count {
     invariant every low in lowest { low >= 0.0 }
-    invariant every a in 0..min(row * width, angles.count) {
+    invariant every a in 0..min(vector * width, angles.count) {
       any low in lowest { low <= fan[a] }
     }
 
-    for k in 0..width { lowest[k] = smaller(fan[row_start(row) + k], lowest[k]) }
+    for k in 0..width {
+      lowest[k] = smaller(fan[vector_start(vector) + k], lowest[k])
+    }
   }
 
   for k, peak in lowest {
@@ -189,7 +191,7 @@ inline fn least_peak(fan: Fan) -> F64 {
 // A Fan for each lane, and the least of its peaks.
 pub type Fans {
   pub readonly peaks: [Fan; width] = [[0.0; angles.count]; width],
-  pub readonly least: Row = [0.0; width],
+  pub readonly least: Vector = [0.0; width],
 }
   claim every k in 0..width {
     every peak in @peaks[k] { 0.0 <= @least[k] <= peak }

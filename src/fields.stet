@@ -1,6 +1,6 @@
 // Reads lines of numbers in fixed columns, such as the 5E15.7 of a PEER file.
 import ./decimals { Bytes64, Words }
-import ./rows { Row, width }
+import ./vectors { Vector, width }
 
 // Each field is copied to the end of a slot of this many bytes.
 const slot = 16
@@ -129,7 +129,7 @@ fn make_kinds() -> Bytes64 {
 const kinds = make_kinds()
 
 // Converts eight slots. It sets a byte of `outside` or a word of `wrong` for any that it can't.
-inline fn convert(raw: [u8], layout: Layout, edit outside: Bytes64, edit wrong: Words) -> Row {
+inline fn convert(raw: [u8], layout: Layout, edit outside: Bytes64, edit wrong: Words) -> Vector {
   require raw.size == width * slot
 
   var first = [u8(0); 64], second = [u8(0); 64], sorted = [u8(0); 128]
@@ -188,8 +188,8 @@ pub simd fn Layout.read(
 
   had = numbers.size
   var outside = [u8(0); 64], wrong = [u64(0); width]
-  for row in 0..min(lines * @count, batch) / width {
-    raw = @slots[row * width * slot..row * width * slot + width * slot]
+  for vector in 0..min(lines * @count, batch) / width {
+    raw = @slots[vector * width * slot..vector * width * slot + width * slot]
     numbers.extend(convert(raw, self, edit outside, edit wrong))
   }
 

@@ -2,14 +2,15 @@
 // matter to a search, so each leg is only worked out when it's first asked for.
 import ./building { Building }
 import ./recurrence { Recurrence, Stride }
-import ./rows { larger, width }
 import ./shaker { Mark, leg_size }
+import ./vectors { larger, width }
 
 pub const posts = leg_size / width + 1
 
 // `stretches` starts at the sample that a leg starts from, and goes on to those that its steps lead
-// to. `posts` has the first of those and each that's a whole number of rows on, and the ones
-// between are within `sag` of a straight line. Both have padding, so that whole rows can be read.
+// to. `posts` has the first of those and each that's a whole number of vectors on, and the ones
+// between are within `sag` of a straight line. Both have padding, so that whole vectors can be
+// read.
 pub data Leg {
   stretches: [F64; leg_size + width] = [0.0; leg_size + width],
   posts: [F64; 2 * posts] = [0.0; 2 * posts],
@@ -55,7 +56,7 @@ pub inline fn History.peak(self, leg: Size) -> F64 { @summaries[leg].peak }
 
 pub inline fn History.peak_from(self, leg: Size) -> F64 { @summaries[leg].later_peak }
 
-// How far each sample of a row is from the post that ends it.
+// How far each sample of a vector is from the post that ends it.
 const way_back = [0.875, 0.75, 0.625, 0.5, 0.375, 0.25, 0.125, 0.0]
 
 // Goes on from the first two stretches in `leg`.
@@ -71,17 +72,17 @@ simd fn fill(edit leg: Leg, ground: [F64], stride: Stride) {
         stride.from_now[k].mul_add(now[k], stride.from_before[k].mul_add(before[k], next[k]))
     }
 
-    post = rows.spread(next, width - 1)
+    post = vectors.spread(next, width - 1)
     for k in 0..width {
       leg.stretches[at + 2 + k] = next[k]
       sags[k] = larger(sags[k], way_back[k].mul_add(post[k] - now[k], next[k] - post[k]).abs())
     }
 
     leg.posts[at / width + 1] = post[0]
-    (before, now) = (rows.spread(next, width - 2), post)
+    (before, now) = (vectors.spread(next, width - 2), post)
   }
 
-  leg.sag = rows.largest(sags)
+  leg.sag = vectors.largest(sags)
 }
 
 fn History.work_out(edit self, ground: [F64], leg: Size) -> Size {

@@ -5,7 +5,7 @@ import ./fields { Layout }
 import ./formats { Defaults }
 import ./quantities { Acceleration, Seconds, are_accelerations }
 import ./recording { Recording }
-import ./rows
+import ./vectors
 import ./words { Shape, lead, trail }
 
 // A recording whose offset hasn't been removed.
@@ -180,7 +180,7 @@ pub fn read<E>(
       start += skipped
       if found is :peer(count, _) {
         layout = Layout.of(buffer[start..end])
-        numbers.reserve(count.clamp(0, size / 2) + rows.width)
+        numbers.reserve(count.clamp(0, size / 2) + vectors.width)
       } else {
         numbers.reserve(size / 8)
       }

@@ -1,5 +1,5 @@
 // What an estimate needs to know about a recording, for each span of 32 steps.
-import ./rows { Row, larger, width }
+import ./vectors { Vector, larger, width }
 
 pub const span = 32
 
@@ -7,10 +7,10 @@ pub const span = 32
 // Chebyshev's are, so a smooth curve is close to the polynomial that goes through them.
 pub const nodes = [1, 4, 9, 16, 23, 28, 31]
 
-// Row `j` says how sample `j` of a span is shared among the span's first sample and its nodes.
+// Vector `j` says how sample `j` of a span is shared among the span's first sample and its nodes.
 pub const shares = make_shares()
 
-fn make_shares() -> [Row; span] {
+fn make_shares() -> [Vector; span] {
   var found = [[0.0; width]; span]
   found[0][0] = 1.0
   for j in 1..span {
@@ -73,8 +73,8 @@ pub simd fn Outline.of(take samples: List<F64>) -> Outline {
     }
 
     spans[i] = Span {
-      peak: rows.largest(peaks),
-      energy: near[span].mul_add(near[span], rows.total(squares)),
+      peak: vectors.largest(peaks),
+      energy: near[span].mul_add(near[span], vectors.total(squares)),
     }
 
     peak = larger(peak, spans[i].peak)
@@ -93,6 +93,6 @@ pub simd fn Outline.of(take samples: List<F64>) -> Outline {
 
   last = ground[count * span..]
   condensed[count * width] = last[0]
-  rest = Span { peak: rows.peak(last), energy: last.sum(a => a * a) }
+  rest = Span { peak: vectors.peak(last), energy: last.sum(a => a * a) }
   Outline { ground, spans, rest, condensed, peak: larger(peak, rest.peak) }
 }

@@ -1,7 +1,7 @@
 // A station's two horizontal components, taken together.
 import ./quantities { Step }
 import ./recording { Recording }
-import ./rows
+import ./vectors
 
 // Both have the same step and as many samples. `own_sizes` is how many each had by itself.
 pub type Pair {
@@ -94,10 +94,10 @@ fn is_nearly_silent(own: Recording, partner: Recording) -> Bool {
   claim if partner.dwarfs(own, 100.000_001) { result }
   claim if result { partner.dwarfs(own, 100.0) }
 
-  peak = rows.peak(own.ground)
+  peak = vectors.peak(own.ground)
   prove 100.0 * peak <= most_peak_ratio * peak <= 100.000_001 * peak
   prove every a in own.ground { not (100.0 * a.abs() > 100.0 * peak) }
-  rows.peak(partner.ground) > most_peak_ratio * peak
+  vectors.peak(partner.ground) > most_peak_ratio * peak
 }
 
 pub fn Pair.has_nearly_silent_component(self) -> Bool {

@@ -9,22 +9,22 @@ import ./fan { Fans, Sways }
 import ./pair { Pair }
 import ./plain { motion_at }
 import ./plain_pair { is_bounded, peak_of, sway_at }
-import ./rows { Row, larger, width }
+import ./vectors { Vector, larger, width }
 
 // How many steps a leg has.
 const leg_size = 32
 
 // Buildings under one component.
-data Motions { stretch: Row = [0.0; width], velocity: Row = [0.0; width] }
+data Motions { stretch: Vector = [0.0; width], velocity: Vector = [0.0; width] }
 
 // The coefficients of a Building's step, with a building in each lane.
 data Town {
-  stretch_from_velocity: Row = [0.0; width],
-  stretch_from_net: Row = [0.0; width],
-  stretch_from_rise: Row = [0.0; width],
-  velocity_from_velocity: Row = [0.0; width],
-  velocity_from_net: Row = [0.0; width],
-  velocity_from_rise: Row = [0.0; width],
+  stretch_from_velocity: Vector = [0.0; width],
+  stretch_from_net: Vector = [0.0; width],
+  stretch_from_rise: Vector = [0.0; width],
+  velocity_from_velocity: Vector = [0.0; width],
+  velocity_from_net: Vector = [0.0; width],
+  velocity_from_rise: Vector = [0.0; width],
 }
 
 spec fn Town.has(self, k: Int, building: Building) -> Bool {
@@ -110,7 +110,7 @@ inline fn State.step(edit self, town: Town, first: [F64], second: [F64], i: Size
 }
 
 // The state as a leg starts, and the greatest `reach` at the samples that its steps lead to.
-data Leg { start: State, reach: Row }
+data Leg { start: State, reach: Vector }
 
 // The sample that a leg starts from, or the last one if the recording has ended by then.
 spec fn leg_start(pair: Pair, leg: Int) -> Int {

@@ -7,7 +7,7 @@ import ./pair { Pair }
 import ./pair_shaker
 import ./plain_pair
 import ./quantities { Damping, Seconds }
-import ./rows { width }
+import ./vectors { width }
 
 pub data PairPoint { period: Seconds, is_too_short: Bool, peaks: Rotated }
 

@@ -10,7 +10,7 @@
 // can't change, and no number that's printed comes from it.
 import ./building { Building }
 import ./quantities { Damping }
-import ./rows { Row, width }
+import ./vectors { Vector, width }
 
 pub data Recurrence { from_stretch: F64, from_free: F64, from_before: F64, from_ground: [F64; 3] }
 
@@ -52,12 +52,12 @@ pub inline fn Recurrence.next(self, stretch: F64, free: F64, before: F64, push: 
   @from_stretch.mul_add(stretch, @from_free.mul_add(free, @from_before.mul_add(before, push)))
 }
 
-// A row of steps at once: how each of the next samples depends on this one, on the one before, and
-// on the ground from that one on.
+// A vector of steps at once: how each of the next samples depends on this one, on the one before,
+// and on the ground from that one on.
 pub data Stride {
-  from_now: Row = [0.0; width],
-  from_before: Row = [0.0; width],
-  from_ground: [Row; width + 2] = [[0.0; width]; width + 2],
+  from_now: Vector = [0.0; width],
+  from_before: Vector = [0.0; width],
+  from_ground: [Vector; width + 2] = [[0.0; width]; width + 2],
 }
 
 // The arguments are those of one step.
@@ -79,7 +79,7 @@ pub fn Stride.of(from_now: F64, from_before: F64, from_ground: [F64; 3]) -> Stri
 }
 
 // Returns the ground's part in each of the next samples.
-pub inline fn Stride.pushes(self, ground: [F64]) -> Row {
+pub inline fn Stride.pushes(self, ground: [F64]) -> Vector {
   require ground.size == width + 2
 
   // Two sums are quicker than one, as neither waits for the other.

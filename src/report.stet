@@ -10,9 +10,9 @@ import ./pair_spectrum { PairPoint }
 import ./quantities { Damping, Fraction, MaxScale, Seconds, Step, gravity }
 import ./ranking { Ranking, Reason }
 import ./recording { Recording }
-import ./rows as vectors
 import ./spectrum { DesignPoint, Point }
 import ./strength { Design }
+import ./vectors
 
 pub fn number(x: F64) -> Text { printf.format_double(x, 'g', 5) }
 

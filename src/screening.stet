@@ -7,8 +7,8 @@ import ./outline { Outline }
 import ./quantities { Damping, MaxScale, Seconds }
 import ./ranking { Refusal }
 import ./report
-import ./rows { width }
 import ./target { Fit, Target }
+import ./vectors { width }
 import ./verdicts { Verdict }
 
 // A target's buildings for one time step, from the shortest period to the longest.

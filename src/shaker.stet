@@ -1,14 +1,14 @@
 // Shakes many buildings at once, one in each SIMD lane.
 import ./building { Building, Response, Strength }
 import ./plain { Motion, motion_at }
-import ./rows as vectors
+import ./vectors
 
 // Each step waits for the one before, so three vectors of eight are needed to keep AVX-512 busy.
-// With more, the rows no longer fit in its registers.
+// With more, the coefficients no longer fit in its registers.
 pub const lanes = 24
 
-// The buildings' coefficients, with a row for each and a building in each lane.
-data Rows {
+// The buildings' coefficients, with a building in each lane.
+data Coefficients {
   strength: [F64; lanes] = [0.0; lanes],
   stretch_from_velocity: [F64; lanes] = [0.0; lanes],
   stretch_from_net: [F64; lanes] = [0.0; lanes],
@@ -20,7 +20,7 @@ data Rows {
   drift_from_excess: [F64; lanes] = [0.0; lanes],
 }
 
-spec fn Rows.has(self, k: Int, building: Building) -> Bool {
+spec fn Coefficients.has(self, k: Int, building: Building) -> Bool {
   0 <= k < lanes
     and identical(@strength[k], F64(building.strength))
     and identical(@stretch_from_velocity[k], building.stretch_from_velocity)
@@ -34,24 +34,24 @@ spec fn Rows.has(self, k: Int, building: Building) -> Bool {
 }
 
 // Spare lanes are left as zeros, which never move.
-inline fn Rows.of(batch: [Building]) -> Rows {
+inline fn Coefficients.of(batch: [Building]) -> Coefficients {
   require batch.size <= lanes
   claim every k, building in batch { result.has(k, building) }
 
-  var rows = Rows {}
+  var coefficients = Coefficients {}
   for k, building in batch {
-    rows.strength[k] = building.strength
-    rows.stretch_from_velocity[k] = building.stretch_from_velocity
-    rows.stretch_from_net[k] = building.stretch_from_net
-    rows.stretch_from_rise[k] = building.stretch_from_rise
-    rows.velocity_from_velocity[k] = building.velocity_from_velocity
-    rows.velocity_from_net[k] = building.velocity_from_net
-    rows.velocity_from_rise[k] = building.velocity_from_rise
-    rows.velocity_from_excess[k] = building.velocity_from_excess
-    rows.drift_from_excess[k] = building.drift_from_excess
+    coefficients.strength[k] = building.strength
+    coefficients.stretch_from_velocity[k] = building.stretch_from_velocity
+    coefficients.stretch_from_net[k] = building.stretch_from_net
+    coefficients.stretch_from_rise[k] = building.stretch_from_rise
+    coefficients.velocity_from_velocity[k] = building.velocity_from_velocity
+    coefficients.velocity_from_net[k] = building.velocity_from_net
+    coefficients.velocity_from_rise[k] = building.velocity_from_rise
+    coefficients.velocity_from_excess[k] = building.velocity_from_excess
+    coefficients.drift_from_excess[k] = building.drift_from_excess
   }
 
-  rows
+  coefficients
 }
 
 // How many steps there are from one Mark to the next.
@@ -125,7 +125,7 @@ simd fn shake_lanes(
   proved require first <= last <= last_sample(ground) and start.are_at(ground, batch, first)
   claim result.are_at(ground, batch, last)
 
-  rows = Rows.of(batch)
+  coefficients = Coefficients.of(batch)
   var lane = copy start, loads = Loads {}, at = first
   while at < last {
     invariant at <= last and lane.are_at(ground, batch, at)
@@ -142,21 +142,22 @@ simd fn shake_lanes(
 
         net = load - lane.stretch[k]
 
-        var free_stretch = rows.stretch_from_rise[k].mul_add(rise, lane.stretch[k])
-        free_stretch = rows.stretch_from_net[k].mul_add(net, free_stretch)
-        free_stretch = rows.stretch_from_velocity[k].mul_add(lane.velocity[k], free_stretch)
+        var free_stretch = coefficients.stretch_from_rise[k].mul_add(rise, lane.stretch[k])
+        free_stretch = coefficients.stretch_from_net[k].mul_add(net, free_stretch)
+        free_stretch = coefficients.stretch_from_velocity[k].mul_add(lane.velocity[k], free_stretch)
 
-        var free_velocity = rows.velocity_from_rise[k] * rise
-        free_velocity = rows.velocity_from_net[k].mul_add(net, free_velocity)
-        free_velocity = rows.velocity_from_velocity[k].mul_add(lane.velocity[k], free_velocity)
+        var free_velocity = coefficients.velocity_from_rise[k] * rise
+        free_velocity = coefficients.velocity_from_net[k].mul_add(net, free_velocity)
+        free_velocity =
+          coefficients.velocity_from_velocity[k].mul_add(lane.velocity[k], free_velocity)
 
         // These comparisons are one instruction each, while `clamp` has to take care over NaN.
-        strength = rows.strength[k]
+        strength = coefficients.strength[k]
         capped = if free_stretch > strength { strength } else { free_stretch }
         stretch = if capped < -strength { -strength } else { capped }
         excess = free_stretch - stretch
-        slipped_velocity = rows.velocity_from_excess[k].mul_add(excess, free_velocity)
-        slipped_drift = rows.drift_from_excess[k].mul_add(excess, lane.drift[k])
+        slipped_velocity = coefficients.velocity_from_excess[k].mul_add(excess, free_velocity)
+        slipped_drift = coefficients.drift_from_excess[k].mul_add(excess, lane.drift[k])
 
         slips = free_stretch.abs() > strength
         lane.stretch[k] = stretch
@@ -261,14 +262,14 @@ spec fn Mark.is_at(self, ground: [F64], batch: [Building], i: Int) -> Bool {
 inline fn swing(
   ground: [F64],
   batch: [Building],
-  rows: Rows,
+  coefficients: Coefficients,
   first: Size,
   last: Size,
   start: Mark,
   edit loads: Loads,
 ) -> Mark {
   proved require first <= last < ground.size
-  proved require every k, building in batch { rows.has(k, building) }
+  proved require every k, building in batch { coefficients.has(k, building) }
   claim if start.is_at(ground, batch, first) {
     every k, building in batch {
       has_swung(
@@ -316,13 +317,13 @@ inline fn swing(
 
         net = load - stretch[k]
 
-        var next_stretch = rows.stretch_from_rise[k].mul_add(rise, stretch[k])
-        next_stretch = rows.stretch_from_net[k].mul_add(net, next_stretch)
-        stretch[k] = rows.stretch_from_velocity[k].mul_add(velocity[k], next_stretch)
+        var next_stretch = coefficients.stretch_from_rise[k].mul_add(rise, stretch[k])
+        next_stretch = coefficients.stretch_from_net[k].mul_add(net, next_stretch)
+        stretch[k] = coefficients.stretch_from_velocity[k].mul_add(velocity[k], next_stretch)
 
-        var next_velocity = rows.velocity_from_rise[k] * rise
-        next_velocity = rows.velocity_from_net[k].mul_add(net, next_velocity)
-        velocity[k] = rows.velocity_from_velocity[k].mul_add(velocity[k], next_velocity)
+        var next_velocity = coefficients.velocity_from_rise[k] * rise
+        next_velocity = coefficients.velocity_from_net[k].mul_add(net, next_velocity)
+        velocity[k] = coefficients.velocity_from_velocity[k].mul_add(velocity[k], next_velocity)
 
         peak[k] = vectors.larger(stretch[k].abs(), peak[k])
       }
@@ -358,15 +359,22 @@ simd fn mark_legs(ground: [F64], batch: [Building]) -> List<Mark> {
   claim result.size * leg_size >= ground.size - 1
   claim every k, building in batch { are_marks(result, k, ground, building) }
 
-  rows = Rows.of(batch)
+  coefficients = Coefficients.of(batch)
   var marks = List<Mark>(), now = Mark {}, loads = Loads {}
   marks.reserve(ground.size.ceil_div(leg_size))
   while marks.size * leg_size + 1 < ground.size {
     invariant now.is_at(ground, batch, leg_start(ground, marks.size))
 
     first = marks.size * leg_size
-    next =
-      swing(ground, batch, rows, first, min(first + leg_size, ground.size - 1), now, edit loads)
+    next = swing(
+      ground,
+      batch,
+      coefficients,
+      first,
+      min(first + leg_size, ground.size - 1),
+      now,
+      edit loads,
+    )
     marks.push(Mark { ..now, peak: next.peak })
     now = next
   }
@@ -491,7 +499,7 @@ simd fn are_final(ground: [F64], batch: [Building], first: Size, lane: Motions) 
 
   var loads = Loads {}
   start = Mark { stretch: lane.stretch, velocity: lane.velocity }
-  rest = swing(ground, batch, Rows.of(batch), first, ground.size - 1, start, edit loads)
+  rest = swing(ground, batch, Coefficients.of(batch), first, ground.size - 1, start, edit loads)
   for k, building in batch {
     if rest.peak[k] > building.strength or not cannot_beat(rest.peak[k], lane.response(k)) {
       return false

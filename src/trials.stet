@@ -8,8 +8,8 @@ import ./building { Building }
 import ./history { History, Leg }
 import ./quantities { Damping }
 import ./recurrence { Recurrence }
-import ./rows { larger }
 import ./shaker { Survey, lanes, leg_size }
+import ./vectors { larger }
 import ./vibration { Vibration }
 import ./yielding { Follower, Lanes, Slips, State }
 

@@ -4,14 +4,14 @@ import masks
 import ./history { Leg, posts }
 import ./quantities { Damping }
 import ./recurrence { Recurrence }
-import ./rows { width }
 import ./shaker { leg_size }
+import ./vectors { width }
 
 const horizon = leg_size + 2 * width
 
 // `j` samples on, the stretch is `from_now[j + 1]` of `now` plus `from_before[j + 1]` of `before`.
-// The `posts` tables are the same for whole rows of samples. Between two of those, the stretch is
-// within `sag` times the amplitude of a straight line.
+// The `posts` tables are the same for whole vectors of samples. Between two of those, the stretch
+// is within `sag` times the amplitude of a straight line.
 pub type Vibration {
   from_now: [F64; horizon],
   from_before: [F64; horizon],
@@ -63,7 +63,7 @@ pub inline fn Vibration.after(self, samples: Int, now: F64, before: F64) -> F64 
 
 // Returns how many samples from `at` pass before a leg's stretch plus a vibration exceeds `limit`,
 // or else at least as many as the leg has left. It looks at the posts first, and then only at the
-// rows of samples beside those that are near the limit.
+// vectors of samples beside those that are near the limit.
 pub inline fn Vibration.samples_within(
   self,
   leg: Leg,
@@ -86,11 +86,11 @@ pub inline fn Vibration.samples_within(
     close |= if @posts_from_now[k].mul_add(post_now, part).abs() > near { u16(1) << k } else { 0 }
   }
 
-  // Bit 0 is for the samples before the first post, and each other for the row from a post.
+  // Bit 0 is for the samples before the first post, and each other for the vector from a post.
   var left = (u64(close) | (u64(close) << 1) | u64(gap > 0)) & ((1 << (posts - post)) - 1)
   while left != 0 {
     j = max(gap + width * (masks.first_set_bit(left) - 1), 0)
-    over = rows.mask(k => {
+    over = vectors.mask(k => {
       part = @from_before[j + k + 1].mul_add(before, leg.stretches[at + j + k])
       @from_now[j + k + 1].mul_add(now, part).abs() > limit
     })

@@ -1,7 +1,7 @@
 // Reads lines of numbers of any width, with a number in each SIMD lane.
 import masks
 import ./decimals { Words }
-import ./rows { Row, width }
+import ./vectors { Vector, width }
 
 // How many bytes have to be before and after the lines in a text, as they're read in whole vectors.
 pub const lead = 16
@@ -98,7 +98,7 @@ inline fn from_digits(digits: Words) -> Words {
 
 // Returns the words' values, or NaN for any that isn't a plain decimal of up to 16 bytes, with an
 // exponent of two digits or none, that's easy to round.
-inline fn convert(early: [u64], late: [u64], sizes: [u64]) -> Row {
+inline fn convert(early: [u64], late: [u64], sizes: [u64]) -> Vector {
   require early.size == width, late.size == width, sizes.size == width
 
   var high = [u64(0); width]
@@ -194,7 +194,7 @@ simd fn read_piece(text: [u8], size: Size, shape: Shape, edit numbers: List<F64>
       edit out = numbers[had + first + at..had + first + at + width]
       out.copy_from(values)
 
-      var hard = u64(rows.mask(k => values[k] != values[k]))
+      var hard = u64(vectors.mask(k => values[k] != values[k]))
       while hard != 0 {
         k = masks.first_set_bit(hard)
         if at + k >= count { break }

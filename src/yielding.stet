@@ -1,8 +1,8 @@
 // Follows a building's trials through a spell in which their springs may be yielding.
 import ./building { Building }
 import ./recurrence { Recurrence, Stride }
-import ./rows { larger, smaller, width }
 import ./shaker { lanes }
+import ./vectors { larger, smaller, width }
 
 pub type Lanes = [F64; lanes]
 
@@ -17,17 +17,17 @@ pub data Slips { excess: Lanes = [0.0; lanes], most: Lanes = [0.0; lanes] }
 const burst = 4
 
 pub inline fn largest(values: Lanes) -> F64 {
-  var row = [0.0; width]
+  var vector = [0.0; width]
   for k in 0..width {
-    row[k] = larger(larger(values[k], values[k + width]), values[k + 2 * width])
+    vector[k] = larger(larger(values[k], values[k + width]), values[k + 2 * width])
   }
 
-  rows.largest(row)
+  vectors.largest(vector)
 }
 
 // Returns a mask that has a bit for each three lanes, which is set if any of them passes `test`.
 inline fn any_lane(test: fn(Int) -> Bool) -> u8 {
-  rows.mask(k => test(k) | test(k + width) | test(k + 2 * width))
+  vectors.mask(k => test(k) | test(k + width) | test(k + 2 * width))
 }
 
 // Takes steps until no lane is stretched beyond its alarm, or the recording ends.
@@ -116,26 +116,26 @@ inline fn Slide.follow(
       next[k] = @stride.from_now[k].mul_add(last[k], side.mul_add(next[k], pull * @steady[k + 1]))
     }
 
-    stopped = rows.mask(k => next[k] <= 0.0)
+    stopped = vectors.mask(k => next[k] <= 0.0)
     if stopped != 0 {
       steps = stopped.trailing_zeros() + 1
       for k in 0..width {
         sums[k] += if k < steps { next[k] } else { 0.0 }
       }
 
-      last = rows.spread(next, steps - 1)
+      last = vectors.spread(next, steps - 1)
       progress.add(self, steps)
       state.sample += steps
       break
     }
 
     for k in 0..width { sums[k] += next[k] }
-    last = rows.spread(next, width - 1)
+    last = vectors.spread(next, width - 1)
     progress.add(self, width)
     state.sample += width
   }
 
-  total = rows.total(sums) + (least - last[0])
+  total = vectors.total(sums) + (least - last[0])
   for k in 0..lanes {
     lead = -shortfalls[k] - least
     ease = @from_strength * (strengths[k] - strengths[0])
@@ -199,7 +199,7 @@ inline fn Follower.follow_one_way(
     var pushes = [0.0; width]
     for j in 0..width { pushes[j] = side * motion.push(near, j + 1) }
     for j in 0..width {
-      push = rows.spread(pushes, j)
+      push = vectors.spread(pushes, j)
       for k in 0..lanes {
         free = mirrored.free[k]
         stretch = smaller(free, strengths[k])
@@ -226,7 +226,7 @@ inline fn Follower.follow_one_way(
     }
   }
 
-  if rows.mask(k => lowest[k] < floor) != 0 { return false }
+  if vectors.mask(k => lowest[k] < floor) != 0 { return false }
 
   state.sample = mirrored.sample
   for k in 0..lanes {

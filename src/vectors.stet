@@ -3,7 +3,7 @@
 // How many floats fill the widest vector.
 pub const width = 8
 
-pub type Row = [F64; width]
+pub type Vector = [F64; width]
 
 pub inline fn larger(a: F64, b: F64) -> F64 {
   if a > b { a } else { b }
@@ -13,26 +13,26 @@ pub inline fn smaller(a: F64, b: F64) -> F64 {
   if a < b { a } else { b }
 }
 
-pub inline fn largest(row: Row) -> F64 {
+pub inline fn largest(vector: Vector) -> F64 {
   var four = [0.0; 4], two = [0.0; 2]
-  for k in 0..4 { four[k] = larger(row[k], row[k + 4]) }
+  for k in 0..4 { four[k] = larger(vector[k], vector[k + 4]) }
   for k in 0..2 { two[k] = larger(four[k], four[k + 2]) }
   larger(two[0], two[1])
 }
 
-pub inline fn total(row: Row) -> F64 {
+pub inline fn total(vector: Vector) -> F64 {
   var four = [0.0; 4], two = [0.0; 2]
-  for k in 0..4 { four[k] = row[k] + row[k + 4] }
+  for k in 0..4 { four[k] = vector[k] + vector[k + 4] }
   for k in 0..2 { two[k] = four[k] + four[k + 2] }
   two[0] + two[1]
 }
 
-// Returns a row that's all `row[at]`. Written this way, it's a single shuffle.
-pub inline fn spread(row: Row, at: Size) -> Row {
+// Returns a vector that's all `vector[at]`. Written this way, it's a single shuffle.
+pub inline fn spread(vector: Vector, at: Size) -> Vector {
   require at < width
 
   var from = [u64(at); width], picked = [0.0; width]
-  for k in 0..width { picked[k] = row[Int(from[k] & 7)] }
+  for k in 0..width { picked[k] = vector[Int(from[k] & 7)] }
   picked
 }
 
