@@ -3,7 +3,7 @@ import ./angles { Measure }
 import ./pair { Pair }
 import ./pair_spectrum
 import ./quantities { Damping }
-import ./ranking { Candidate, Peak, Reason, Refusal }
+import ./ranking { Candidate, PseudoAcceleration, Reason, Refusal }
 import ./recording { Recording }
 import ./spectrum
 import ./target { Target }
@@ -38,7 +38,7 @@ fn Assessor.fit_curve(
     name,
     fit,
     short_periods: @goals.count(goal => recording.is_too_short(goal.period)),
-    peaks: if @keeps_peaks { peaks.map(peak => Peak(peak)) } else { [] },
+    peaks: if @keeps_peaks { peaks.map(peak => PseudoAcceleration(peak)) } else { [] },
   })
 }
 

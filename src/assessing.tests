@@ -27,14 +27,15 @@ test "a candidate has the curve that was matched, in the target's order, short p
   assessor = Assessor { goals, damping: 0.02 }
   single = scaled_quake(1, 1.0)
   expect fitted(assessor.assess("a", single)).peaks
-    == spectrum.elastic_points(single, periods, 0.02).map(point => Peak(point.elastic.peak))
+    == spectrum.elastic_points(single, periods, 0.02)
+      .map(point => PseudoAcceleration(point.elastic.peak))
 
   both = paired(quake(1, 300), quake(2, 300))
   points = pair_spectrum.points(both, periods, 0.02)
   expect fitted(assessor.assess_pair("b", both, :rotd50)).peaks
-    == points.map(point => Peak(point.peaks.rotd50))
+    == points.map(point => PseudoAcceleration(point.peaks.rotd50))
   expect fitted(assessor.assess_pair("b", both, :rotd100)).peaks
-    == points.map(point => Peak(point.peaks.rotd100))
+    == points.map(point => PseudoAcceleration(point.peaks.rotd100))
 }
 
 test "a candidate whose peaks aren't kept is otherwise the same" {

@@ -154,9 +154,9 @@ inline fn is_below(ceiling: Vector, peaks: Vector) -> Bool {
 }
 
 // The stretch at two samples in a row, in a Group's units.
-data Pair { before: Vector, now: Vector }
+data Stretches { before: Vector, now: Vector }
 
-inline fn Group.first_step(self, stretch: Vector, velocity: Vector, ground: [F64]) -> Pair {
+inline fn Group.first_step(self, stretch: Vector, velocity: Vector, ground: [F64]) -> Stretches {
   var before = [0.0; width], now = [0.0; width]
   for k in 0..width {
     push = @first[3][k].mul_add(ground[1], @first[2][k] * ground[0])
@@ -164,21 +164,21 @@ inline fn Group.first_step(self, stretch: Vector, velocity: Vector, ground: [F64
     before[k] = stretch[k] / @unit[k]
   }
 
-  Pair { before, now }
+  Stretches { before, now }
 }
 
-// Takes a step to each sample of `ground` after its first two, which `pair` is at. The second
+// Takes a step to each sample of `ground` after its first two, which `last_two` is at. The second
 // counts toward the peaks too.
-inline fn Group.walk(self, ground: [F64], edit pair: Pair, edit peaks: Vector) {
+inline fn Group.walk(self, ground: [F64], edit last_two: Stretches, edit peaks: Vector) {
   [from_now, from_before, from_oldest, from_older] = @motion
   var most = [0.0; width]
-  for k in 0..width { most[k] = pair.now[k].abs() }
+  for k in 0..width { most[k] = last_two.now[k].abs() }
   for i in 2..ground.size {
     for k in 0..width {
       push = from_oldest[k].mul_add(ground[i - 2], from_older[k].mul_add(ground[i - 1], ground[i]))
-      next = from_now[k].mul_add(pair.now[k], from_before[k].mul_add(pair.before[k], push))
+      next = from_now[k].mul_add(last_two.now[k], from_before[k].mul_add(last_two.before[k], push))
       most[k] = larger(most[k], next.abs())
-      (pair.before[k], pair.now[k]) = (pair.now[k], next)
+      (last_two.before[k], last_two.now[k]) = (last_two.now[k], next)
     }
   }
 
@@ -188,12 +188,12 @@ inline fn Group.walk(self, ground: [F64], edit pair: Pair, edit peaks: Vector) {
 simd fn Group.walk_all(self, shape: Outline) -> Vector {
   ground = shape.ground
   group = copy self
-  var pair = group.first_step([0.0; width], [0.0; width], ground), peaks = [0.0; width]
+  var last_two = group.first_step([0.0; width], [0.0; width], ground), peaks = [0.0; width]
   for look, ceiling in @ceilings(shape) {
     start = look * look_every * span
     if is_below(ceiling, peaks) or start + 1 == ground.size { break }
 
-    group.walk(ground[start..].first_items(look_every * span + 2), edit pair, edit peaks)
+    group.walk(ground[start..].first_items(look_every * span + 2), edit last_two, edit peaks)
   }
 
   peaks
@@ -294,8 +294,8 @@ simd fn Group.stride_all(self, shape: Outline) -> Vector {
     near = ground[suspect.span * span..].first_items(span + 1)
     if near.size < 2 { continue }
 
-    var pair = group.first_step(suspect.stretch, suspect.velocity, near)
-    group.walk(near, edit pair, edit peaks)
+    var last_two = group.first_step(suspect.stretch, suspect.velocity, near)
+    group.walk(near, edit last_two, edit peaks)
   }
 
   peaks

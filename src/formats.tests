@@ -39,7 +39,7 @@ test "even times in milliseconds are read, wherever they start and end" (micros:
   text = timed_lines(rate, F64(micros) * 1e-6, count, 3).join("")
   step = read_recording(text, Defaults {}).step
   expect (step - 1.0 / F64(rate)).abs() * F64(count - 1) < 0.00101
-  expect intake.read_text(text, Defaults {}, 65536)?.step == step
+  expect intake.read_for_tests(text, Defaults {}, 65536)?.step == step
 }
 
 test "rounded times don't hide a lost or repeated line" (micros: u16, more: u8, position: u16) {
@@ -48,7 +48,7 @@ test "rounded times don't hide a lost or repeated line" (micros: u16, more: u8, 
   if each(true, false) { _ = lines.remove(at) } else { lines.insert(at, lines[at]) }
   text = lines.join("")
   expect read_recording(text, Defaults {}) fails BadFile { problem: :uneven_times, .. }
-  expect intake.read_text(text, Defaults {}, 65536) is none
+  expect intake.read_for_tests(text, Defaults {}, 65536) is none
 }
 
 test "a lost or repeated line is noticed, wherever it is" {
@@ -145,7 +145,7 @@ fn peer_step(units: Str, sizes: Str) -> F64? {
 fn is_read_with(units: Str) -> Bool {
   text = "{peer_top}{units}\r\nNPTS= 3, DT= 5 SEC\r\n1 2 3\r\n"
   is_read = peer_step(units, "NPTS= 3, DT= 5 SEC") is not none
-  expect (intake.read_text(text, Defaults {}, text.size) is not none) == is_read
+  expect (intake.read_for_tests(text, Defaults {}, text.size) is not none) == is_read
   is_read
 }
 

@@ -205,8 +205,9 @@ pub fn read<E>(
   finish(try form, numbers, defaults)
 }
 
-// Reads a file that's in memory, to say how `read` compares with the plain version.
-pub fn read_text(text: [u8], defaults: Defaults, piece: Size) -> Recording? {
+// Only tests call this. It runs `read` on a file that's in memory, so that its claim can compare
+// that with the plain version.
+pub fn read_for_tests(text: [u8], defaults: Defaults, piece: Size) -> Recording? {
   require piece > 0
   tested claim if result is some(quick) { identical(quick, formats.read_recording(text, defaults)) }
 

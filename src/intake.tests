@@ -3,7 +3,7 @@ import random
 import sim
 
 fn quickly(text: [u8], defaults: Defaults = Defaults {}, piece: Size = 65536) -> Recording? {
-  read_text(text, defaults, piece)
+  read_for_tests(text, defaults, piece)
 }
 
 fn bits(recording: Recording) -> List<u64> {

@@ -1,6 +1,6 @@
 import sim
 import ./helpers { is_within }
-import ./ranking { Peak }
+import ./ranking { PseudoAcceleration }
 import ./target { Fit, Goal }
 
 const goals: Target = [
@@ -9,7 +9,7 @@ const goals: Target = [
   Goal { period: 0.3, level: 1.0 },
 ]
 
-fn with_curve(scale: F64, peaks: List<Peak>) -> Candidate {
+fn with_curve(scale: F64, peaks: List<PseudoAcceleration>) -> Candidate {
   Candidate { name: "a", fit: Fit { scale, misfit: 0.0 }, short_periods: 0, peaks }
 }
 
@@ -73,7 +73,7 @@ test "the floor is met by the least factor, unless no allowed one meets it" (
   })
 
   selected = List.filled_by(1 + Int(size), _ => {
-    with_curve(any_size(2.0), wanted.map(_ => Peak(unit * any_size(spread))))
+    with_curve(any_size(2.0), wanted.map(_ => PseudoAcceleration(unit * any_size(spread))))
   })
 
   own = selected.map(chosen => chosen.fit.scale)

@@ -18,7 +18,7 @@ const leg_size = 32
 data Motions { stretch: Vector = [0.0; width], velocity: Vector = [0.0; width] }
 
 // The coefficients of a Building's step, with a building in each lane.
-data Town {
+data Coefficients {
   stretch_from_velocity: Vector = [0.0; width],
   stretch_from_net: Vector = [0.0; width],
   stretch_from_rise: Vector = [0.0; width],
@@ -27,7 +27,7 @@ data Town {
   velocity_from_rise: Vector = [0.0; width],
 }
 
-spec fn Town.has(self, k: Int, building: Building) -> Bool {
+spec fn Coefficients.has(self, k: Int, building: Building) -> Bool {
   0 <= k < width
     and identical(@stretch_from_velocity[k], building.stretch_from_velocity)
     and identical(@stretch_from_net[k], building.stretch_from_net)
@@ -42,26 +42,26 @@ spec fn fits_lanes(batch: [Building]) -> Bool {
 }
 
 // Spare lanes repeat the last, since one that never moved would have no leg to leave out.
-fn Town.of(batch: [Building]) -> Town {
+fn Coefficients.of(batch: [Building]) -> Coefficients {
   require 1 <= batch.size <= width
   claim every k, building in batch { result.has(k, building) }
 
-  var town = Town {}
+  var coefficients = Coefficients {}
   for k in 0..width {
     building = batch[min(k, batch.size - 1)]
-    town.stretch_from_velocity[k] = building.stretch_from_velocity
-    town.stretch_from_net[k] = building.stretch_from_net
-    town.stretch_from_rise[k] = building.stretch_from_rise
-    town.velocity_from_velocity[k] = building.velocity_from_velocity
-    town.velocity_from_net[k] = building.velocity_from_net
-    town.velocity_from_rise[k] = building.velocity_from_rise
+    coefficients.stretch_from_velocity[k] = building.stretch_from_velocity
+    coefficients.stretch_from_net[k] = building.stretch_from_net
+    coefficients.stretch_from_rise[k] = building.stretch_from_rise
+    coefficients.velocity_from_velocity[k] = building.velocity_from_velocity
+    coefficients.velocity_from_net[k] = building.velocity_from_net
+    coefficients.velocity_from_rise[k] = building.velocity_from_rise
   }
 
-  town
+  coefficients
 }
 
 // Each lane does the plain version's operations in its order, so that they agree to the last bit.
-inline fn Town.step(self, now: Motions, before: F64, after: F64) -> Motions {
+inline fn Coefficients.step(self, now: Motions, before: F64, after: F64) -> Motions {
   claim every k in 0..width {
     every building: Building {
       if @has(k, building) {
@@ -104,9 +104,9 @@ spec fn State.is_at(self, pair: Pair, batch: [Building], i: Int) -> Bool {
 }
 
 // Takes the step from sample `i`.
-inline fn State.step(edit self, town: Town, first: [F64], second: [F64], i: Size) {
-  @x = town.step(@x, first[i], first[i + 1])
-  @y = town.step(@y, second[i], second[i + 1])
+inline fn State.step(edit self, coefficients: Coefficients, first: [F64], second: [F64], i: Size) {
+  @x = coefficients.step(@x, first[i], first[i + 1])
+  @y = coefficients.step(@y, second[i], second[i + 1])
 }
 
 // The state as a leg starts, and the greatest `reach` at the samples that its steps lead to.
@@ -136,7 +136,8 @@ simd fn mark_legs(pair: Pair, batch: [Building]) -> List<Leg> {
   proved require fits_lanes(batch)
   claim are_legs(result, pair, batch)
 
-  (first, second, town) = (pair.first.ground[..], pair.second.ground[..], Town.of(batch))
+  (first, second, coefficients) =
+    (pair.first.ground[..], pair.second.ground[..], Coefficients.of(batch))
   var legs = List<Leg>(), state = State {}
   legs.reserve(first.size.ceil_div(leg_size))
   while legs.size * leg_size + 1 < first.size {
@@ -152,7 +153,7 @@ simd fn mark_legs(pair: Pair, batch: [Building]) -> List<Leg> {
           and every j in from + 1..=i { not (sway_at(pair, building, j).reach() > reach[k]) }
       }
 
-      state.step(town, first, second, i)
+      state.step(coefficients, first, second, i)
       sways = state.sways()
       for k in 0..width { reach[k] = larger(sways.lane(k).reach(), reach[k]) }
     }
@@ -179,7 +180,8 @@ simd fn retrace(
     }
   }
 
-  (first, second, town) = (pair.first.ground[..], pair.second.ground[..], Town.of(batch))
+  (first, second, coefficients) =
+    (pair.first.ground[..], pair.second.ground[..], Coefficients.of(batch))
   var state = copy legs[leg].start
   count = min(leg_size, first.size - 1 - leg * leg_size)
   for j in 0..count {
@@ -190,7 +192,7 @@ simd fn retrace(
       }
     }
 
-    state.step(town, first, second, leg * leg_size + j)
+    state.step(coefficients, first, second, leg * leg_size + j)
     trail[j] = state.sways()
   }
 

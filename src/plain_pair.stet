@@ -52,7 +52,9 @@ pub spec fn peaks_of(pair: Pair, building: Building) -> [F64] {
   range_list(0, angles.count).map(angle => peak_of(pair, building, angle).size)
 }
 
-// What the ticket's words say of `found`.
+// `found` sums up the building's peaks at all 180 angles. The components' are those at 0 and 90
+// degrees, RotD50 is the mean of the middle two, and RotD100 is the greatest. Its angle is the
+// lowest that has it, and its sample is the first at which that angle peaks.
 pub spec fn is_rotated(found: Rotated, pair: Pair, building: Building) -> Bool {
   peaks = peaks_of(pair, building)
   sorted = peaks.sorted()

@@ -3,12 +3,16 @@ import ./lemmas
 import ./quantities { MaxScale }
 import ./target { Fit }
 
-// A pseudo-acceleration in g.
-pub type Peak = F64 where it >= 0.0
+pub type PseudoAcceleration = F64 where it >= 0.0  // In g.
 
 // `short_periods` counts the target's periods that are too short for the recording. `peaks` has
 // the curve that was matched, unscaled and in the target's order, or nothing if it wasn't kept.
-pub data Candidate { name: Text, fit: Fit, short_periods: Int, peaks: List<Peak> = [] }
+pub data Candidate {
+  name: Text,
+  fit: Fit,
+  short_periods: Int,
+  peaks: List<PseudoAcceleration> = [],
+}
 
 // Why a recording or a pair can't be selected. Each has a line of its own in a ranking.
 pub type Reason =

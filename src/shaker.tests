@@ -1,7 +1,7 @@
 import ./helpers { quake, rigid }
 
 // Returns buildings of many periods and dampings, of which two in three may yield.
-fn town(count: Size) -> List<Building> {
+fn mixed_buildings(count: Size) -> List<Building> {
   List.filled_by(count, i => {
     strong = building.elastic(0.1 + 0.07 * F64(i), 0.02 * F64(i % 5), 0.01)
     if i % 3 == 0 { strong } else { strong.with_strength(0.3 / F64(i)) }
@@ -9,13 +9,13 @@ fn town(count: Size) -> List<Building> {
 }
 
 test "any number of buildings get the plain version's peaks, samples and drifts" {
-  buildings = town(each(0, 1, lanes - 1, lanes, lanes + 1, 2 * lanes + 5))
+  buildings = mixed_buildings(each(0, 1, lanes - 1, lanes, lanes + 1, 2 * lanes + 5))
   ground = quake(7, each(0, 1, 2, 300))
   expect shake(ground, buildings) == buildings.map(b => plain.shake(ground, b))
 }
 
 test "any shaking gets the plain version's answers" (counts: List<i8>, size: u8) {
-  buildings = town(size % 60)
+  buildings = mixed_buildings(size % 60)
   ground = counts.map(count => F64(count) / 64.0)
   expect shake(ground, buildings) == buildings.map(b => plain.shake(ground, b))
 }
@@ -26,17 +26,17 @@ test "of equal peaks, the first is reported" {
 }
 
 test "still ground moves nothing" {
-  for response in shake(List.filled(100, 0.0), town(30)) {
+  for response in shake(List.filled(100, 0.0), mixed_buildings(30)) {
     expect response == Response { peak: 0.0, sample: 0, drift: 0.0 }
   }
 }
 
-fn strong_town(count: Size) -> List<Building> {
+fn strong_buildings(count: Size) -> List<Building> {
   List.filled_by(count, i => building.elastic(0.02 + 0.07 * F64(i), 0.02 * F64(i % 5), 0.01))
 }
 
 test "a survey gets the plain version's peaks and samples, wherever a leg ends" {
-  buildings = strong_town(each(0, 1, lanes))
+  buildings = strong_buildings(each(0, 1, lanes))
   size = each(0, 1, 2, leg_size, leg_size + 1, leg_size + 2, 3 * leg_size)
 
   // In the second of these, the peaks are at the very end.
@@ -45,7 +45,7 @@ test "a survey gets the plain version's peaks and samples, wherever a leg ends" 
 }
 
 test "a survey of any shaking gets the plain version's answers" (counts: List<i8>, wait: u8) {
-  buildings = strong_town(lanes)
+  buildings = strong_buildings(lanes)
   ground = List.filled(wait, 0.0) + counts.map(count => F64(count) / 64.0)
   expect survey(ground, buildings).responses == buildings.map(b => plain.shake(ground, b))
 }
