@@ -43,6 +43,9 @@ pub fn Rig.into_room(take self) -> List<Leg> { (take @history).into_room() }
 data Tangents { slope: Lanes, offset: Lanes }
 
 inline fn Tangents.of(strengths: Lanes) -> Tangents {
+  // The 0.1 and 0.002 are guesses at how far above, and only affect speed. Any `little` above 0
+  // gives a line that's never below the root, and a looser one just ends a coast sooner. The 0.002
+  // keeps the line from being steep when the strengths are nearly equal.
   little = larger(0.1 * (strengths[0] - strengths[weakest]), 0.002 * strengths[weakest])
   var slope = [0.0; lanes], offset = [0.0; lanes]
   for k in 0..lanes {
@@ -148,7 +151,9 @@ pub simd fn Rig.run(edit self, ground: [F64], strengths: Lanes, margin: F64) -> 
   while state.sample < ground.size {
     limit = @coast(ground, edit state, strengths, tangents, margin) else break
 
-    // It isn't worth trying to coast again until the weakest lane is back within that limit.
+    // It isn't worth trying to coast again until the weakest lane is back within that limit. A very
+    // low limit could take long to get within, so 0.8 of the strength will do. That's a guess, and
+    // only affects speed, since `coast` checks for itself how far it can go.
     var alarms = [0.0; lanes]
     alarm = larger(limit, 0.8 * strengths[weakest])
     for k in 0..lanes {
