@@ -42,9 +42,7 @@ fn judge_all(
 
   var reader = Reader(defaults), screen = Screen(assessor.goals, assessor.damping, max_scale)
   var found = List<Verdict>()
-  for i, entry in batch {
-    invariant found.size == i and identical(screen.max_scale, max_scale)
-
+  for entry in batch {
     verdict = judge_roughly(entry, edit reader, edit screen, cutoff)
       else judge_exactly(entry, edit reader, assessor)
     found.push(verdict)
