@@ -33,7 +33,9 @@ be noticed.** Nor can a unit that's given some other way, if a note follows with
 
 A recording with nothing at all after its last number is refused, since that number may be cut short.
 A line break or a space is enough, or in columns a comment. A target needs none. **Columns that are cut
-at the end of a line can't be noticed,** and are read as a shorter recording.
+at the end of a line can't be noticed,** and are read as a shorter recording. Any evenly spaced first column is taken
+for times, so sample numbers give a step of 1 s, and a target can pass for a recording. A target that's cut
+short is used as it is, and a period that it gives twice counts twice.
 
 ## Curves
 Each building is a mass on a damper and a spring. By default there are 200, with periods from 0.05 to
@@ -81,7 +83,8 @@ the recording to a far finer step first, such as a hundredth of its own.
 
 The elastic columns are exact at the samples, but **their peaks are only taken there.** At 10 samples a
 cycle, one between two may be 5% higher. And a building may sway further after a recording that ends
-while the ground is still shaking.
+while the ground is still shaking, which only the shorter file of a pair gets to show. Where two swings are
+nearly as large, `yielded_sample` may be in the wrong one, and `drift_m` has been off by 1.6% of the peak sway.
 
 ## Ranking
 Each recording is scaled by the factor that brings it closest to the target. `misfit` is then the root
@@ -90,7 +93,8 @@ whose factor is above `--max-scale`, or below its inverse, is listed as refused.
 the target's periods that are too short for the recording.
 
 A name that's given more than once counts once, at its first place. Only names that are spelled alike
-are the same: a copy of `a.txt`, or `./a.txt`, is another recording.
+are the same: a copy of `a.txt`, or `./a.txt`, is another recording. So one recording can fill two places, or
+be paired with itself.
 
 Names are printed as they were given, apart from what can't be shown. In a ranking and in a message about a
 file, a byte that isn't UTF-8 is spelled as in `G\x{f6}l.AT2`, and a control character or a direction mark
@@ -114,7 +118,8 @@ are still those of each one's own best fit.
 
 The line says `not met` if nothing is selected, or **if the factor would take a scale over
 `--max-scale`.** The ranking is then printed with its own scales, and the exit code is still 0. Raising
-`--max-scale` may meet the floor, but it may also select other recordings.
+`--max-scale` may meet the floor, but it may also select other recordings. `met` says nothing of the periods
+between the target's, and may rest on periods that are too short.
 
 ## Pairs
 `curves FIRST --with SECOND` gives curves that don't depend on how the sensor pointed. Each file loses
@@ -142,7 +147,7 @@ The same elastic building sways by x under the first file and y under the second
 `rank --pairs rotd50` or `--pairs rotd100` takes the files two at a time, and matches that curve. A pair
 has one scale and one place. If it's given again, in either order, it counts once. A missing file would
 shift every later pair, so the run stops for an odd number of names, a name that's paired with itself, or
-one that has two partners.
+one that has two partners. Two missing files can't be noticed.
 
 A pair with a dead channel is listed as refused, whatever scale it needs, though `curves` prints it. It
 `has a silent component` if one file's samples are all equal. It `has a nearly silent component` if one
